@@ -1,0 +1,110 @@
+// The arithmetic of the books. Each task has an account with a mark, which is the reading that it
+// has been credited up to. A total only ever has increases added to it, so closing an account
+// leaves the task's last reading banked in the total.
+import ./counts { Counter, Counts }
+
+// A process or a thread. The kernel reuses numbers, so the start time, in clock ticks since the
+// boot, is part of its identity.
+pub data TaskId { number: Int, started: Int }
+
+pub type Ledger {
+  pub readonly totals: Map<Text, Counts> = Map(),
+  pub readonly marks: Map<TaskId, Counts> = Map(),
+  // The latest start time of any closed account. A task can drop out of sight and come back, and
+  // this keeps it from being credited again, without a list of every task that there has been.
+  pub readonly latest_closed: Int? = none,
+}
+  claim every method { keeps_totals(old self, self) }
+
+// No service is dropped, and none of its totals goes down.
+pub spec fn keeps_totals(before: Ledger, after: Ledger) -> Bool {
+  every service, was in before.totals {
+    after.totals.get(service) is some(now)
+      and every counter: Counter { now.get(counter) >= was.get(counter) }
+  }
+}
+
+pub fn Ledger.total(self, service: Str) -> Counts { @totals.get(service) else Counts {} }
+
+// Whether the task has no account, but might have had one.
+pub fn Ledger.may_have_closed(self, task: TaskId) -> Bool {
+  not @marks.has(task) and @latest_closed is some(latest) and task.started <= latest
+}
+
+// Credits `service` with how far `reading` is above the task's mark. With no service, the mark
+// still moves, so that a service which the task joins later doesn't get this use.
+pub fn Ledger.record(edit self, task: TaskId, reading: Counts, service: Text?) {
+  // A task that's new for certain is credited from zero, whichever task had its number before.
+  claim every name: Text, counter: Counter {
+    @total(name).get(counter) - (old self).total(name).get(counter)
+      == if service != name or (old self).may_have_closed(task) {
+        0
+      } else if (old @marks).get(task) is some(mark) {
+        max(reading.get(counter) - mark.get(counter), 0)
+      } else {
+        reading.get(counter)
+      }
+  }
+
+  claim @marks.get(task) is some(mark) and every counter: Counter {
+    mark.get(counter)
+      == max(reading.get(counter), ((old @marks).get(task) else Counts {}).get(counter))
+  }
+
+  claim every other: TaskId {
+    other == task or @marks.get(other) == (old @marks).get(other)
+  }
+
+  mark = if @may_have_closed(task) { reading } else { @marks.get(task) else Counts {} }
+  increase = reading.above(mark)
+  @marks[task] = mark.plus(increase)
+  if service is some(name) { @totals[name] = @total(name).plus(increase) }
+}
+
+pub fn Ledger.close(edit self, task: TaskId) {
+  claim identical(@totals, old @totals)
+  claim @may_have_closed(task)
+  claim every other: TaskId {
+    if (old self).may_have_closed(other) { @may_have_closed(other) }
+  }
+
+  claim every other: TaskId {
+    other == task or @marks.get(other) == (old @marks).get(other)
+  }
+
+  _ = @marks.swap_remove(task)
+  @latest_closed = max(@latest_closed else task.started, task.started)
+}
+
+// After a reboot, numbers and start times begin again, and no task has been seen before.
+pub fn Ledger.forget_tasks(edit self) {
+  claim identical(@totals, old @totals)
+  claim every task: TaskId { not @marks.has(task) and not @may_have_closed(task) }
+
+  @marks.clear()
+  @latest_closed = none
+}
+
+// The harm that `record` must never do: a reading that's seen again is credited again. It isn't,
+// even if the task has changed service, or its account was closed in between.
+pub fn is_credited_once(
+  take ledger: Ledger,
+  task: TaskId,
+  reading: Counts,
+  services: (Text?, Text?),
+  closes: Bool,
+) -> ProofOnly<Bool> {
+  claim result
+
+  var once = ledger
+  once.record(task, reading, services.0)
+  var twice = copy once
+  if closes { twice.close(task) }
+  twice.record(task, reading, services.1)
+  proof_only(
+    every name: Text,
+    counter: Counter {
+      twice.total(name).get(counter) == once.total(name).get(counter)
+    },
+  )
+}
