@@ -1,0 +1,79 @@
+// Parses the files that /proc has for each task, as proc(5) describes them.
+import ./counts { Count, Counts }
+
+// What's used of a `stat` file. For a process, the times and faults include all of its threads,
+// even those that have ended, and leave out its children.
+pub data Stat {
+  name: List<u8>,
+  started: Int,
+  usage: Counts,
+  // This is 0 in the moment when a process is reaped, and its counts then read as 0 too.
+  thread_count: Int,
+  is_zombie: Bool,
+  is_exiting: Bool,
+  is_kernel_thread: Bool,
+  // It moves when a program is loaded. It's 0 if this user may not see it.
+  stack_address: u64,
+}
+
+// What's used of a `status` file. The switches are those of one thread, even for a process.
+pub data Status { process_number: Int, user: Int, switches: Counts }
+
+// PF_EXITING and PF_KTHREAD, from the kernel's sched.h.
+const exiting_flag: u64 = 0x4
+const kernel_thread_flag: u64 = 0x20_0000
+
+pub fn parse_stat(contents: [u8]) -> Stat? {
+  // The name isn't escaped, so it may have spaces, newlines and parentheses of its own.
+  (head, some(tail)) = contents.cut_last(')') else return none
+  (_, some(name)) = head.cut('(') else return none
+  fields = tail.words().list()
+  flags = try (try field(fields, 9)).to_u64()
+
+  Stat {
+    name,
+    started: try count(field(fields, 22)),
+    usage: Counts {
+      minor_faults: try count(field(fields, 10)),
+      major_faults: try count(field(fields, 12)),
+      user_ticks: try count(field(fields, 14)),
+      system_ticks: try count(field(fields, 15)),
+    },
+    thread_count: try count(field(fields, 20)),
+    is_zombie: (try field(fields, 3)) == "Z".bytes,
+    is_exiting: (flags & exiting_flag) != 0,
+    is_kernel_thread: (flags & kernel_thread_flag) != 0,
+    stack_address: try (try field(fields, 28)).to_u64(),
+  }
+}
+
+// Takes the number that proc(5) gives a field. The first one after the name is 3.
+fn field(after_name: [[u8]], number: Size) -> [u8]? { after_name.get(number - 3) }
+
+fn count(digits: [u8]?) -> Count? { Count.of(try (try digits).to_int()) }
+
+pub fn parse_status(contents: [u8]) -> Status? {
+  Status {
+    process_number: try count(value(contents, "\nTgid:", 0)),
+    user: try count(value(contents, "\nUid:", 1)),  // The effective user follows the real one.
+    switches: Counts {
+      voluntary_switches: try count(value(contents, "\nvoluntary_ctxt_switches:", 0)),
+      involuntary_switches: try count(value(contents, "\nnonvoluntary_ctxt_switches:", 0)),
+    },
+  }
+}
+
+// Returns one of the words that follow a label. A label begins with a newline, which the kernel
+// escapes in a name here, so a process can't forge one.
+fn value(status: [u8], label: [u8], index: Size) -> [u8]? {
+  rest = try status.cut_bytes(label).1
+  rest.cut('\n').0.words().get(index)
+}
+
+// Returns the arguments with a space between each two.
+pub fn parse_command(contents: [u8]) -> List<u8> { contents.trim_chars("\0").replace("\0", " ") }
+
+// Returns the task's path in each hierarchy, from lines such as "0::/system.slice/web.service".
+pub fn parse_cgroups(contents: [u8]) -> List<List<u8>> {
+  contents.split('\n').filter_map(line => copy try (try line.cut(':').1).cut(':').1)
+}
