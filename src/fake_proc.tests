@@ -1,0 +1,43 @@
+// Writes the files that /proc would have for a task, for the tests of other modules.
+
+pub data FakeTask {
+  number: Int,
+  // For a thread other than the main one, this is the number of its process.
+  thread_of: Int? = none,
+  name: Text = "worker",
+  command: Text = "worker\0--busy\0",
+  started: Int = 100,
+  ticks: Int = 0,
+  switches: Int = 0,
+  thread_count: Int = 1,
+  is_zombie: Bool = false,
+  flags: Int = 0,
+  stack_address: Int = 4096,
+}
+
+pub const boot_file = "/proc/sys/kernel/random/boot_id"
+
+pub fn FakeTask.folder(self) -> Text {
+  if @thread_of is some(process) { "/proc/{process}/task/{@number}" } else { "/proc/{@number}" }
+}
+
+pub fn FakeTask.stat(self) -> Text {
+  (state, flags) = if @is_zombie { ("Z", 4) } else { ("S", @flags) }
+  "{@number} ({@name}) {state} 1 1 1 0 -1 {flags} 0 0 0 0 {@ticks} 0 0 0 20 0 {@thread_count} 0 "
+    + "{@started} 0 0 0 0 0 {@stack_address} 0 0\n"
+}
+
+pub fn FakeTask.status(self) -> Text {
+  "Name:\t{@name}\nTgid:\t{@thread_of else @number}\nUid:\t33\t33\t33\t33\n"
+    + "voluntary_ctxt_switches:\t{@switches}\nnonvoluntary_ctxt_switches:\t0\n"
+}
+
+// Returns each file's path and contents.
+pub fn FakeTask.files(self) -> List<(Text, Text)> {
+  [
+    ("{@folder()}/stat", @stat()),
+    ("{@folder()}/status", @status()),
+    ("{@folder()}/cmdline", if @is_zombie { "" } else { @command }),
+    ("{@folder()}/cgroup", "0::/work\n"),
+  ]
+}

@@ -1,0 +1,123 @@
+// Takes a sample from /proc. A process is read from several files, and between any two of them it
+// may exit, load another program or give its number to another process.
+import io
+import ./ledger { TaskId }
+import ./proc_formats { Stat }
+import ./rules { Description, Details }
+import ./samples { Process, Sample, Thread }
+
+// How often a process that changes while it's being read is tried, before it waits for next time.
+const attempts = 3
+
+// The files of a process couldn't be parsed, or weren't all about the same program.
+data Inconsistent {}
+
+// Leaves out every process's details unless `with_details` is set. Reading a command line takes a
+// lock on the process's memory, so it's worth avoiding where no rule asks for one.
+pub fn sample(with_details: Bool) -> Sample {
+  var found = Sample { boot: io.read_text("/proc/sys/kernel/random/boot_id").trim() }
+  for number in numbers_in("/proc") {
+    if read_steadily(number, with_details) is some(process) {
+      found.processes.push(process)
+    } else if not is_gone("/proc/{number}") {
+      found.unreadable.add(number)
+    }
+  }
+
+  found
+}
+
+fn numbers_in(folder: Path) -> List<Int> { io.list_names(folder).filter_map(name => name.to_int()) }
+
+// A read of a task that has just exited can fail in several ways, so this looks for its folder.
+fn is_gone(task: Path) -> Bool {
+  not (io.exists(task) catch _ { true })
+}
+
+fn read_steadily(number: Int, with_details: Bool) -> Process? {
+  for _ in 0..attempts {
+    return read_process(number, with_details) catch _ { continue }
+  }
+
+  none
+}
+
+fn read_process(number: Int, with_details: Bool) -> Process {
+  folder: Path = "/proc/{number}"
+  before = read_stat(folder)
+  other_threads = if before.thread_count > 1 { read_other_threads(folder, number) } else { [] }
+  status = read_status(folder)
+
+  // A process can outlive its main thread, and then only the others have its details.
+  details = if not with_details {
+    none
+  } else if not before.is_exiting {
+    read_details(folder, before.is_kernel_thread)
+  } else if other_threads.first() is some(thread) {
+    read_details("{folder}/task/{thread.id.number}", false)
+  } else {
+    none
+  }
+
+  // If the number has gone to a thread, its stat file repeats the counts of that thread's process.
+  after = read_stat(folder)
+  if status.process_number != number or not is_same_program(before, after) { fail Inconsistent {} }
+
+  Process {
+    id: TaskId { number, started: after.started },
+    description: Description { name: after.name, user: status.user, details },
+    reading: after.usage.plus(status.switches),
+    other_threads,
+    has_exited: before.is_zombie and before.thread_count == 1,
+  }
+}
+
+fn is_same_program(before: Stat, after: Stat) -> Bool {
+  before.started == after.started
+    and before.name == after.name
+    and before.stack_address == after.stack_address
+    and before.is_exiting == after.is_exiting
+    and after.thread_count > 0
+}
+
+fn read_other_threads(process: Path, main_thread: Int) -> List<Thread> {
+  var threads = List<Thread>()
+  for number in numbers_in("{process}/task") {
+    if number == main_thread { continue }
+    folder: Path = "{process}/task/{number}"
+    thread = read_thread(folder, number) catch e {
+      if is_gone(folder) { continue }
+      fail e
+    }
+
+    threads.push(thread)
+  }
+
+  threads
+}
+
+fn read_thread(folder: Path, number: Int) -> Thread {
+  id = TaskId { number, started: read_stat(folder).started }
+  Thread { id, switches: read_status(folder).switches }
+}
+
+// Returns none if the command line isn't there, as when a program is being loaded. A kernel thread
+// never has one.
+fn read_details(task: Path, is_kernel_thread: Bool) -> Details? {
+  // A kernel that's built without cgroups has no such file.
+  cgroups = io.read("{task}/cgroup") catch io.Error { reason: :missing, .. } { [] }
+  command = io.read("{task}/cmdline")
+  if command.is_empty() and not is_kernel_thread { return none }
+  Details {
+    command: proc_formats.parse_command(command),
+    cgroups: proc_formats.parse_cgroups(cgroups),
+  }
+}
+
+fn read_stat(task: Path) -> Stat {
+  proc_formats.parse_stat(io.read("{task}/stat")) else fail Inconsistent {}
+}
+
+fn read_status(task: Path) -> proc_formats.Status {
+  proc_formats.parse_status(io.read("{task}/status")) else fail Inconsistent {}
+}

@@ -1,0 +1,100 @@
+import system { FakeDisk }
+import ./counts { Counts }
+import ./fake_proc { FakeTask, boot_file }
+
+fn booted_disk() -> FakeDisk {
+  var disk = FakeDisk.new()
+  disk.files[boot_file] = "first\n".bytes
+  disk
+}
+
+with Fs, Disk, FileInfo, FileControl = booted_disk()
+
+fn add(task: FakeTask) {
+  for (path, contents) in task.files() { Fs.files[path] = contents.bytes }
+}
+
+// Has the next sample's first read of a process give this task's stat file.
+fn begin_with_stat_of(task: FakeTask) {
+  Fs.read.answer_next(:ok("first\n".bytes))
+  Fs.read.answer_next(:ok(task.stat().bytes))
+}
+
+fn only_process(with_details: Bool = true) -> Process {
+  found = sample(with_details)
+  expect found.boot == "first" and found.processes.size == 1 and found.unreadable.is_empty()
+  found.processes[0]
+}
+
+test "a process is read with its threads" {
+  add(FakeTask { number: 7, ticks: 30, switches: 4, thread_count: 2 })
+  add(FakeTask { number: 7, thread_of: 7, ticks: 10, switches: 4 })
+  add(FakeTask { number: 9, thread_of: 7, started: 120, ticks: 20, switches: 5 })
+  details = Details { command: "worker --busy".bytes, cgroups: [copy "/work".bytes] }
+  expect only_process() == Process {
+    id: TaskId { number: 7, started: 100 },
+    description: Description { name: "worker".bytes, user: 33, details },
+    reading: Counts { user_ticks: 30, voluntary_switches: 4 },
+    other_threads: [
+      Thread { id: TaskId { number: 9, started: 120 }, switches: Counts { voluntary_switches: 5 } },
+    ],
+  }
+
+  expect only_process(with_details: false).description.details is none
+}
+
+test "a zombie has its last reading, and no details" {
+  add(FakeTask { number: 7, ticks: 30, is_zombie: true })
+  zombie = only_process()
+  expect zombie.has_exited and zombie.reading.user_ticks == 30
+  expect zombie.description.details is none
+}
+
+test "a process whose main thread has ended is described by another thread" {
+  add(FakeTask { number: 7, is_zombie: true, thread_count: 2 })
+  add(FakeTask { number: 9, thread_of: 7 })
+  process = only_process()
+  expect not process.has_exited
+  expect process.description.details is some(details) and details.command == "worker --busy".bytes
+}
+
+test "only a kernel thread's empty command line is believed" {
+  is_kernel_thread = each(false, true)
+  add(FakeTask { number: 2, command: "", flags: if is_kernel_thread { 0x20_0000 } else { 0 } })
+  expect (only_process().description.details is not none) == is_kernel_thread
+}
+
+test "a process that's replaced while it's being read is read again" {
+  task = FakeTask { number: 7 }
+  add(task)
+  begin_with_stat_of(
+    each(
+      FakeTask { ..task, started: 50 },
+      FakeTask { ..task, name: "sh" },
+      FakeTask { ..task, stack_address: 8192 },
+    )
+  )
+  expect only_process().id.started == 100
+  expect Fs.read.calls.size == 1 + 2 * 5
+}
+
+test "a process that can't be read is listed, and doesn't stop the others" {
+  add(FakeTask { number: 7 })
+  add(FakeTask { number: 8 })
+  match each(0..3) {
+    0 => Fs.denied = ["/proc/8/status"]
+    1 => Fs.files["/proc/8/stat"] = "8 (worker) S".bytes
+    else => Fs.files["/proc/8/status"] = FakeTask { number: 8, thread_of: 7 }.status().bytes
+  }
+
+  found = sample(true)
+  expect found.processes.map(process => process.id.number) == [7]
+  expect found.unreadable.keys() == [8]
+}
+
+test "a process or a thread that has gone since it was listed is left out" {
+  add(FakeTask { number: 7, thread_count: 2 })
+  Fs.list.answer_next(:ok(["7", "8"]))
+  Fs.list.answer_next(:ok(["7", "9"]))
+  expect only_process().other_threads.is_empty()
+}

@@ -1,0 +1,25 @@
+// What one look at the machine's processes found.
+import ./counts { Counts }
+import ./ledger { TaskId }
+import ./rules { Description }
+
+pub data Sample {
+  // The kernel's random name for this boot.
+  boot: Text,
+  processes: List<Process> = [],
+  // The numbers of processes that are there, but couldn't be read this time.
+  unreadable: Set<Int> = Set(),
+}
+
+// Linux adds up a process's time and faults, but keeps its switches only for each thread. So
+// `reading` has the time and faults of the whole process, and the switches of its main thread.
+pub data Process {
+  id: TaskId,
+  description: Description,
+  reading: Counts,
+  other_threads: List<Thread> = [],
+  // It has exited and is waiting for its parent, so this reading is its last.
+  has_exited: Bool = false,
+}
+
+pub data Thread { id: TaskId, switches: Counts }
