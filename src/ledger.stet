@@ -24,6 +24,15 @@ pub spec fn keeps_totals(before: Ledger, after: Ledger) -> Bool {
   }
 }
 
+pub fn Ledger.new() -> Ledger { Ledger {} }
+
+// Starts a service at zero, if it's new, so that it's published before it has any process.
+pub fn Ledger.add_service(edit self, service: Str) {
+  claim every name: Text { @total(name) == (old self).total(name) }
+
+  if not @totals.has(service) { @totals[service] = Counts {} }
+}
+
 pub fn Ledger.total(self, service: Str) -> Counts { @totals.get(service) else Counts {} }
 
 // Whether the task has no account, but might have had one.
