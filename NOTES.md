@@ -16,3 +16,9 @@
 4. What a worker has used stays with its service when it leaves or loads another program.
 5. A process that gets an old process number starts a separate account.
 6. Where the collector knows that it may have missed something, the published file says so.
+
+## Other rules
+- Linux keeps context switches only for each thread, and a thread that loads a program takes the
+  main thread's number. So when a process with several threads may have loaded a program, its main
+  thread's switches are counted from the highest reading that they could be continuing. That can
+  leave out some of one interval's switches, where the other choice would count some twice.

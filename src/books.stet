@@ -12,7 +12,7 @@ pub type Books {
   claim every method { keeps_totals(old @ledger, @ledger) }
 
 // A process as it was at its last reading.
-data Worker { service: Text?, other_threads: List<TaskId> }
+data Worker { service: Text?, other_threads: List<TaskId>, load_stamp: u64? }
 
 pub fn Books.new() -> Books { Books {} }
 
@@ -60,9 +60,18 @@ fn Books.enter_process(
   other_threads = process.other_threads.map(thread => thread.id)
   present = Set.of(other_threads)
   lost = (earlier?.other_threads else []).filter(thread => not present.has(thread))
+  if earlier is some(worker) and worker.may_have_loaded(process, lost) {
+    _ = @ledger.allow_for_takeover(process.id, process.reading, lost)
+  }
 
   @ledger.record(process.id, process.reading, service)
   for thread in process.other_threads { @ledger.record(thread.id, thread.switches, service) }
-  @workers[process.id] = Worker { service, other_threads }
+  @workers[process.id] = Worker { service, other_threads, load_stamp: process.load_stamp }
   lost
+}
+
+// Whether the process may have loaded a program, which changes its stamp and ends its other
+// threads.
+fn Worker.may_have_loaded(self, now: Process, lost: [TaskId]) -> Bool {
+  (now.load_stamp is none or now.load_stamp != @load_stamp) and lost.size == @other_threads.size
 }

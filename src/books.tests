@@ -73,6 +73,35 @@ test "a thread's switches stay when it ends" {
   expect books.switches() == 2 + 21 + 300 + 4000 and books.ledger.marks.size == 3
 }
 
+test "a thread that loads a program, and so becomes the main one, is credited once" {
+  var books = Books.new()
+  books.see([threaded(each(10, 5000), [(8, 20), (9, 1000)])])
+  before = books.switches()
+  books.see([threaded(1005, [])])
+  expect books.switches() == before + 5
+}
+
+test "a main thread that's replaced by one that was never seen is counted from then on" {
+  var books = Books.new()
+  for switches in [5000, 7, 9] { books.see([threaded(u16(switches), [])]) }
+  expect books.switches() == 5002
+}
+
+test "the main thread loses nothing if another thread is left, or the lost ones were behind it" {
+  var books = Books.new()
+  books.see([threaded(10, [(8, 20), (9, 1000)])])
+  books.see([threaded(1005, [(8, 20)])])
+  books.see([threaded(1105, [])])
+  expect books.switches() == 1105 + 20 + 1000
+}
+
+test "the main thread loses nothing if it's known that no program was loaded" {
+  var books = Books.new()
+  books.see([Process { ..threaded(10, [(9, 1000)]), load_stamp: 1 }])
+  books.see([Process { ..threaded(1005, []), load_stamp: 1 }])
+  expect books.switches() == 1005 + 1000
+}
+
 test "a process that couldn't be read for a while loses nothing" {
   var books = Books.new()
   books.see([process(7, "web", 10), process(8, "job", 1, started: 200)])

@@ -1,12 +1,14 @@
 // The six things that are counted, for a process, a thread or a service.
 
-pub type Counter =
-  | user_ticks
-  | system_ticks
-  | minor_faults
-  | major_faults
-  | voluntary_switches
-  | involuntary_switches
+// Linux keeps some counts for a whole process, and others only for each of its threads.
+pub table Counter      | is_per_thread: Bool {
+  user_ticks           | false
+  system_ticks         | false
+  minor_faults         | false
+  major_faults         | false
+  voluntary_switches   | true
+  involuntary_switches | true
+}
 
 pub type Count = Int where 0 <= it
 

@@ -1,7 +1,7 @@
 // The arithmetic of the books. Each task has an account with a mark, which is the reading that it
 // has been credited up to. A total only ever has increases added to it, so closing an account
 // leaves the task's last reading banked in the total.
-import ./counts { Counter, Counts }
+import ./counts { Count, Counter, Counts }
 
 // A process or a thread. The kernel reuses numbers, so the start time, in clock ticks since the
 // boot, is part of its identity.
@@ -68,6 +68,61 @@ pub fn Ledger.record(edit self, task: TaskId, reading: Counts, service: Text?) {
   increase = reading.above(mark)
   @marks[task] = mark.plus(increase)
   if service is some(name) { @totals[name] = @total(name).plus(increase) }
+}
+
+// When a thread other than the main one loads a program, Linux ends all the others, and gives it
+// the main thread's number and start time. It keeps its own switches, so those in `reading` may
+// continue from the mark of `main` or of any of `suspects`. Nothing says which, so this takes the
+// highest that's possible. Returns whether that moved the mark.
+pub fn Ledger.allow_for_takeover(
+  edit self,
+  main: TaskId,
+  reading: Counts,
+  suspects: [TaskId],
+) -> Bool {
+  claim identical(@totals, old @totals)
+
+  // Whichever thread it was, what it has been credited for won't be credited again.
+  claim if (old @marks).has(main) {
+    every thread: TaskId, counter: Counter {
+      if (thread == main or suspects.has(thread))
+          and counter.is_per_thread
+          and (old @marks).get(thread) is some(mark)
+          and mark.get(counter) <= reading.get(counter) {
+        mark.get(counter) <= @marks[main].get(counter) <= reading.get(counter)
+      }
+    }
+  }
+
+  claim if (old @marks).get(main) is some(mark) {
+    every counter: Counter {
+      counter.is_per_thread or @marks[main].get(counter) == mark.get(counter)
+    }
+  }
+
+  claim every other: TaskId {
+    other == main or @marks.get(other) == (old @marks).get(other)
+  }
+
+  own = @marks.get(main) else return false
+  var candidates: List<Counts> = [own]
+  candidates.append(suspects.filter_map(thread => @marks.get(thread)))
+  moved = Counts.by(counter => if counter.is_per_thread {
+    highest_up_to(reading.get(counter), candidates, counter)
+  } else {
+    own.get(counter)
+  })
+
+  @marks[main] = moved
+  moved != own
+}
+
+// If every mark is above the reading, it's from a thread that was never seen, and counts from here.
+fn highest_up_to(reading: Count, marks: [Counts], counter: Counter) -> Count {
+  claim result <= reading
+  claim every mark in marks { mark.get(counter) > reading or mark.get(counter) <= result }
+
+  marks.map(mark => mark.get(counter)).filter(count => count <= reading).max() else reading
 }
 
 pub fn Ledger.close(edit self, task: TaskId) {

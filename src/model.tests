@@ -36,7 +36,31 @@ data Task {
   unseen: List<Int> = List.filled(6, 0),
 }
 
-data Running { program: Program, main: Task, thread: Task? = none }
+data Running {
+  program: Program,
+  main: Task,
+  thread: Task? = none,
+  loads: u64 = 0,
+  // The number of loads and the other thread, as of the last sample.
+  last_seen: (u64, Task?) = (0, none),
+}
+
+fn Running.load(edit self, program: Program) {
+  @program = program
+  @thread = none
+  @loads += 1
+}
+
+// After a load, only what's above the lost thread's switches is surely new (NOTES.md). Returns how
+// many that leaves out.
+fn Running.drop_doubtful_switches(edit self) -> Int {
+  (loads, some(lost)) = @last_seen else return 0
+  at = Int(Counter.voluntary_switches)
+  if loads == @loads or lost.used[at] > @main.used[at] { return 0 }
+  doubtful = max(@main.unseen[at] - (@main.used[at] - lost.used[at]), 0)
+  @main.unseen[at] -= doubtful
+  doubtful
+}
 
 type Machine {
   now: Int = 0,
@@ -61,7 +85,7 @@ fn Machine.take_step(edit self, step: Step) {
       main: Task { started: @now },
     }
     :exit(number) => _ = @running.swap_remove(number)
-    :load(number, program) => if edit @running.get(number) is some(p) { p.program = program }
+    :load(number, program) => if edit @running.get(number) is some(p) { p.load(program) }
     :replace_thread(number) => if edit @running.get(number) is some(p) {
       p.thread = Task { started: @now }
     }
@@ -74,6 +98,8 @@ fn Machine.take_step(edit self, step: Step) {
     }
     :reboot => self = Machine { boots: @boots + 1, seen: @seen }
     :sample => for _, edit p in @running {
+      @seen.get_or_insert(("none", :voluntary_switches), 0) += p.drop_doubtful_switches()
+      p.last_seen = (p.loads, p.thread)
       see(edit @seen, p.program, edit p.main)
       if edit p.thread is some(thread) { see(edit @seen, p.program, edit thread) }
     }
@@ -99,6 +125,7 @@ fn Machine.sample(self) -> Sample {
       description: Description { name: p.program.name.bytes, user: 0, details: none },
       reading: p.main.counts(),
       other_threads,
+      load_stamp: p.loads,
     }
   })
 
@@ -134,15 +161,27 @@ test "each total is exactly what the samples have seen of its service" (rounds: 
   }
 }
 
-// A process may be missing from a sample and still be running, and a crash takes the books back to
-// the last save.
-type Mishap = hidden(Number) | unreadable(Number) | unsaved
+// A process may be missing from a sample and still be running, a crash takes the books back to the
+// last save, and a thread that loads a program takes the place of the main one.
+type Mishap = hidden(Number) | unreadable(Number) | unsaved | takeover(Number)
+
+fn Running.take_over(edit self) {
+  thread = @thread.take() else return
+  @load(@program)
+  for counter in [Counter.voluntary_switches, Counter.involuntary_switches] {
+    @main.used[Int(counter)] = thread.used[Int(counter)]
+  }
+}
 
 test "whatever is missed, nothing is counted twice" (rounds: List<(List<Step>, Mishap?)>) {
   var machine = busy_machine(), saved = Books.new()
   everything = [Rule { service: "all" }]
   for (steps, mishap) in rounds {
     for step in steps + [:sample] { machine.take_step(step) }
+    if mishap is some(:takeover(number)) and edit machine.running.get(number) is some(p) {
+      p.take_over()
+    }
+
     var sample = machine.sample(), kept = copy saved
     if mishap is some(:hidden(number) | :unreadable(number)) {
       sample.processes.retain(process => process.id.number != number)

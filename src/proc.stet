@@ -68,6 +68,7 @@ fn read_process(number: Int, with_details: Bool) -> Process {
     description: Description { name: after.name, user: status.user, details },
     reading: after.usage.plus(status.switches),
     other_threads,
+    load_stamp: load_stamp(after),
     has_exited: before.is_zombie and before.thread_count == 1,
   }
 }
@@ -78,6 +79,11 @@ fn is_same_program(before: Stat, after: Stat) -> Bool {
     and before.stack_address == after.stack_address
     and before.is_exiting == after.is_exiting
     and after.thread_count > 0
+}
+
+// Each program that's loaded gets its stack at a random address, unless that's turned off.
+fn load_stamp(stat: Stat) -> u64? {
+  if stat.is_randomized and stat.stack_address != 0 { stat.stack_address } else { none }
 }
 
 fn read_other_threads(process: Path, main_thread: Int) -> List<Thread> {

@@ -43,6 +43,13 @@ test "a process is read with its threads" {
   expect only_process(with_details: false).description.details is none
 }
 
+test "the stack's address only stamps a load if it's random and can be seen" {
+  (flags, stack_address, expected) =
+    each((0x40_0000, 4096, some(u64(4096))), (0x40_0000, 0, none), (0, 4096, none))
+  add(FakeTask { number: 7, flags, stack_address })
+  expect only_process().load_stamp == expected
+}
+
 test "a zombie has its last reading, and no details" {
   add(FakeTask { number: 7, ticks: 30, is_zombie: true })
   zombie = only_process()

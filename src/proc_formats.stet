@@ -12,16 +12,18 @@ pub data Stat {
   is_zombie: Bool,
   is_exiting: Bool,
   is_kernel_thread: Bool,
-  // It moves when a program is loaded. It's 0 if this user may not see it.
+  // It's 0 if this user may not see it, or the process is exiting.
   stack_address: u64,
+  is_randomized: Bool,
 }
 
 // What's used of a `status` file. The switches are those of one thread, even for a process.
 pub data Status { process_number: Int, user: Int, switches: Counts }
 
-// PF_EXITING and PF_KTHREAD, from the kernel's sched.h.
+// PF_EXITING, PF_KTHREAD and PF_RANDOMIZE, from the kernel's sched.h.
 const exiting_flag: u64 = 0x4
 const kernel_thread_flag: u64 = 0x20_0000
+const randomized_flag: u64 = 0x40_0000
 
 pub fn parse_stat(contents: [u8]) -> Stat? {
   // The name isn't escaped, so it may have spaces, newlines and parentheses of its own.
@@ -44,6 +46,7 @@ pub fn parse_stat(contents: [u8]) -> Stat? {
     is_exiting: (flags & exiting_flag) != 0,
     is_kernel_thread: (flags & kernel_thread_flag) != 0,
     stack_address: try (try field(fields, 28)).to_u64(),
+    is_randomized: (flags & randomized_flag) != 0,
   }
 }
 

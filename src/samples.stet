@@ -18,6 +18,8 @@ pub data Process {
   description: Description,
   reading: Counts,
   other_threads: List<Thread> = [],
+  // A number that changes whenever the process loads a program, or none if there's no telling.
+  load_stamp: u64? = none,
   // It has exited and is waiting for its parent, so this reading is its last.
   has_exited: Bool = false,
 }
