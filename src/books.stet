@@ -1,10 +1,15 @@
-// Follows the processes from one sample to the next, and enters their readings in the ledger.
+// Follows the processes from one sample to the next, enters their readings in the ledger, and notes
+// what the samples may have missed.
+import ./counts { Counts }
+import ./gaps { Gap, Gaps, Interval, Reason }
 import ./ledger { Ledger, TaskId, keeps_totals }
 import ./rules { Rule }
 import ./samples { Process, Sample }
 
 pub type Books {
   pub readonly ledger: Ledger = Ledger.new(),
+  pub readonly gaps: Gaps = Gaps.new(),
+  pub readonly sampled_at: Moment? = none,
   boot: Text? = none,
   // Processes that are in no service are followed too, since they may join one.
   workers: Map<TaskId, Worker> = Map(),
@@ -12,43 +17,55 @@ pub type Books {
   claim every method { keeps_totals(old @ledger, @ledger) }
 
 // A process as it was at its last reading.
-data Worker { service: Text?, other_threads: List<TaskId>, load_stamp: u64? }
+data Worker { service: Text?, other_threads: List<TaskId>, load_stamp: u64?, has_exited: Bool }
+
+// What has turned up so far in one sample.
+data Findings { departed: List<TaskId> = [], gaps: List<Gap> = [] }
+
+// A process that's in no service leaves no gap in any total.
+fn Findings.note(edit self, service: Text?, reason: Reason) {
+  if service is not none { @gaps.push(Gap { service, reason }) }
+}
 
 pub fn Books.new() -> Books { Books {} }
+
+// Notes that no sample was taken between the last one and `until`.
+pub fn Books.note_pause(edit self, reason: Reason, until: Moment) {
+  from = @sampled_at else return
+  @gaps.add(Gap { service: none, reason }, Interval { from, to: until })
+}
 
 pub fn Books.enter(edit self, sample: Sample, rule_list: [Rule]) {
   for rule in rule_list { @ledger.add_service(rule.service) }
   if @boot != sample.boot {
+    @note_pause(:machine_rebooted, sample.time)
     @boot = sample.boot
     @workers.clear()
     @ledger.forget_tasks()
   }
 
-  var unseen = replace(edit @workers, Map()), departed = List<TaskId>()
+  var unseen = replace(edit @workers, Map()), findings = Findings {}
   for process in sample.processes {
-    departed.append(@enter_process(process, unseen.swap_remove(process.id), rule_list))
+    @enter_process(process, unseen.swap_remove(process.id), rule_list, edit findings)
   }
 
-  for id, worker in unseen {
-    if sample.unreadable.has(id.number) {
-      @workers[id] = worker
-    } else {
-      departed.push(id)
-      departed.extend(worker.other_threads)
-    }
-  }
+  @enter_absences(unseen, sample.unreadable, edit findings)
 
   // This comes last, because a new task that's older than a closed one isn't credited from zero.
-  for task in departed { @ledger.close(task) }
+  for task in findings.departed { @ledger.close(task) }
+
+  interval = Interval { from: @sampled_at else sample.time, to: sample.time }
+  for gap in findings.gaps { @gaps.add(gap, interval) }
+  @sampled_at = sample.time
 }
 
-// Returns the threads that the process has lost since it was `earlier`.
 fn Books.enter_process(
   edit self,
   process: Process,
   earlier: Worker?,
   rule_list: [Rule],
-) -> List<TaskId> {
+  edit findings: Findings,
+) {
   // Only the service of the first matching rule gains anything.
   claim every name: Text {
     if rules.service_for(rule_list, process.description, earlier?.service) != name {
@@ -57,21 +74,74 @@ fn Books.enter_process(
   }
 
   service = rules.service_for(rule_list, process.description, earlier?.service)
-  other_threads = process.other_threads.map(thread => thread.id)
-  present = Set.of(other_threads)
-  lost = (earlier?.other_threads else []).filter(thread => not present.has(thread))
-  if earlier is some(worker) and worker.may_have_loaded(process, lost) {
-    _ = @ledger.allow_for_takeover(process.id, process.reading, lost)
+  now = Worker {
+    service,
+    other_threads: process.other_threads.map(thread => thread.id),
+    load_stamp: process.load_stamp,
+    has_exited: process.has_exited,
   }
 
-  @ledger.record(process.id, process.reading, service)
-  for thread in process.other_threads { @ledger.record(thread.id, thread.switches, service) }
-  @workers[process.id] = Worker { service, other_threads, load_stamp: process.load_stamp }
-  lost
+  if earlier is some(worker) {
+    if worker.service != service {
+      findings.note(worker.service, :changed_service)
+      findings.note(service, :changed_service)
+    }
+
+    lost = worker.lost_threads(now)
+    for _ in lost { findings.note(worker.service, :thread_departed) }
+    findings.departed.extend(lost)
+    if worker.may_have_loaded(now, lost)
+        and @ledger.allow_for_takeover(process.id, process.reading, lost) {
+      findings.note(service, :main_thread_unsure)
+    }
+  }
+
+  @record(process.id, process.reading, service, edit findings)
+  for thread in process.other_threads {
+    @record(thread.id, thread.switches, service, edit findings)
+  }
+
+  @workers[process.id] = now
+}
+
+fn Books.record(edit self, task: TaskId, reading: Counts, service: Text?, edit findings: Findings) {
+  if @ledger.may_have_closed(task) { findings.note(service, :joined_late) }
+  @ledger.record(task, reading, service)
+  if @ledger.marks[task] != reading { findings.note(service, :reading_fell) }
+}
+
+// A worker that isn't in the sample has departed, unless it's there and couldn't be read.
+fn Books.enter_absences(
+  edit self,
+  absent: Map<TaskId, Worker>,
+  unreadable: Set<Int>,
+  edit findings: Findings,
+) {
+  var strangers = copy unreadable
+  for id, worker in absent {
+    if unreadable.has(id.number) {
+      _ = strangers.swap_remove(id.number)
+      findings.note(worker.service, :process_unreadable)
+      @workers[id] = worker
+    } else {
+      if not worker.has_exited { findings.note(worker.service, :worker_departed) }
+      findings.departed.push(id)
+      findings.departed.extend(worker.other_threads)
+    }
+  }
+
+  for _ in strangers {
+    findings.gaps.push(Gap { service: none, reason: :process_unreadable })
+  }
+}
+
+fn Worker.lost_threads(self, now: Worker) -> List<TaskId> {
+  present = Set.of(now.other_threads)
+  @other_threads.filter(thread => not present.has(thread))
 }
 
 // Whether the process may have loaded a program, which changes its stamp and ends its other
 // threads.
-fn Worker.may_have_loaded(self, now: Process, lost: [TaskId]) -> Bool {
+fn Worker.may_have_loaded(self, now: Worker, lost: [TaskId]) -> Bool {
   (now.load_stamp is none or now.load_stamp != @load_stamp) and lost.size == @other_threads.size
 }

@@ -30,7 +30,8 @@ fn threaded(main_thread: u16, others: [(Int, Int)]) -> Process {
 }
 
 fn Books.see(edit self, processes: [Process], boot: Str = "first", unreadable: [Int] = []) {
-  @enter(Sample { boot, processes, unreadable: Set.of(unreadable) }, two_services)
+  time = (@sampled_at else Moment.epoch()) + 1s
+  @enter(Sample { boot, time, processes, unreadable: Set.of(unreadable) }, two_services)
 }
 
 fn Books.ticks(self, service: Str) -> Int { @ledger.total(service).user_ticks }
@@ -40,7 +41,7 @@ fn Books.switches(self) -> Int { @ledger.total("web").voluntary_switches }
 test "every service is there from the start, and stays when its rule is removed" {
   var books = Books.new()
   books.see([])
-  books.enter(Sample { boot: "first" }, [])
+  books.enter(Sample { boot: "first", time: Moment.epoch() }, [])
   expect books.ledger.totals.keys() == ["web", "batch"]
 }
 
@@ -115,4 +116,72 @@ test "after a reboot, a process with the same number and start time is a new one
   books.see([process(7, "web", 10)])
   books.see([process(7, "web", 25)], boot: "second")
   expect books.ticks("web") == 35
+}
+
+// Lists the gaps, as in "web worker_departed 2".
+fn Books.noted(self) -> List<Text> {
+  @gaps.notes.map((gap, note) => "{gap.service else "any"} {gap.reason.name} {note.count}").sorted()
+}
+
+test "steady work leaves no note, and nor does what happens outside the services" {
+  var books = Books.new()
+  books.see([threaded(1, [(8, 1)]), process(20, "sh", 9)])
+  books.see([threaded(2, [(8, 5), (9, 1)]), process(21, "job", 3, started: 300)])
+  expect books.noted() == []
+}
+
+test "a departure is noted with its interval, unless the worker's last reading was seen" {
+  var books = Books.new()
+  books.see([process(7, "web", 1), process(8, "web", 1), process(9, "job", 1)])
+  books.see([Process { ..process(9, "job", 2), has_exited: true }])
+  books.see([])
+  expect books.noted() == ["web worker_departed 2"]
+  expect books.gaps.notes[Gap { service: "web", reason: :worker_departed }].latest
+    == Interval { from: Moment.epoch() + 1s, to: Moment.epoch() + 2s }
+}
+
+test "a change of service is noted for both" {
+  var books = Books.new()
+  for name in ["sh", "web", "job"] { books.see([process(7, name, 1)]) }
+  expect books.noted() == ["batch changed_service 1", "web changed_service 2"]
+}
+
+test "lost threads and a doubtful main thread are noted" {
+  var books = Books.new()
+  books.see([threaded(10, [(8, 20), (9, 1000)])])
+  books.see([threaded(1005, [])])
+  expect books.noted() == ["web main_thread_unsure 1", "web thread_departed 2"]
+}
+
+test "an unreadable process is noted for its service, or for all if that isn't known" {
+  var books = Books.new()
+  books.see([process(7, "web", 1), process(8, "sh", 1)])
+  books.see([], unreadable: [7, 8, 9])
+  expect books.noted() == ["any process_unreadable 1", "web process_unreadable 1"]
+}
+
+test "a process that comes back, a falling reading and a reboot are noted" {
+  var books = Books.new()
+  books.see([process(7, "web", 5)])
+  books.see([])
+  books.see([process(7, "web", 9)])
+  books.see([process(7, "web", 8)])
+  books.see([], boot: "second")
+  expect books.noted() == [
+    "any machine_rebooted 1",
+    "web joined_late 1",
+    "web reading_fell 1",
+    "web worker_departed 1",
+  ]
+}
+
+test "a pause is noted from the last sample, if there was one" {
+  var books = Books.new()
+  books.note_pause(:collector_stopped, Moment.epoch())
+  expect books.noted() == []
+  books.see([])
+  books.note_pause(:collector_stopped, Moment.epoch() + 1h)
+  expect books.gaps.notes.values() == [
+    gaps.Note { count: 1, latest: Interval { from: Moment.epoch() + 1s, to: Moment.epoch() + 1h } },
+  ]
 }

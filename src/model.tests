@@ -129,7 +129,7 @@ fn Machine.sample(self) -> Sample {
     }
   })
 
-  Sample { boot: "boot {@boots}", processes }
+  Sample { boot: "boot {@boots}", time: Moment.epoch(), processes }
 }
 
 fn Machine.seen_of(self, service: Str, counter: Counter) -> Int {

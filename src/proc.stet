@@ -14,8 +14,8 @@ data Inconsistent {}
 
 // Leaves out every process's details unless `with_details` is set. Reading a command line takes a
 // lock on the process's memory, so it's worth avoiding where no rule asks for one.
-pub fn sample(with_details: Bool) -> Sample {
-  var found = Sample { boot: io.read_text("/proc/sys/kernel/random/boot_id").trim() }
+pub fn sample(time: Moment, with_details: Bool) -> Sample {
+  var found = Sample { boot: io.read_text("/proc/sys/kernel/random/boot_id").trim(), time }
   for number in numbers_in("/proc") {
     if read_steadily(number, with_details) is some(process) {
       found.processes.push(process)

@@ -21,7 +21,7 @@ fn begin_with_stat_of(task: FakeTask) {
 }
 
 fn only_process(with_details: Bool = true) -> Process {
-  found = sample(with_details)
+  found = sample(Moment.epoch(), with_details)
   expect found.boot == "first" and found.processes.size == 1 and found.unreadable.is_empty()
   found.processes[0]
 }
@@ -94,7 +94,7 @@ test "a process that can't be read is listed, and doesn't stop the others" {
     else => Fs.files["/proc/8/status"] = FakeTask { number: 8, thread_of: 7 }.status().bytes
   }
 
-  found = sample(true)
+  found = sample(Moment.epoch(), true)
   expect found.processes.map(process => process.id.number) == [7]
   expect found.unreadable.keys() == [8]
 }

@@ -6,6 +6,7 @@ import ./rules { Description }
 pub data Sample {
   // The kernel's random name for this boot.
   boot: Text,
+  time: Moment,
   processes: List<Process> = [],
   // The numbers of processes that are there, but couldn't be read this time.
   unreadable: Set<Int> = Set(),
