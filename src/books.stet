@@ -1,5 +1,6 @@
 // Follows the processes from one sample to the next, enters their readings in the ledger, and notes
 // what the samples may have missed.
+import bytes { Bytes }
 import ./counts { Counts }
 import ./gaps { Gap, Gaps, Interval, Reason }
 import ./ledger { Ledger, TaskId, keeps_totals }
@@ -15,6 +16,8 @@ pub type Books {
   workers: Map<TaskId, Worker> = Map(),
 }
   claim every method { keeps_totals(old @ledger, @ledger) }
+
+pub Books is Bytes { is_saved = true }
 
 // A process as it was at its last reading.
 data Worker { service: Text?, other_threads: List<TaskId>, load_stamp: u64?, has_exited: Bool }

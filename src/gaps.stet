@@ -1,4 +1,5 @@
 // Notes on where the totals may fall short of what was really used, or put it in the wrong service.
+import bytes { Bytes }
 
 pub table Reason     | explanation: Str {
   collector_stopped  | "the collector wasn't running, so it missed workers that came and went"
@@ -23,6 +24,8 @@ pub data Interval { from: Moment, to: Moment }
 pub data Note { count: Int, latest: Interval }
 
 pub type Gaps { pub readonly notes: Map<Gap, Note> = Map() }
+
+pub Gaps is Bytes
 
 pub fn Gaps.new() -> Gaps { Gaps {} }
 

@@ -1,6 +1,7 @@
 // The arithmetic of the books. Each task has an account with a mark, which is the reading that it
 // has been credited up to. A total only ever has increases added to it, so closing an account
 // leaves the task's last reading banked in the total.
+import bytes { Bytes }
 import ./counts { Count, Counter, Counts }
 
 // A process or a thread. The kernel reuses numbers, so the start time, in clock ticks since the
@@ -15,6 +16,8 @@ pub type Ledger {
   pub readonly latest_closed: Int? = none,
 }
   claim every method { keeps_totals(old self, self) }
+
+pub Ledger is Bytes
 
 // No service is dropped, and none of its totals goes down.
 pub spec fn keeps_totals(before: Ledger, after: Ledger) -> Bool {

@@ -1,17 +1,132 @@
-// These tests run the real main on a simulated machine.
-import server/scenarios { CommandResult, run_command, write_file }
+// These tests run the real main on a simulated machine, whose /proc they fill themselves.
+import server/scenarios {
+  CommandResult, main_host, power_loss, read_file, read_file_bytes, remove_file, run_command,
+  write_file,
+}
+import ./fake_proc { FakeTask, boot_file }
+import ./report
+
+const web_and_batch =
+  `[{"service": "web", "command": "web *"}, {"service": "batch", "name": "job"}]`
+
+const once = "rules.json data"
 
 fn with_machine(scene: fn()) {
-  scenarios.run(main, autostart: false, files: [("rules.json", `[{"service": "web"}]`)], scene)
+  files: [(Str, [u8])] = [("rules.json", web_and_batch), (boot_file, "first\n")]
+  scenarios.run(main, autostart: false, files: files, scene)
+}
+
+fn web(number: Int, ticks: Int, started: Int = 100) -> FakeTask {
+  FakeTask { number, name: "web", command: "web\0--serve\0", ticks, started }
+}
+
+// Starts a process, or changes it.
+fn show(task: FakeTask) {
+  for (path, contents) in task.files() { write_file(path, contents) }
+}
+
+fn reap(number: Int) {
+  task = FakeTask { number }
+  for (path, _) in task.files() { remove_file(path) }
+  remove_file(task.folder())
+}
+
+fn published() -> Text { read_file("data/totals.prom") else "" }
+
+fn value_of(series: Str) -> Text? { copy try published().cut_text("{series} ").1?.cut('\n').0 }
+
+fn cpu(service: Str) -> Text? {
+  value_of("_seconds_total\{service=\"{service}\",mode=\"user\"}")
+}
+
+fn gap_count(reason: Str) -> Text? { value_of("reason=\"{reason}\"}") }
+
+fn sample_once() { expect run_command(once) == CommandResult {} }
+
+test "totals carry on across runs, as workers are replaced and change service" with scenarios {
+  with_machine(() => {
+    show(web(7, 500))
+    sample_once()
+    expect cpu("web") == "5.00"
+      and cpu("batch") == "0.00"
+      and gap_count("collector_stopped") is none
+
+    show(web(7, 20, started: 200))
+    sample_once()
+    expect cpu("web") == "5.20" and gap_count("worker_departed") == "1"
+
+    show(FakeTask { number: 7, name: "job", ticks: 50, started: 200 })
+    sample_once()
+    reap(7)
+    sample_once()
+    expect cpu("web") == "5.20" and cpu("batch") == "0.30" and gap_count("collector_stopped") == "3"
+  })
+}
+
+test "a zombie's last reading goes to the service that it was in" with scenarios {
+  with_machine(() => {
+    show(web(7, 10))
+    sample_once()
+    show(FakeTask { ..web(7, 15), is_zombie: true })
+    sample_once()
+    reap(7)
+    sample_once()
+    expect cpu("web") == "0.15" and gap_count("worker_departed") is none
+  })
+}
+
+test "books that are missing, older or damaged are refused, and nothing changes" with scenarios {
+  with_machine(() => {
+    show(web(7, 10))
+    sample_once()
+    older = read_file_bytes("data/books") else panic("the books were saved")
+    show(web(7, 20))
+    sample_once()
+    before = published()
+
+    fault = each(0..3)
+    if fault == 0 { remove_file("data/books") }
+    if fault > 0 {
+      write_file("data/books", if fault == 1 { older } else { older[1..] })
+    }
+
+    left = read_file_bytes("data/books")
+    refused = run_command(once)
+    expect refused.exit_code == 1
+    expect refused.stderr.contains(if fault == 2 { "are damaged" } else { "is ahead of the books" })
+    expect published() == before and read_file_bytes("data/books") == left
+  })
+}
+
+test "whatever fails, no total goes down and nothing is counted twice" with scenarios {
+  with_machine(() => {
+    show(web(7, 100))
+    show(web(8, 1000))
+    sample_once()
+    first = published()
+
+    show(web(7, 110))
+    show(web(8, 1001))
+    _ = simulate(() => run_command(once))
+    second = published()
+    expect report.follows(second, first)
+
+    // If the books had fallen behind what was published, this would leave no way to catch up.
+    power_loss()
+    show(web(7, 110))
+    reap(8)
+    sample_once()
+    expect report.follows(published(), second)
+    expect cpu("web") is "11.10" | "11.11"  // The last tick of 8 is lost if no save had it.
+  })
 }
 
 test "rules that are missing or wrong are refused" with scenarios {
   with_machine(() => {
-    expect run_command("rules.json") == CommandResult {}
-    expect run_command("none.json")
+    expect run_command("none.json data")
       == CommandResult { exit_code: 2, stderr: "counters: \"none.json\": no such file or folder\n" }
     write_file("rules.json", `[{"service": "web", "nmae": "x"}]`)
-    misspelled = run_command("rules.json")
+    misspelled = run_command(once)
     expect misspelled.exit_code == 2 and misspelled.stderr.contains("line 1: nmae isn't allowed")
   })
 }

@@ -40,10 +40,14 @@ pub fn service_for(rules: [Rule], process: Description, previous: Text?) -> Text
   rules[first].service
 }
 
+pub fn need_details(rules: [Rule]) -> Bool { rules.any(rule => rule.needs_details()) }
+
+fn Rule.needs_details(self) -> Bool { @command is not none or @cgroup is not none }
+
 fn Rule.matches(self, process: Description, previous: Text?) -> Bool {
   if not allows(@name, process.name) { return false }
   if @user is some(user) and user != process.user { return false }
-  if @command is none and @cgroup is none { return true }
+  if not @needs_details() { return true }
 
   // The details of an exiting process are taken to be as they were. Otherwise its last reading
   // would fall through to a later rule.

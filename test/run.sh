@@ -3,10 +3,11 @@
 set -eu
 
 echo '[{"service": "everything"}]' > rules.json
-"$PROGRAM" rules.json
+"$PROGRAM" rules.json data
+grep -q '^service_page_faults_total{service="everything",kind="minor"} [1-9]' data/totals.prom
 "$PROGRAM" --help | grep -q usage
 
 code=0
-"$PROGRAM" missing.json 2> err || code=$?
+"$PROGRAM" missing.json data 2> err || code=$?
 test $code = 2
 grep -q 'no such file' err

@@ -1,0 +1,67 @@
+// The collector's folder, which has its books and the published totals.
+import bytes
+import crc
+import io
+import ./books { Books }
+import ./report
+
+pub table Refusal | message: LogLine {
+  in_use          | "another collector is using it"
+  damaged_books   | "the books are damaged, or are from a newer version"
+  books_behind    | "totals.prom is ahead of the books. Restore them, or remove it to let totals drop"
+}
+
+// The kernel releases the lock however the collector ends, so it's never stale.
+pub type Store { folder: Path, _lock: io.Lock }
+
+pub fn open(folder: Path) -> Store {
+  io.make_folders(folder)
+  lock = io.lock("{folder}/lock", 0s) catch io.Error { reason: :busy, .. } { fail Refusal.in_use }
+  Store { folder, _lock: lock }
+}
+
+// Refuses books that would lower a published total, as when they've been removed or replaced by
+// an older copy.
+pub fn Store.load(self) -> Books {
+  saved = read_if_there("{@folder}/books")
+  kept = if saved is some(contents) {
+    decode(contents) else fail Refusal.damaged_books
+  } else {
+    Books.new()
+  }
+
+  published = read_if_there("{@folder}/totals.prom") else []
+  if not report.follows(report.render(kept), published.utf8_lossy()) { fail Refusal.books_behind }
+  kept
+}
+
+// The books reach the disk first, so whatever a reader has seen is still in them after a crash.
+pub fn Store.save_and_publish(self, kept: Books) {
+  @save(kept)
+  @publish(kept)
+}
+
+fn Store.save(self, kept: Books) {
+  claim if succeeds { io.save(durable: true) returned _ }
+
+  io.save("{@folder}/books", encode(kept))
+}
+
+fn Store.publish(self, kept: Books) { io.save("{@folder}/totals.prom", report.render(kept)) }
+
+fn read_if_there(path: Path) -> List<u8>? {
+  io.read(path) catch io.Error { reason: :missing, .. } { return none }
+}
+
+// A checksum comes first, since a damaged mark would have some use credited again.
+fn encode(kept: Books) -> List<u8> {
+  body = bytes.encode(kept)
+  concat([crc.crc32(0, body).be_bytes(), body])
+}
+
+fn decode(contents: [u8]) -> Books? {
+  checksum = try contents.be32(0)
+  body = contents[4..]
+  if crc.crc32(0, body) != checksum { return none }
+  bytes.try_decode<Books>(body)
+}
