@@ -3,7 +3,8 @@ import bytes { Bytes }
 
 pub table Reason     | explanation: Str {
   collector_stopped  | "the collector wasn't running, so it missed workers that came and went"
-  samples_delayed    | "samples were late or failed, so short-lived workers may have been missed"
+  samples_delayed    | "a sample was late, so more short-lived workers may have been missed"
+  sample_failed      | "a sample couldn't be taken, and the collector's log says why"
   machine_rebooted   | "the machine restarted, and use since the last save before that is lost"
   process_unreadable | "a process couldn't be read, and loses its use if it leaves before it can be"
   worker_departed    | "a worker left, and what it used after its last sample is unknown"

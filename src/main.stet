@@ -1,11 +1,12 @@
-// counters RULES FOLDER
+// counters RULES FOLDER [--interval DURATION] [--save-every DURATION] [--once]
 //
 // Samples the machine's processes, and publishes each service's totals in FOLDER/totals.prom.
 import cli
 import io
-import ./proc
-import ./rules { Rule }
-import ./store { Store }
+import sockets
+import ./collector
+import ./rules
+import ./store
 
 // Nothing is published until the same books have been saved, and there's no other way to write.
 claim before store.Store.publish(_, published) {
@@ -16,25 +17,35 @@ claim never uses files except [files.read, store.open, store.Store.save, store.S
 
 // Keeps per-service totals that never run backward.
 data Options {
-  rules: cli.File,   // a JSON list of rules, such as [{"service": "web", "name": "nginx"}]
-  folder: cli.File,  // where to keep the books and publish totals.prom
+  rules: cli.File,           // a JSON list of rules, such as [{"service": "web", "name": "nginx"}]
+  folder: cli.File,          // where to keep the books and publish totals.prom
+  interval: Period = 1s,     // how long to wait between samples
+  save_every: Period = 10s,  // how often to save the books and publish
+  once: Bool,                // take one sample, publish and exit
 }
 
-Options is cli.Cli { rules as "RULES", folder as "FOLDER" }
-
-fn collect(folder: Path, rule_list: [Rule]) {
-  kept_in = store.open(folder)
-  var kept = kept_in.load()
-  kept.note_pause(:collector_stopped, Clock.now())
-  kept.enter(proc.sample(Clock.now(), rules.need_details(rule_list)), rule_list)
-  kept_in.save_and_publish(kept)
+Options is cli.Cli {
+  rules as "RULES"
+  folder as "FOLDER"
+  interval as "--interval DURATION"
+  save_every as "--save-every DURATION"
 }
+
+type Period = Duration where it > 0s, "has to be above 0"
 
 fn main() -> u8 {
   options = cli.read<Options>("counters") catch e { return cli.report(e) }
   source = io.read(options.rules.path()) catch e { return io.report(2, "counters: {e}") }
-  rule_list = rules.parse(source) catch e { return io.report(2, "counters: {options.rules}: {e}") }
-  collect(options.folder.path(), rule_list) catch e {
+  plan = collector.Plan {
+    rules: rules.parse(source) catch e { return io.report(2, "counters: {options.rules}: {e}") },
+    interval: options.interval,
+    save_every: options.save_every,
+    once: options.once,
+  }
+
+  sockets.receive_signals([:int, :term, :hup], signals => {
+    collector.run(options.folder.path(), plan, signals)
+  }) catch e {
     return match e {
       store.Refusal(refusal) => io.report(1, "counters: {options.folder}: {refusal.message}")
       io.Error(failure) => io.report(1, "counters: {failure}")

@@ -1,7 +1,8 @@
 // These tests run the real main on a simulated machine, whose /proc they fill themselves.
+import tasks
 import server/scenarios {
-  CommandResult, main_host, power_loss, read_file, read_file_bytes, remove_file, run_command,
-  write_file,
+  CommandResult, HostProcess, start_command, wait, set_disk_fault, main_host, main_host, power_loss,
+  read_file, read_file_bytes, remove_file, run_command, write_file,
 }
 import ./fake_proc { FakeTask, boot_file }
 import ./report
@@ -9,7 +10,7 @@ import ./report
 const web_and_batch =
   `[{"service": "web", "command": "web *"}, {"service": "batch", "name": "job"}]`
 
-const once = "rules.json data"
+const once = "rules.json data --once"
 
 fn with_machine(scene: fn()) {
   files: [(Str, [u8])] = [("rules.json", web_and_batch), (boot_file, "first\n")]
@@ -129,4 +130,132 @@ test "rules that are missing or wrong are refused" with scenarios {
     misspelled = run_command(once)
     expect misspelled.exit_code == 2 and misspelled.stderr.contains("line 1: nmae isn't allowed")
   })
+}
+
+// Starts the collector, and waits until halfway between its first two samples.
+fn start_collector(options: Str = "") -> HostProcess {
+  collecting = start_command("rules.json data {options}".trim())
+  wait(500ms)
+  collecting
+}
+
+test "it samples each second, publishes every ten, and does both once more when stopped"
+    with scenarios {
+  with_machine(() => {
+    show(web(7, 100))
+    collecting = start_collector()
+    show(web(8, 30, started: 200))
+    wait(1s)
+    reap(8)
+    wait(8s)
+    expect cpu("web") == "1.00"
+    wait(2s)
+    expect cpu("web") == "1.30"
+
+    show(web(7, 105))
+    collecting.signal(each(:term, :int, :hup))
+    expect collecting.wait_for_exit(100ms) == 0
+    expect cpu("web") == "1.35"
+      and collecting.stderr() == ""
+      and gap_count("samples_delayed") is none
+  })
+}
+
+test "after a kill, it catches up with the workers that are left, and notes the gap"
+    with scenarios {
+  with_machine(() => {
+    show(web(7, 100))
+    collecting = start_collector()
+    show(web(7, 150))
+    wait(3s)
+    collecting.signal(:kill)
+    show(web(7, 170))
+    wait(1m)
+    expect cpu("web") == "1.00"
+    _ = start_collector()
+    expect cpu("web") == "1.70" and gap_count("collector_stopped") == "1"
+  })
+}
+
+test "while the books can't be saved, nothing is published and nothing is lost" with scenarios {
+  with_machine(() => {
+    show(web(7, 100))
+    collecting = start_collector()
+    show(web(7, 150))
+    set_disk_fault(each(:full, :error))
+    wait(25s)
+    expect cpu("web") == "1.00" and collecting.stderr().contains("couldn't save")
+    set_disk_fault(:ok)
+    reap(7)
+    wait(10s)
+    expect cpu("web") == "1.50"
+  })
+}
+
+test "failed samples are noted and logged once, and close no account" with scenarios {
+  with_machine(() => {
+    show(web(7, 100))
+    collecting = start_collector("--save-every 1s")
+    remove_file(boot_file)
+    wait(3s)
+    expect gap_count("sample_failed") == "3" and collecting.stderr().lines().size == 1
+    write_file(boot_file, "first\n")
+    show(web(7, 150))
+    wait(1s)
+    expect cpu("web") == "1.50" and gap_count("worker_departed") is none
+  })
+}
+
+test "a collector that was held up notes it" with scenarios {
+  with_machine(() => {
+    _ = start_collector("--save-every 1s")
+    main_host().pause(1m)
+    wait(2m)
+    expect gap_count("samples_delayed") == "1"
+  })
+}
+
+test "a second collector can't use the same folder" with scenarios {
+  with_machine(() => {
+    _ = start_collector()
+    expect run_command(once)
+      == CommandResult { exit_code: 1, stderr: "counters: data: another collector is using it\n" }
+  })
+}
+
+test "two runs at once count nothing twice" with scenarios {
+  with_machine(() => {
+    show(web(7, 100))
+    results = simulate(only: [], () => tasks.map_index(2, _ => run_command(once)))
+    expect results.all(run => run.exit_code == 0 or run.stderr.contains("another collector"))
+    expect cpu("web") == "1.00"
+  })
+}
+
+test "a reader never sees a total drop, wherever a running collector is killed" with scenarios {
+  with_machine(() => {
+    show(web(7, 100))
+    sample_once()
+    var seen = published()
+
+    // A power cut could also take back the pretend /proc, so the test above has those.
+    simulate(only: [:crash], () => {
+      collecting = start_collector("--save-every 2s")
+      for step in 1..=4 {
+        show(web(7, 100 + step))
+        wait(1s)
+        expect report.follows(published(), seen)
+        seen = published()
+      }
+
+      collecting.signal(:kill)
+    })
+
+    sample_once()
+    expect report.follows(published(), seen) and cpu("web") == "1.04"
+  })
+}
+
+test "an interval of 0 is refused" with scenarios {
+  with_machine(() => expect run_command("{once} --interval 0s").exit_code == 2)
 }

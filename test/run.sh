@@ -3,7 +3,7 @@
 set -eu
 
 echo '[{"service": "everything"}]' > rules.json
-"$PROGRAM" rules.json data
+"$PROGRAM" rules.json data --once
 grep -q '^service_page_faults_total{service="everything",kind="minor"} [1-9]' data/totals.prom
 "$PROGRAM" --help | grep -q usage
 

@@ -1,0 +1,73 @@
+// The loop that samples, saves and publishes.
+import sockets
+import ./books { Books }
+import ./proc
+import ./rules { Rule }
+import ./store { Store }
+
+pub data Plan { rules: List<Rule>, interval: Duration, save_every: Duration, once: Bool }
+
+type Collector {
+  plan: Plan,
+  store: Store,
+  books: Books,
+  sampled_at: MonotonicTime,
+  saved_at: MonotonicTime,
+  is_failing: Bool = false,
+}
+
+// Runs until a signal comes. A failure in the first round, or in the last save, ends the run.
+pub fn run(folder: Path, plan: Plan, signals: sockets.SignalQueue) {
+  opened = store.open(folder)
+  start = Clock.monotonic()
+  var collector = Collector {
+    plan,
+    books: opened.load(),
+    store: opened,
+    sampled_at: start,
+    saved_at: start,
+  }
+
+  collector.books.note_pause(:collector_stopped, Clock.now())
+  collector.sample()
+  collector.save()
+  if plan.once { return }
+
+  // The whole interval is a rest, so slow samples can't take over a processor.
+  while signals.next(wait: plan.interval) is none {
+    collector.sample_or_note()
+    if Clock.monotonic() - collector.saved_at >= plan.save_every {
+      collector.save() catch e {
+        Log.line("couldn't save and publish, and will try again: {e}")
+      }
+    }
+  }
+
+  collector.sample_or_note()
+  collector.save()
+}
+
+fn Collector.sample(edit self) {
+  start = Clock.monotonic()
+  found = proc.sample(Clock.now(), rules.need_details(@plan.rules))
+  if start - @sampled_at > @plan.interval * 2 { @books.note_pause(:samples_delayed, found.time) }
+  @books.enter(found, @plan.rules)
+  @sampled_at = start
+}
+
+// A failed sample says nothing about who has departed, so it leaves every account as it is.
+fn Collector.sample_or_note(edit self) {
+  @sample() catch e {
+    if not @is_failing { Log.line("can't take samples, and will keep trying: {e}") }
+    @is_failing = true
+    @books.note_pause(:sample_failed, Clock.now())
+    return
+  }
+
+  @is_failing = false
+}
+
+fn Collector.save(edit self) {
+  @saved_at = Clock.monotonic()
+  @store.save_and_publish(@books)
+}
