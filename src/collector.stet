@@ -1,11 +1,24 @@
 // The loop that samples, saves and publishes.
+import io
 import sockets
 import ./books { Books }
 import ./proc
 import ./rules { Rule }
 import ./store { Store }
 
-pub data Plan { rules: List<Rule>, interval: Duration, save_every: Duration, once: Bool }
+pub data Plan {
+  rules: List<Rule>,
+  pids_file: Path?,
+  interval: Duration,
+  save_every: Duration,
+  once: Bool,
+}
+
+pub data BadPidsFile {}
+
+pub BadPidsFile is Shown {
+  fn text(self) -> LogLine { "the --pids file has something other than process numbers" }
+}
 
 type Collector {
   plan: Plan,
@@ -49,10 +62,18 @@ pub fn run(folder: Path, plan: Plan, signals: sockets.SignalQueue) {
 
 fn Collector.sample(edit self) {
   start = Clock.monotonic()
-  found = proc.sample(Clock.now(), rules.need_details(@plan.rules))
+  given = if @plan.pids_file is some(path) { read_pids(path) } else { none }
+  found = proc.sample(Clock.now(), rules.need_details(@plan.rules), given)
   if start - @sampled_at > @plan.interval * 2 { @books.note_pause(:samples_delayed, found.time) }
   @books.enter(found, @plan.rules)
   @sampled_at = start
+}
+
+fn read_pids(path: Path) -> Set<Int> {
+  var pids = Set<Int>()
+  for word in io.read(path).words() { pids.add(word.parse_digits(10) else fail BadPidsFile {}) }
+
+  pids
 }
 
 // A failed sample says nothing about who has departed, so it leaves every account as it is.

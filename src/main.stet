@@ -1,4 +1,4 @@
-// counters RULES FOLDER [--interval DURATION] [--save-every DURATION] [--once]
+// counters RULES FOLDER [--pids FILE] [--interval DURATION] [--save-every DURATION] [--once]
 //
 // Samples the machine's processes, and publishes each service's totals in FOLDER/totals.prom.
 import cli
@@ -19,6 +19,7 @@ claim never uses files except [files.read, store.open, store.Store.save, store.S
 data Options {
   rules: cli.File,           // a JSON list of rules, such as [{"service": "web", "name": "nginx"}]
   folder: cli.File,          // where to keep the books and publish totals.prom
+  pids: cli.File?,           // follow only the processes that this file lists at each sample
   interval: Period = 1s,     // how long to wait between samples
   save_every: Period = 10s,  // how often to save the books and publish
   once: Bool,                // take one sample, publish and exit
@@ -27,6 +28,7 @@ data Options {
 Options is cli.Cli {
   rules as "RULES"
   folder as "FOLDER"
+  pids as "--pids FILE"
   interval as "--interval DURATION"
   save_every as "--save-every DURATION"
 }
@@ -38,6 +40,7 @@ fn main() -> u8 {
   source = io.read(options.rules.path()) catch e { return io.report(2, "counters: {e}") }
   plan = collector.Plan {
     rules: rules.parse(source) catch e { return io.report(2, "counters: {options.rules}: {e}") },
+    pids_file: options.pids?.path(),
     interval: options.interval,
     save_every: options.save_every,
     once: options.once,
@@ -48,6 +51,7 @@ fn main() -> u8 {
   }) catch e {
     return match e {
       store.Refusal(refusal) => io.report(1, "counters: {options.folder}: {refusal.message}")
+      collector.BadPidsFile(bad) => io.report(1, "counters: {bad}")
       io.Error(failure) => io.report(1, "counters: {failure}")
     }
   }

@@ -259,3 +259,39 @@ test "a reader never sees a total drop, wherever a running collector is killed" 
 test "an interval of 0 is refused" with scenarios {
   with_machine(() => expect run_command("{once} --interval 0s").exit_code == 2)
 }
+
+test "only the given processes are followed, and one that's given again isn't recounted"
+    with scenarios {
+  with_machine(() => {
+    show(web(7, 100))
+    show(web(8, 1000, started: 200))
+    write_file("pids", "7 7\n9\n")
+    _ = start_collector("--pids pids --save-every 1s")
+    expect cpu("web") == "1.00"
+
+    for (pids, expected) in [("7\n8\n", "11.00"), ("", "11.00"), ("7", "11.00")] {
+      write_file("pids", pids)
+      wait(1s)
+      expect cpu("web") == expected
+    }
+
+    show(web(7, 101))
+    wait(1s)
+    expect cpu("web") == "11.01" and gap_count("joined_late") == "1"
+  })
+}
+
+test "a list of processes that's wrong or missing stops a start, but not a run" with scenarios {
+  with_machine(() => {
+    show(web(7, 100))
+    write_file("pids", "7 eight")
+    refused = run_command("rules.json data --pids pids")
+    expect refused.exit_code == 1 and refused.stderr.contains("other than process numbers")
+
+    write_file("pids", "7")
+    _ = start_collector("--pids pids --save-every 1s")
+    if each(false, true) { remove_file("pids") } else { write_file("pids", "-7") }
+    wait(1s)
+    expect gap_count("sample_failed") == "1" and gap_count("worker_departed") is none
+  })
+}

@@ -12,11 +12,14 @@ const attempts = 3
 // The files of a process couldn't be parsed, or weren't all about the same program.
 data Inconsistent {}
 
+// Reads the processes with the `given` numbers, or all of them if that's none.
+//
 // Leaves out every process's details unless `with_details` is set. Reading a command line takes a
 // lock on the process's memory, so it's worth avoiding where no rule asks for one.
-pub fn sample(time: Moment, with_details: Bool) -> Sample {
+pub fn sample(time: Moment, with_details: Bool, given: Set<Int>? = none) -> Sample {
   var found = Sample { boot: io.read_text("/proc/sys/kernel/random/boot_id").trim(), time }
   for number in numbers_in("/proc") {
+    if given is some(numbers) and not numbers.has(number) { continue }
     if read_steadily(number, with_details) is some(process) {
       found.processes.push(process)
     } else if not is_gone("/proc/{number}") {
