@@ -1,13 +1,37 @@
 #!/bin/sh
-# Tests the exit codes of the built program, $PROGRAM. It runs in an empty folder.
+# Tests the signals, the lock and the exit codes of the built program, $PROGRAM. It runs in an empty
+# folder.
 set -eu
 
-echo '[{"service": "everything"}]' > rules.json
-"$PROGRAM" rules.json data --once
-grep -q '^service_page_faults_total{service="everything",kind="minor"} [1-9]' data/totals.prom
-"$PROGRAM" --help | grep -q usage
+# expect_refusal CODE MESSAGE ARGUMENT...
+expect_refusal() {
+  expected_code=$1 message=$2
+  shift 2
+  code=0
+  "$PROGRAM" "$@" 2> err || code=$?
+  test $code = "$expected_code" && grep -q "$message" err || { echo "$*: $code $(cat err)"; exit 1; }
+}
 
-code=0
-"$PROGRAM" missing.json data 2> err || code=$?
-test $code = 2
-grep -q 'no such file' err
+echo '[{"service": "everything"}]' > rules.json
+echo $$ > pids
+"$PROGRAM" --help | grep -q usage
+expect_refusal 2 'no such file' missing.json data
+
+"$PROGRAM" rules.json data --pids pids --interval 1h &
+collector=$!
+trap 'kill $collector 2> /dev/null || true' EXIT
+for _ in $(seq 300); do
+  if test -e data/totals.prom; then break; fi
+  sleep 0.1
+done
+grep '^service_page_faults_total{service="everything",kind="minor"} [1-9]' data/totals.prom > first
+expect_refusal 1 'another collector' rules.json data --once
+
+# This shell has had more page faults since, and only the sample at SIGTERM can have seen them.
+kill -TERM $collector
+wait $collector
+trap - EXIT
+if grep -qxFf first data/totals.prom; then echo "there was no last sample"; exit 1; fi
+
+rm data/books
+expect_refusal 1 'ahead of the books' rules.json data --once
