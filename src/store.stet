@@ -41,10 +41,11 @@ pub fn Store.save_and_publish(self, kept: Books) {
   @publish(kept)
 }
 
+// The books are private, since they have the addresses of other users' stacks.
 fn Store.save(self, kept: Books) {
-  claim if succeeds { io.save(durable: true) returned _ }
+  claim if succeeds { io.save_private returned _ }
 
-  io.save("{@folder}/books", encode(kept))
+  io.save_private("{@folder}/books", encode(kept))
 }
 
 fn Store.publish(self, kept: Books) { io.save("{@folder}/totals.prom", report.render(kept)) }

@@ -33,5 +33,6 @@ wait $collector
 trap - EXIT
 if grep -qxFf first data/totals.prom; then echo "there was no last sample"; exit 1; fi
 
+test "$(stat -c %a data/books)" = 600
 rm data/books
 expect_refusal 1 'ahead of the books' rules.json data --once
