@@ -67,6 +67,8 @@ pub fn Ledger.record(edit self, task: TaskId, reading: Counts, service: Text?) {
     other == task or @marks.get(other) == (old @marks).get(other)
   }
 
+  claim @latest_closed == old @latest_closed
+
   mark = if @may_have_closed(task) { reading } else { @marks.get(task) else Counts {} }
   increase = reading.above(mark)
   @marks[task] = mark.plus(increase)
@@ -131,6 +133,12 @@ fn highest_up_to(reading: Count, marks: [Counts], counter: Counter) -> Count {
 pub fn Ledger.close(edit self, task: TaskId) {
   claim identical(@totals, old @totals)
   claim @may_have_closed(task)
+
+  // It casts no doubt on a task that started later.
+  claim every other: TaskId {
+    if other.started > task.started { @may_have_closed(other) == (old self).may_have_closed(other) }
+  }
+
   claim every other: TaskId {
     if (old self).may_have_closed(other) { @may_have_closed(other) }
   }
