@@ -11,14 +11,26 @@
 
 ## Rules that must always hold
 1. A published total never goes down, even after a crash or a restart.
-2. No use is counted twice, and no increase that was seen is left out.
+2. No use is counted twice, and no increase that's known to be new is left out.
 3. An increase goes to the first service whose rule matches, and to no other.
 4. What a worker has used stays with its service when it leaves or loads another program.
 5. A process that gets an old process number starts a separate account.
-6. Where the collector knows that it may have missed something, the published file says so.
+6. Where the collector sees that it has missed something, the published file says so.
 
 ## Other rules
 - Linux keeps context switches only for each thread, and a thread that loads a program takes the
   main thread's number. So when a process with several threads may have loaded a program, its main
   thread's switches are counted from the highest reading that they could be continuing. That can
   leave out some of one interval's switches, where the other choice would count some twice.
+- A process or thread that's first seen after a younger one has left can't be told from one that was
+  counted before, dropped out of sight and came back. It's counted from that first reading, with a
+  `joined_late` note. That's mostly seen when an old process is added to the `--pids` file.
+- An exiting process has lost its command line, so conditions on `command` and `cgroup` are taken to
+  hold only for the service that it was last in.
+- A reading that's below an earlier one adds nothing until it passes that one.
+- A process's totals leave out its children, which are matched on their own.
+- A service whose rules are removed stays in the published file, with its last totals.
+- A sample is noted as late if it begins more than two intervals after the last one.
+- A kill loses what departed workers used since the last save. None of that had been published.
+- A power cut in the middle of publishing can leave the previous `totals.prom` on the disk. The
+  books already have the newer totals, and the collector publishes them as soon as it starts.
