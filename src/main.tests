@@ -1,8 +1,8 @@
 // These tests run the real main on a simulated machine, whose /proc they fill themselves.
 import tasks
 import server/scenarios {
-  CommandResult, HostProcess, start_command, wait, set_disk_fault, main_host, main_host, power_loss,
-  read_file, read_file_bytes, remove_file, run_command, write_file,
+  CommandResult, HostProcess, start_command, wait, set_disk_fault, main_host, power_loss, read_file,
+  read_file_bytes, remove_file, run_command, write_file,
 }
 import ./fake_proc { FakeTask, boot_file }
 import ./report
@@ -26,10 +26,13 @@ fn show(task: FakeTask) {
   for (path, contents) in task.files() { write_file(path, contents) }
 }
 
-fn reap(number: Int) {
-  task = FakeTask { number }
-  for (path, _) in task.files() { remove_file(path) }
-  remove_file(task.folder())
+// The folders have to go too, or the task would still be there, and only be unreadable.
+fn reap(number: Int, thread_of: Int? = none) {
+  folder = "{FakeTask { number, thread_of }.folder()}/"
+  main_host().edit_disk(disk => {
+    disk.files.retain((path, _) => not path.starts_with(folder))
+    disk.folders.retain((path, _) => not "{path}/".starts_with(folder))
+  })
 }
 
 fn published() -> Text { read_file("data/totals.prom") else "" }
@@ -73,6 +76,7 @@ test "a zombie's last reading goes to the service that it was in" with scenarios
     reap(7)
     sample_once()
     expect cpu("web") == "0.15" and gap_count("worker_departed") is none
+    expect gap_count("process_unreadable") is none
   })
 }
 
