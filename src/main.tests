@@ -299,3 +299,47 @@ test "a list of processes that's wrong or missing stops a start, but not a run" 
     expect gap_count("sample_failed") == "1" and gap_count("worker_departed") is none
   })
 }
+
+// The first build wrote these files. Never write them again: add another folder for a new layout.
+const earlier_books: [u8] = embed "../test/earlier/1/books"
+const earlier_totals: [u8] = embed "../test/earlier/1/totals.prom"
+
+// The folder and the running processes, as that build left them.
+fn with_earlier_build(scene: fn()) {
+  with_machine(() => {
+    write_file("data/books", earlier_books)
+    write_file("data/totals.prom", earlier_totals)
+    write_file(boot_file, "second\n")
+    show(FakeTask { ..web(7, 100), switches: 10, thread_count: 2, flags: 0x40_0000 })
+    show(FakeTask { number: 9, thread_of: 7, started: 120, switches: 1000 })
+    show(FakeTask { number: 20, name: "job", ticks: 30, started: 200, switches: 3 })
+    show(FakeTask { number: 40, name: "sh", ticks: 70, started: 400 })
+    scene()
+  })
+}
+
+fn switches(service: Str) -> Text? {
+  value_of("_switches_total\{service=\"{service}\",kind=\"voluntary\"}")
+}
+
+test "an upgrade keeps every total and note, and counts nothing again" with scenarios {
+  with_earlier_build(() => {
+    before = published()
+    if each(false, true) { remove_file("data/totals.prom") }
+    sample_once()
+    notes = "# HELP service_coverage_gaps_total"
+    expect published().cut_text(notes).0 == before.cut_text(notes).0
+    expect report.follows(published(), before) and gap_count("machine_rebooted") == "1"
+  })
+}
+
+test "after an upgrade, each account carries on from its mark" with scenarios {
+  with_earlier_build(() => {
+    expect cpu("web") == "11.47" and switches("web") == "1260"
+    show(web(40, 71, started: 400))  // It was in no service.
+    show(web(30, 40, started: 300))  // Its account was closed.
+    show(FakeTask { number: 9, thread_of: 7, started: 120, switches: 1005 })
+    sample_once()
+    expect cpu("web") == "11.48" and switches("web") == "1265"
+  })
+}
