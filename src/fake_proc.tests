@@ -10,6 +10,7 @@ pub data FakeTask {
   ticks: Int = 0,
   switches: Int = 0,
   thread_count: Int = 1,
+  state: Char = 'S',
   is_zombie: Bool = false,
   flags: Int = 0,
   stack_address: Int = 4096,
@@ -22,7 +23,7 @@ pub fn FakeTask.folder(self) -> Text {
 }
 
 pub fn FakeTask.stat(self) -> Text {
-  (state, flags) = if @is_zombie { ("Z", 4) } else { ("S", @flags) }
+  (state, flags) = if @is_zombie { ('Z', 4) } else { (@state, @flags) }
   "{@number} ({@name}) {state} 1 1 1 0 -1 {flags} 0 0 0 0 {@ticks} 0 0 0 20 0 {@thread_count} 0 "
     + "{@started} 0 0 0 0 0 {@stack_address} 0 0\n"
 }

@@ -66,13 +66,21 @@ fn read_process(number: Int, with_details: Bool) -> Process {
   after = read_stat(folder)
   if status.process_number != number or not is_same_program(before, after) { fail Inconsistent {} }
 
+  // If a thread took over from the main one after it was read, its switches are in `status` too.
+  // That ends all the other threads, so one that's still there rules it out, as a stamp does.
+  if load_stamp(after) is none
+      and not other_threads.is_empty()
+      and not other_threads.any(thread => is_still_there(folder, thread.id)) {
+    fail Inconsistent {}
+  }
+
   Process {
     id: TaskId { number, started: after.started },
     description: Description { name: after.name, user: status.user, details },
     reading: after.usage.plus(status.switches),
     other_threads,
     load_stamp: load_stamp(after),
-    has_exited: before.is_zombie and before.thread_count == 1,
+    has_exited: before.state is :zombie and before.thread_count == 1,
   }
 }
 
@@ -108,6 +116,12 @@ fn read_other_threads(process: Path, main_thread: Int) -> List<Thread> {
 fn read_thread(folder: Path, number: Int) -> Thread {
   id = TaskId { number, started: read_stat(folder).started }
   Thread { id, switches: read_status(folder).switches }
+}
+
+// For a moment after a takeover, the old main thread is dead and has the new one's old number.
+fn is_still_there(process: Path, thread: TaskId) -> Bool {
+  stat = read_stat("{process}/task/{thread.number}") catch _ { return false }
+  stat.started == thread.started and stat.state is not :dead
 }
 
 // Returns none if the command line isn't there, as when a program is being loaded. A kernel thread

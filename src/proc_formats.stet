@@ -9,12 +9,21 @@ pub data Stat {
   usage: Counts,
   // This is 0 in the moment when a process is reaped, and its counts then read as 0 too.
   thread_count: Int,
-  is_zombie: Bool,
+  state: State,
   is_exiting: Bool,
   is_kernel_thread: Bool,
   // It's 0 if this user may not see it, or the process is exiting.
   stack_address: u64,
   is_randomized: Bool,
+}
+
+pub type State = asleep | zombie | dead | other
+
+table state_of(letter: u8) -> State {
+  'S'  => :asleep
+  'Z'  => :zombie
+  'X'  => :dead
+  else => :other
 }
 
 // What's used of a `status` file. The switches are those of one thread, even for a process.
@@ -42,7 +51,7 @@ pub fn parse_stat(contents: [u8]) -> Stat? {
       system_ticks: try count(field(fields, 15)),
     },
     thread_count: try count(field(fields, 20)),
-    is_zombie: (try field(fields, 3)) == "Z".bytes,
+    state: state_of(try (try field(fields, 3)).first()),
     is_exiting: (flags & exiting_flag) != 0,
     is_kernel_thread: (flags & kernel_thread_flag) != 0,
     stack_address: try (try field(fields, 28)).to_u64(),

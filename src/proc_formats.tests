@@ -12,7 +12,7 @@ test "a stat file gives the process's own counts, and not its children's" {
     started: 5650,
     usage: Counts { minor_faults: 101, major_faults: 103, user_ticks: 105, system_ticks: 106 },
     thread_count: 3,
-    is_zombie: false,
+    state: :asleep,
     is_exiting: false,
     is_kernel_thread: false,
     stack_address: 140723840140272,
@@ -22,7 +22,7 @@ test "a stat file gives the process's own counts, and not its children's" {
 
 test "zombies and kernel threads are recognized" {
   zombie = fields.replace("S ", "Z ").replace("4194304", "4227084")
-  expect parse_stat("9 (a) {zombie}") is some(stat) and stat.is_zombie and stat.is_exiting
+  expect parse_stat("9 (a) {zombie}") is some(stat) and stat.state is :zombie and stat.is_exiting
   kernel = fields.replace("4194304", "2129984")
   expect parse_stat("2 (kthreadd) {kernel}") is some(other) and other.is_kernel_thread
 }

@@ -1,0 +1,101 @@
+// Has a thread load a program while its process is being read, at each point of the reading.
+import system { At, FakeDisk }
+import ./books { Books }
+import ./fake_proc { FakeTask, boot_file }
+import ./proc
+import ./rules { Rule }
+
+// What /proc shows once this many calls have been made to it.
+data Stage { from_call: Int, tasks: List<FakeTask> }
+
+type ChangingProc { stages: List<Stage> = [], calls_made: Int = 0 }
+
+fn ChangingProc.next_view(edit self) -> Map<Text, Text> {
+  stage = @stages.last_where(each => each.from_call <= @calls_made) else panic("one is from 0")
+  var view = Map.of_pairs(stage.tasks.flat_map(task => task.files()))
+  view[boot_file] = "first"
+  @calls_made += 1
+  view
+}
+
+fn path_of(at: At) -> Text {
+  :path(path) = at else panic("/proc is read by path")
+  path.display()
+}
+
+ChangingProc is Fs {
+  fn read(edit self, at: At, _max_bytes: Int) -> Fs.read {
+    view = @next_view()
+    :ok(copy (view.get(path_of(at)) else return :failed(:missing)).bytes)
+  }
+
+  fn list(edit self, at: At) -> Fs.list {
+    view = @next_view()
+    names = view.filter_map((path, _) => copy (try path.strip_prefix("{path_of(at)}/")).cut('/').0)
+    :ok(Set.of(names).keys().sorted())
+  }
+
+  fn stat_path(edit self, at: At) -> Fs.stat_path {
+    if @next_view().has("{path_of(at)}/stat") {
+      Fs.stat_path(:path("."))
+    } else {
+      :failed(:missing)
+    }
+  }
+
+  forward begin, write, list_with_stat, prefetch, mkdir, mkdir_above, rename, remove
+}
+
+with Fs, Disk, FileInfo, FileControl = FakeDisk.new()
+
+// Takes a sample, and returns the total of voluntary switches.
+fn see(edit kept: Books, stages: [Stage]) -> Int {
+  with Fs = ChangingProc { stages } {
+    kept.enter(proc.sample(Moment.epoch(), false), [Rule { service: "all" }])
+    expect stages.size > 1 or Fs.calls_made < calls_to_try
+  }
+
+  kept.ledger.total("all").voluntary_switches
+}
+
+const calls_to_try = 15
+
+test "a thread that takes over while its process is being read is counted once" {
+  main = FakeTask {
+    number: 7,
+    switches: each(10, 5000),
+    thread_count: 3,
+    flags: 0x40_0000,
+    stack_address: 0,
+  }
+
+  (loader_number, other_number) = each((8, 9), (9, 8))
+  loader = FakeTask { ..main, number: loader_number, thread_of: 7, switches: 1000 }
+  other = FakeTask { ..loader, number: other_number, switches: 20 }
+  running = Stage { from_call: 0, tasks: [main, loader, other] }
+
+  // Linux swaps the two threads' numbers, and then lets go of the old main thread.
+  loaded = FakeTask { ..main, switches: 1005, thread_count: 1 }
+  swapped: List<FakeTask> = [
+    FakeTask { ..loaded, thread_count: 2 },
+    FakeTask { ..loader, switches: main.switches, state: 'X' },
+  ]
+
+  was_seen = each(false, true)
+  swapped_at = each(0..calls_to_try)
+  for loaded_at in swapped_at..=calls_to_try {
+    var kept = Books.new()
+    if was_seen { _ = see(edit kept, [running]) }
+    _ = see(edit kept, [
+      running,
+      Stage { from_call: swapped_at, tasks: swapped },
+      Stage { from_call: loaded_at, tasks: [loaded] },
+    ])
+
+    total = see(edit kept, [Stage { from_call: 0, tasks: [FakeTask { ..loaded, switches: 1007 }] }])
+
+    // The other two are only left out if they ended before any sample had them.
+    ended = total - 1007
+    expect ended == main.switches + 20 or (not was_seen and ended == 0)
+  }
+}
