@@ -94,6 +94,8 @@ fn is_same_program(before: Stat, after: Stat) -> Bool {
 
 // Each program that's loaded gets its stack at a random address, unless that's turned off.
 fn load_stamp(stat: Stat) -> u64? {
+  // A thread takes over from the main one a moment before it gets its new stack.
+  if not stat.has_loaded and stat.state is not :asleep { return none }
   if stat.is_randomized and stat.stack_address != 0 { stat.stack_address } else { none }
 }
 

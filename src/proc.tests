@@ -50,6 +50,12 @@ test "the stack's address only stamps a load if it's random and can be seen" {
   expect only_process().load_stamp == expected
 }
 
+test "a task that hasn't loaded a program has no stamp while it could be doing so" {
+  state = each('S', 'R')
+  add(FakeTask { number: 7, flags: 0x40_0040, state })
+  expect (only_process().load_stamp is none) == (state == 'R')
+}
+
 test "a zombie has its last reading, and no details" {
   add(FakeTask { number: 7, ticks: 30, is_zombie: true })
   zombie = only_process()

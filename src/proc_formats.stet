@@ -15,6 +15,8 @@ pub data Stat {
   // It's 0 if this user may not see it, or the process is exiting.
   stack_address: u64,
   is_randomized: Bool,
+  // Whether this very task has loaded a program since it was made.
+  has_loaded: Bool,
 }
 
 pub type State = asleep | zombie | dead | other
@@ -29,8 +31,9 @@ table state_of(letter: u8) -> State {
 // What's used of a `status` file. The switches are those of one thread, even for a process.
 pub data Status { process_number: Int, user: Int, switches: Counts }
 
-// PF_EXITING, PF_KTHREAD and PF_RANDOMIZE, from the kernel's sched.h.
+// PF_EXITING, PF_FORKNOEXEC, PF_KTHREAD and PF_RANDOMIZE, from the kernel's sched.h.
 const exiting_flag: u64 = 0x4
+const not_loaded_flag: u64 = 0x40
 const kernel_thread_flag: u64 = 0x20_0000
 const randomized_flag: u64 = 0x40_0000
 
@@ -56,6 +59,7 @@ pub fn parse_stat(contents: [u8]) -> Stat? {
     is_kernel_thread: (flags & kernel_thread_flag) != 0,
     stack_address: try (try field(fields, 28)).to_u64(),
     is_randomized: (flags & randomized_flag) != 0,
+    has_loaded: (flags & not_loaded_flag) == 0,
   }
 }
 

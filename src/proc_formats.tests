@@ -17,6 +17,7 @@ test "a stat file gives the process's own counts, and not its children's" {
     is_kernel_thread: false,
     stack_address: 140723840140272,
     is_randomized: true,
+    has_loaded: true,
   }
 }
 

@@ -99,3 +99,17 @@ test "a thread that takes over while its process is being read is counted once" 
     expect ended == main.switches + 20 or (not was_seen and ended == 0)
   }
 }
+
+test "a thread that has taken over, and still has the old program's stack, is counted once" {
+  // Each new task has this flag until it has loaded a program, so a forked worker has it too.
+  not_loaded = 0x40_0040
+  main = FakeTask { number: 7, switches: 10, thread_count: 2, flags: each(0x40_0000, not_loaded) }
+  loader = FakeTask { ..main, number: 9, thread_of: 7, switches: 1000, flags: not_loaded }
+  loading = FakeTask { number: 7, switches: 1005, flags: not_loaded, state: each('R', 'D') }
+  loaded = FakeTask { number: 7, switches: 1007, flags: 0x40_0000, stack_address: 8192 }
+
+  var kept = Books.new()
+  expect see(edit kept, [Stage { from_call: 0, tasks: [main, loader] }]) == 1010
+  expect see(edit kept, [Stage { from_call: 0, tasks: [loading] }]) == 1015
+  expect see(edit kept, [Stage { from_call: 0, tasks: [loaded] }]) == 1017
+}
