@@ -82,10 +82,18 @@ test "a thread that loads a program, and so becomes the main one, is credited on
   expect books.switches() == before + 5
 }
 
-test "a main thread that's replaced by one that was never seen is counted from then on" {
+test "a main thread that's replaced by one that was never seen is counted from zero" {
   var books = Books.new()
   for switches in [5000, 7, 9] { books.see([threaded(u16(switches), [])]) }
-  expect books.switches() == 5002
+  expect books.switches() == 5009
+}
+
+test "a lost thread that was ahead in either kind of switch didn't become the main one" {
+  var books = Books.new(), first = threaded(10, [(9, 1000)])
+  first.other_threads[0].switches.involuntary_switches = 1
+  books.see([first])
+  books.see([threaded(1005, [])])
+  expect books.switches() == 1005 + 1000 and books.noted() == ["web thread_departed 1"]
 }
 
 test "the main thread loses nothing if another thread is left, or the lost ones were behind it" {

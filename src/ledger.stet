@@ -87,13 +87,22 @@ pub fn Ledger.allow_for_takeover(
 ) -> Bool {
   claim identical(@totals, old @totals)
 
+  claim @latest_closed == old @latest_closed and @marks.has(main) == (old @marks).has(main)
+  claim if (old @marks).has(main) {
+    every counter: Counter {
+      if counter.is_per_thread {
+        @marks[main].get(counter) == highest_continued(old @marks, main, suspects, reading, counter)
+      }
+    }
+  }
+
   // Whichever thread it was, what it has been credited for won't be credited again.
   claim if (old @marks).has(main) {
     every thread: TaskId, counter: Counter {
       if (thread == main or suspects.has(thread))
           and counter.is_per_thread
           and (old @marks).get(thread) is some(mark)
-          and mark.get(counter) <= reading.get(counter) {
+          and could_become(mark, reading) {
         mark.get(counter) <= @marks[main].get(counter) <= reading.get(counter)
       }
     }
@@ -110,10 +119,8 @@ pub fn Ledger.allow_for_takeover(
   }
 
   own = @marks.get(main) else return false
-  var candidates: List<Counts> = [own]
-  candidates.append(suspects.filter_map(thread => @marks.get(thread)))
   moved = Counts.by(counter => if counter.is_per_thread {
-    highest_up_to(reading.get(counter), candidates, counter)
+    @highest_possible(main, suspects, reading, counter)
   } else {
     own.get(counter)
   })
@@ -122,12 +129,71 @@ pub fn Ledger.allow_for_takeover(
   moved != own
 }
 
-// If every mark is above the reading, it's from a thread that was never seen, and counts from here.
-fn highest_up_to(reading: Count, marks: [Counts], counter: Counter) -> Count {
-  claim result <= reading
-  claim every mark in marks { mark.get(counter) > reading or mark.get(counter) <= result }
+// If no mark is possible, the reading is from a thread that was never seen, and all of it is new.
+fn Ledger.highest_possible(
+  self,
+  main: TaskId,
+  suspects: [TaskId],
+  reading: Counts,
+  counter: Counter,
+) -> Count {
+  claim result == highest_continued(@marks, main, suspects, reading, counter)
 
-  marks.map(mark => mark.get(counter)).filter(count => count <= reading).max() else reading
+  var highest = @mark_if_possible(main, reading).get(counter)
+  for at, thread in suspects {
+    invariant highest == highest_continued(@marks, main, suspects[..at], reading, counter)
+
+    highest = max(highest, @mark_if_possible(thread, reading).get(counter))
+  }
+
+  highest
+}
+
+fn Ledger.mark_if_possible(self, thread: TaskId, reading: Counts) -> Counts {
+  mark = @marks.get(thread) else Counts {}
+  excess = mark.above(reading)
+  if excess.voluntary_switches == 0 and excess.involuntary_switches == 0 { mark } else { Counts {} }
+}
+
+// A thread's switches of either kind never fall.
+pub spec fn could_become(mark: Counts, reading: Counts) -> Bool {
+  mark.voluntary_switches <= reading.voluntary_switches
+    and mark.involuntary_switches <= reading.involuntary_switches
+}
+
+// How much of `reading` has been credited already, if it's from `thread`.
+pub spec fn continued(
+  marks: Map<TaskId, Counts>,
+  thread: TaskId,
+  reading: Counts,
+  counter: Counter,
+) -> Int {
+  if marks.get(thread) is some(mark) and could_become(mark, reading) {
+    mark.get(counter)
+  } else {
+    0
+  }
+}
+
+pub spec fn highest_continued(
+  marks: Map<TaskId, Counts>,
+  main: TaskId,
+  suspects: [TaskId],
+  reading: Counts,
+  counter: Counter,
+) -> Int {
+  claim result >= continued(marks, main, reading, counter)
+  claim every thread in suspects { result >= continued(marks, thread, reading, counter) }
+
+  // No more is left out than one of the threads may really have been credited for.
+  claim result == continued(marks, main, reading, counter)
+    or any thread in suspects { result == continued(marks, thread, reading, counter) }
+
+  last = suspects.last() else return continued(marks, main, reading, counter)
+  max(
+    highest_continued(marks, main, suspects[..suspects.size - 1], reading, counter),
+    continued(marks, last, reading, counter),
+  )
 }
 
 pub fn Ledger.close(edit self, task: TaskId) {
