@@ -1,7 +1,7 @@
 // Follows the processes from one sample to the next, enters their readings in the ledger, and notes
 // what the samples may have missed.
 import bytes { Bytes }
-import ./counts { Counts }
+import ./counts { Count, Counts }
 import ./gaps { Gap, Gaps, Interval, Reason }
 import ./ledger { Ledger, TaskId, keeps_totals }
 import ./rules { Rule }
@@ -20,7 +20,13 @@ pub type Books {
 pub Books is Bytes { is_saved = true }
 
 // A process as it was at its last reading.
-data Worker { service: Text?, other_threads: List<TaskId>, load_stamp: u64?, has_exited: Bool }
+data Worker {
+  service: Text?,
+  other_threads: List<TaskId>,
+  load_stamp: u64?,
+  has_exited: Bool,
+  main_faults: Count? = none,
+}
 
 // What has turned up so far in one sample.
 data Findings { departed: List<TaskId> = [], gaps: List<Gap> = [] }
@@ -82,6 +88,7 @@ fn Books.enter_process(
     other_threads: process.other_threads.map(thread => thread.id),
     load_stamp: process.load_stamp,
     has_exited: process.has_exited,
+    main_faults: process.main_faults,
   }
 
   if earlier is some(worker) {
@@ -93,9 +100,16 @@ fn Books.enter_process(
     lost = worker.lost_threads(now)
     for _ in lost { findings.note(worker.service, :thread_departed) }
     findings.departed.extend(lost)
-    if worker.may_have_loaded(now, lost)
-        and @ledger.allow_for_takeover(process.id, process.reading, lost) {
-      findings.note(service, :main_thread_unsure)
+    if worker.may_have_loaded(now, lost) {
+      suspects: [TaskId] = if worker.has_same_main_thread(process) {
+        []
+      } else {
+        worker.other_threads
+      }
+
+      if @ledger.allow_for_takeover(process.id, process.reading, suspects) {
+        findings.note(service, :main_thread_unsure)
+      }
     }
   }
 
@@ -147,4 +161,12 @@ fn Worker.lost_threads(self, now: Worker) -> List<TaskId> {
 // threads.
 fn Worker.may_have_loaded(self, now: Worker, lost: [TaskId]) -> Bool {
   (now.load_stamp is none or now.load_stamp != @load_stamp) and lost.size == @other_threads.size
+}
+
+// The faults of a main thread that's replaced stay in its process's total. So it hasn't been, if
+// all the other threads that there have been had fewer than it did.
+fn Worker.has_same_main_thread(self, now: Process) -> Bool {
+  @main_faults is some(had)
+    and now.main_faults is some(own)
+    and now.reading.minor_faults - own < had
 }

@@ -9,6 +9,9 @@ pub data FakeTask {
   started: Int = 100,
   ticks: Int = 0,
   switches: Int = 0,
+  // The task's own minor faults, and those of all the other threads that its process has had.
+  faults: Int = 0,
+  others_faults: Int = 0,
   thread_count: Int = 1,
   state: Char = 'S',
   is_zombie: Bool = false,
@@ -24,8 +27,8 @@ pub fn FakeTask.folder(self) -> Text {
 
 pub fn FakeTask.stat(self) -> Text {
   (state, flags) = if @is_zombie { ('Z', 4) } else { (@state, @flags) }
-  "{@number} ({@name}) {state} 1 1 1 0 -1 {flags} 0 0 0 0 {@ticks} 0 0 0 20 0 {@thread_count} 0 "
-    + "{@started} 0 0 0 0 0 {@stack_address} 0 0\n"
+  "{@number} ({@name}) {state} 1 1 1 0 -1 {flags} {@faults + @others_faults} 0 0 0 {@ticks} "
+    + "0 0 0 20 0 {@thread_count} 0 {@started} 0 0 0 0 0 {@stack_address} 0 0\n"
 }
 
 pub fn FakeTask.status(self) -> Text {
@@ -35,10 +38,17 @@ pub fn FakeTask.status(self) -> Text {
 
 // Returns each file's path and contents.
 pub fn FakeTask.files(self) -> List<(Text, Text)> {
-  [
+  var files: List<(Text, Text)> = [
     ("{@folder()}/stat", @stat()),
     ("{@folder()}/status", @status()),
     ("{@folder()}/cmdline", if @is_zombie { "" } else { @command }),
     ("{@folder()}/cgroup", "0::/work\n"),
   ]
+
+  if @thread_of is none {
+    main_thread = FakeTask { ..self, thread_of: @number, others_faults: 0 }
+    files.push(("{main_thread.folder()}/stat", main_thread.stat()))
+  }
+
+  files
 }

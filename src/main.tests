@@ -80,6 +80,25 @@ test "a zombie's last reading goes to the service that it was in" with scenarios
   })
 }
 
+test "a helper thread that simply ends costs the main one nothing, even with no stamp"
+    with scenarios {
+  with_machine(() => {
+    worker = FakeTask { ..web(7, 0), faults: 1930, flags: 0x40_0000 }
+    show(FakeTask { ..worker, switches: 3, others_faults: 5, thread_count: 2 })
+    show(FakeTask { number: 9, thread_of: 7, switches: 502, faults: 5 })
+    sample_once()
+
+    // With 1930 faults in threads that have ended, the old main thread could be one of them.
+    (others_faults, expected, doubts) =
+      each((6, "1106", "none"), (1929, "1106", "none"), (1930, "607", "1"))
+    reap(9, thread_of: 7)
+    is_zombie = each(false, true)
+    show(FakeTask { ..worker, switches: 604, others_faults, stack_address: 0, is_zombie })
+    sample_once()
+    expect switches("web") == expected and (gap_count("main_thread_unsure") else "none") == doubts
+  })
+}
+
 test "books that are missing, older or damaged are refused, and nothing changes" with scenarios {
   with_machine(() => {
     show(web(7, 10))

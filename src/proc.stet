@@ -1,6 +1,7 @@
 // Takes a sample from /proc. A process is read from several files, and between any two of them it
 // may exit, load another program or give its number to another process.
 import io
+import ./counts { Count }
 import ./ledger { TaskId }
 import ./proc_formats { Stat }
 import ./rules { Description, Details }
@@ -51,6 +52,10 @@ fn read_process(number: Int, with_details: Bool) -> Process {
   other_threads = if before.thread_count > 1 { read_other_threads(folder, number) } else { [] }
   status = read_status(folder)
 
+  // This comes after the switches and before the process's faults, so that it can't vouch for a
+  // main thread that had been replaced by then.
+  main_faults = read_main_faults(folder, number, before)
+
   // A process can outlive its main thread, and then only the others have its details.
   details = if not with_details {
     none
@@ -80,6 +85,7 @@ fn read_process(number: Int, with_details: Bool) -> Process {
     reading: after.usage.plus(status.switches),
     other_threads,
     load_stamp: load_stamp(after),
+    main_faults,
     has_exited: before.state is :zombie and before.thread_count == 1,
   }
 }
@@ -97,6 +103,13 @@ fn load_stamp(stat: Stat) -> u64? {
   // A thread takes over from the main one a moment before it gets its new stack.
   if not stat.has_loaded and stat.state is not :asleep { return none }
   if stat.is_randomized and stat.stack_address != 0 { stat.stack_address } else { none }
+}
+
+// Saves a read where a process has one thread, and its stamp can say whether that was replaced.
+fn read_main_faults(process: Path, main_thread: Int, stat: Stat) -> Count? {
+  has_steady_stamp = stat.has_loaded and load_stamp(stat) is not none
+  if stat.is_kernel_thread or (stat.thread_count == 1 and has_steady_stamp) { return none }
+  read_stat("{process}/task/{main_thread}").usage.minor_faults
 }
 
 fn read_other_threads(process: Path, main_thread: Int) -> List<Thread> {

@@ -38,6 +38,7 @@ test "a process is read with its threads" {
     other_threads: [
       Thread { id: TaskId { number: 9, started: 120 }, switches: Counts { voluntary_switches: 5 } },
     ],
+    main_faults: 0,
   }
 
   expect only_process(with_details: false).description.details is none
@@ -88,7 +89,7 @@ test "a process that's replaced while it's being read is read again" {
     )
   )
   expect only_process().id.started == 100
-  expect Fs.read.calls.size == 1 + 2 * 5
+  expect Fs.read.calls.size == 1 + 2 * 6
 }
 
 test "a process that can't be read is listed, and doesn't stop the others" {

@@ -1,5 +1,5 @@
 // What one look at the machine's processes found.
-import ./counts { Counts }
+import ./counts { Count, Counts }
 import ./ledger { TaskId }
 import ./rules { Description }
 
@@ -21,6 +21,8 @@ pub data Process {
   other_threads: List<Thread> = [],
   // A number that changes whenever the process loads a program, or none if there's no telling.
   load_stamp: u64? = none,
+  // The main thread's own part of the minor faults in `reading`, or none if that wasn't read.
+  main_faults: Count? = none,
   // It has exited and is waiting for its parent, so this reading is its last.
   has_exited: Bool = false,
 }

@@ -58,24 +58,34 @@ fn see(edit kept: Books, stages: [Stage]) -> Int {
   kept.ledger.total("all").voluntary_switches
 }
 
-const calls_to_try = 15
+const calls_to_try = 16
 
 test "a thread that takes over while its process is being read is counted once" {
   main = FakeTask {
     number: 7,
     switches: each(10, 5000),
+    faults: 900,
+    others_faults: 10,
     thread_count: 3,
     flags: 0x40_0000,
     stack_address: 0,
   }
 
   (loader_number, other_number) = each((8, 9), (9, 8))
-  loader = FakeTask { ..main, number: loader_number, thread_of: 7, switches: 1000 }
+  loader = FakeTask {
+    ..main,
+    number: loader_number,
+    thread_of: 7,
+    switches: 1000,
+    faults: 5,
+    others_faults: 0,
+  }
+
   other = FakeTask { ..loader, number: other_number, switches: 20 }
   running = Stage { from_call: 0, tasks: [main, loader, other] }
 
   // Linux swaps the two threads' numbers, and then lets go of the old main thread.
-  loaded = FakeTask { ..main, switches: 1005, thread_count: 1 }
+  loaded = FakeTask { ..main, switches: 1005, faults: 2000, others_faults: 905, thread_count: 1 }
   swapped: List<FakeTask> = [
     FakeTask { ..loaded, thread_count: 2 },
     FakeTask { ..loader, switches: main.switches, state: 'X' },

@@ -94,6 +94,19 @@ def test_threads():
     assert not any("worker_departed" in series for series in totals), totals
 
 
+def test_a_helper_ends_with_its_worker():
+    """A zombie has no stack address to show that the helper didn't load a program."""
+    worker = start_worker()
+    tell(worker, "jobs = new_thread(); jobs.put(lambda: nap(500)); jobs.join()")
+    sample("helper")
+    tell(worker, "nap(600)")
+    totals, usage = finish(worker, "helper")
+    counted = totals['service_context_switches_total{service="web",kind="voluntary"}']
+    # Only the few switches that the helper makes as it ends can't be seen.
+    assert usage.ru_nvcsw - 20 <= counted <= usage.ru_nvcsw, (counted, usage)
+    assert not any("main_thread_unsure" in series for series in totals), totals
+
+
 def test_a_thread_loads_another_program():
     worker = start_worker()
     tell(worker, "burn(0.3); jobs = new_thread(); jobs.put(lambda: nap(2000)); jobs.join()")
@@ -148,6 +161,7 @@ with open("rules.json", "w") as rules:
     json.dump([{"service": name, "command": f"* {TAG}-{name}"} for name in ["web", "batch"]], rules)
 
 test_threads()
+test_a_helper_ends_with_its_worker()
 test_a_thread_loads_another_program()
 test_turnover_and_kills()
 test_many_threads()
