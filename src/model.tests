@@ -23,10 +23,13 @@ type Number = Int where 1 <= it <= 3
 type Step =
   | replace_process(Number, Program)
   | exit(Number)
+  | become_zombie(Number)
+  | hide_stack(Number, Bool)
+  | load_in_thread(Number)
   | load(Number, Program)
   | replace_thread(Number)
   | work(Number, Counter, u8)
-  | work_in_thread(Number, u8)
+  | work_in_thread(Number, Counter, u8)
   | reboot
   | sample
 
@@ -34,6 +37,7 @@ data Task {
   started: Int,
   used: List<Int> = List.filled(6, 0),
   unseen: List<Int> = List.filled(6, 0),
+  own_faults: Int = 0,
 }
 
 data Running {
@@ -41,9 +45,18 @@ data Running {
   main: Task,
   thread: Task? = none,
   loads: u64 = 0,
-  // The number of loads and the other thread, as of the last sample.
-  last_seen: (u64, Task?) = (0, none),
+  is_zombie: Bool = false,
+  hides_stack: Bool = false,
+  last_seen: Sighting? = none,
 }
+
+data Sighting { stamp: u64?, main: Task, thread: Task? }
+
+fn Running.stamp(self) -> u64? {
+  if @is_zombie or @hides_stack { none } else { @loads }
+}
+
+const switch_counters = [Int(Counter.voluntary_switches), Int(Counter.involuntary_switches)]
 
 fn Running.load(edit self, program: Program) {
   @program = program
@@ -51,15 +64,45 @@ fn Running.load(edit self, program: Program) {
   @loads += 1
 }
 
-// After a load, only what's above the lost thread's switches is surely new (NOTES.md). Returns how
-// many that leaves out.
-fn Running.drop_doubtful_switches(edit self) -> Int {
-  (loads, some(lost)) = @last_seen else return 0
-  at = Int(Counter.voluntary_switches)
-  if loads == @loads or lost.used[at] > @main.used[at] { return 0 }
-  doubtful = max(@main.unseen[at] - (@main.used[at] - lost.used[at]), 0)
-  @main.unseen[at] -= doubtful
-  doubtful
+fn Running.take_over(edit self) {
+  thread = @thread.take() else return
+  @load(@program)
+  @main.own_faults = thread.own_faults
+  for at in switch_counters {
+    (@main.used[at], @main.unseen[at]) = (thread.used[at], thread.unseen[at])
+  }
+}
+
+// A thread's time and faults are its process's too.
+fn Running.work_in_thread(edit self, counter: Counter, amount: u8) {
+  if edit @thread is some(thread) {
+    if counter.is_per_thread { thread.work(counter, amount) } else { @main.work(counter, amount) }
+    if counter is :minor_faults { thread.own_faults += amount }
+  }
+}
+
+// The threads of the last sample that could be the main one now, for all that a sample shows.
+fn Running.possible_pasts(self) -> List<Task> {
+  seen = @last_seen else return []
+  var pasts: List<Task> = [seen.main]
+  if seen.thread is some(thread)
+      and @thread?.started != thread.started
+      and (@stamp() is none or @stamp() != seen.stamp)
+      and @main.own_faults + seen.main.own_faults <= @main.used[Int(Counter.minor_faults)] {
+    pasts.push(thread)
+  }
+
+  pasts.filter(past => switch_counters.all(at => past.used[at] <= @main.used[at]))
+}
+
+// Only what's new in every possible past is known to be new. Returns how much that leaves out.
+fn Running.drop_doubtful_switches(edit self, at: Int) -> Int {
+  really_new = @main.unseen[at]
+  for past in @possible_pasts() {
+    @main.unseen[at] = min(@main.unseen[at], @main.used[at] - past.used[at])
+  }
+
+  really_new - @main.unseen[at]
 }
 
 type Machine {
@@ -77,6 +120,10 @@ fn Task.work(edit self, counter: Counter, amount: u8) {
 
 fn Task.counts(self) -> Counts { Counts.by(counter => @used[Int(counter)]) }
 
+fn Machine.if_alive(edit self, number: Number, change: fn(edit Running)) {
+  if edit @running.get(number) is some(p) and not p.is_zombie { change(edit p) }
+}
+
 fn Machine.take_step(edit self, step: Step) {
   @now += 1
   match step {
@@ -85,21 +132,30 @@ fn Machine.take_step(edit self, step: Step) {
       main: Task { started: @now },
     }
     :exit(number) => _ = @running.swap_remove(number)
-    :load(number, program) => if edit @running.get(number) is some(p) { p.load(program) }
-    :replace_thread(number) => if edit @running.get(number) is some(p) {
-      p.thread = Task { started: @now }
+    :become_zombie(number) => @if_alive(number, (edit p) => {
+      p.is_zombie = true
+      p.thread = none
+    })
+    :hide_stack(number, hides) => @if_alive(number, (edit p) => p.hides_stack = hides)
+    :load(number, program) => @if_alive(number, (edit p) => p.load(program))
+    :load_in_thread(number) => @if_alive(number, (edit p) => p.take_over())
+    :replace_thread(number) => {
+      thread = Task { started: @now }
+      @if_alive(number, (edit p) => p.thread = thread)
     }
-    :work(number, counter, amount) => if edit @running.get(number) is some(p) {
+    :work(number, counter, amount) => @if_alive(number, (edit p) => {
       p.main.work(counter, amount)
-    }
-    :work_in_thread(number, amount) => if edit @running.get(number) is some(p)
-        and edit p.thread is some(thread) {
-      thread.work(:voluntary_switches, amount)
-    }
+      if counter is :minor_faults { p.main.own_faults += amount }
+    })
+    :work_in_thread(number, counter, amount) =>
+      @if_alive(number, (edit p) => p.work_in_thread(counter, amount))
     :reboot => self = Machine { boots: @boots + 1, seen: @seen }
     :sample => for _, edit p in @running {
-      @seen.get_or_insert(("none", :voluntary_switches), 0) += p.drop_doubtful_switches()
-      p.last_seen = (p.loads, p.thread)
+      for at in switch_counters {
+        @seen.get_or_insert(("none", Counter.all[at]), 0) += p.drop_doubtful_switches(at)
+      }
+
+      p.last_seen = Sighting { stamp: p.stamp(), main: p.main, thread: p.thread }
       see(edit @seen, p.program, edit p.main)
       if edit p.thread is some(thread) { see(edit @seen, p.program, edit thread) }
     }
@@ -125,7 +181,9 @@ fn Machine.sample(self) -> Sample {
       description: Description { name: p.program.name.bytes, user: 0, details: none },
       reading: p.main.counts(),
       other_threads,
-      load_stamp: p.loads,
+      load_stamp: p.stamp(),
+      main_faults: p.main.own_faults,
+      has_exited: p.is_zombie,
     }
   })
 
@@ -147,9 +205,9 @@ fn busy_machine() -> Machine {
   machine
 }
 
-test "each total is exactly what the samples have seen of its service" (rounds: List<List<Step>>) {
+fn check_exact_totals(steps: [Step]) {
   var machine = busy_machine(), kept = Books.new()
-  for step in rounds.flat_map(steps => steps + [:sample]) {
+  for step in steps {
     machine.take_step(step)
     if step is not :sample { continue }
     kept.enter(machine.sample(), two_services)
@@ -161,17 +219,26 @@ test "each total is exactly what the samples have seen of its service" (rounds: 
   }
 }
 
+test "each total is exactly what the samples have seen of its service" (rounds: List<List<Step>>) {
+  check_exact_totals(rounds.flat_map(steps => steps + [:sample]))
+}
+
+// Generated steps seldom line up like this, so it tries a helper that's behind the main thread,
+// level with it and ahead of it in each count.
+test "the totals are exact however a helper thread ends" {
+  ending = each(Step.become_zombie(1), :load(1, :web), :load_in_thread(1), :replace_thread(1))
+  var first: List<Step> = [:hide_stack(1, each(false, true))], second = List<Step>()
+  for counter in [Counter.minor_faults, :voluntary_switches, :involuntary_switches] {
+    first.extend([:work(1, counter, 2), :work_in_thread(1, counter, each(1, 2, 4, 5))])
+    second.push(:work(1, counter, 2))
+  }
+
+  check_exact_totals(first + [:sample] + second + [ending, :sample])
+}
+
 // A process may be missing from a sample and still be running, a crash takes the books back to the
 // last save, and a thread that loads a program takes the place of the main one.
 type Mishap = hidden(Number) | unreadable(Number) | unsaved | takeover(Number)
-
-fn Running.take_over(edit self) {
-  thread = @thread.take() else return
-  @load(@program)
-  for counter in [Counter.voluntary_switches, Counter.involuntary_switches] {
-    @main.used[Int(counter)] = thread.used[Int(counter)]
-  }
-}
 
 test "whatever is missed, nothing is counted twice" (rounds: List<(List<Step>, Mishap?)>) {
   var machine = busy_machine(), saved = Books.new()
