@@ -1,6 +1,10 @@
 # Notes
 
 ## Open questions
+- **Does rule 1 have to hold through a power cut, at the price of a file that's sometimes missing?**
+  Today there's one case in which it doesn't (README.md, "After a power cut"). Readers see a rename
+  before it's on the disk, so the cure is to remove `totals.prom` durably before each new one, and
+  then a reader would find no file for a moment at every save. The atomic replacement is kept.
 - **Which are the "given processes"?** Taken to be every process in /proc, or, with `--pids`, those
   that a file lists.
 - **Who gets the use between the two samples on either side of a change of service?** The kernel
@@ -35,5 +39,3 @@
 - A service whose rules are removed stays in the published file, with its last totals.
 - A sample is noted as late if it begins more than two intervals after the last one.
 - A kill loses what departed workers used since the last save. None of that had been published.
-- A power cut in the middle of publishing can leave the previous `totals.prom` on the disk. The
-  books already have the newer totals, and the collector publishes them as soon as it starts.

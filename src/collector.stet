@@ -41,6 +41,7 @@ pub fn run(folder: Path, plan: Plan, signals: sockets.SignalQueue) {
     saved_at: start,
   }
 
+  collector.store.catch_up(collector.books)
   collector.books.note_pause(:collector_stopped, Clock.now())
   collector.sample()
   collector.save()

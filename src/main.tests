@@ -145,6 +145,22 @@ test "whatever fails, no total goes down and nothing is counted twice" with scen
   })
 }
 
+test "totals that a power cut took back are restored, even if no sample can be taken"
+    with scenarios {
+  with_machine(() => {
+    show(web(7, 100))
+    sample_once()
+    older = published()
+    show(web(7, 110))
+    sample_once()
+    newer = published()
+
+    write_file("data/totals.prom", older)
+    expect run_command("{once} --pids not_there_yet").exit_code == 1
+    expect published() == newer
+  })
+}
+
 test "rules that are missing or wrong are refused" with scenarios {
   with_machine(() => {
     expect run_command("none.json data")

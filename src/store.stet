@@ -35,6 +35,13 @@ pub fn Store.load(self) -> Books {
   kept
 }
 
+// Publishes books that a crash left ahead of totals.prom, without waiting for a sample, which may
+// fail or hang. They're saved again first, since a killed run may not have synced them.
+pub fn Store.catch_up(self, kept: Books) {
+  published = read_if_there("{@folder}/totals.prom") else return
+  if published != report.render(kept).bytes { @save_and_publish(kept) }
+}
+
 // The books reach the disk first, so whatever a reader has seen is still in them after a crash.
 pub fn Store.save_and_publish(self, kept: Books) {
   @save(kept)

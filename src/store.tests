@@ -1,3 +1,9 @@
+import system { FakeDisk }
+import ./counts { Counts }
+import ./ledger { TaskId }
+import ./rules { Description, Rule }
+import ./samples { Process, Sample }
+
 test "the books read back as they were saved" (kept: Books) { expect decode(encode(kept)) == kept }
 
 test "books that are damaged or cut short aren't read" (kept: Books, position: u16, flip: u8) {
@@ -5,4 +11,51 @@ test "books that are damaged or cut short aren't read" (kept: Books, position: u
   at = Int(position) % contents.size
   if flip == 0 { contents.truncate(at) } else { contents[at] = contents[at] ^ flip }
   expect decode(contents) is none
+}
+
+fn books_with(ticks: u8) -> Books {
+  process = Process {
+    id: TaskId { number: 7, started: 100 },
+    description: Description { name: [], user: 0, details: none },
+    reading: Counts { user_ticks: ticks },
+  }
+
+  var kept = Books.new()
+  kept.enter(Sample { boot: "first", time: Moment.epoch(), processes: [process] }, [
+    Rule { service: "web" },
+  ])
+  kept
+}
+
+// A rename is seen before it's durable, so this holds README.md to what it says about a power cut.
+test "a power cut takes back only a publication that hadn't finished, and never its books"
+    with Fs, Disk, FileInfo, FileControl = FakeDisk.new() {
+  opened = open("data")
+  (older, newer) = (books_with(1), books_with(2))
+  (older_text, newer_text) = (report.render(older), report.render(newer))
+  var cuts_that_drop = Set<Int>()
+  for changes in 0..30 {
+    opened.save_and_publish(older)
+    Disk.snapshot_at = changes
+    before = Disk.changes_tried
+    opened.save_and_publish(newer)
+    changes_left = Disk.changes_tried - before - changes
+    if changes_left <= 0 { break }
+
+    for seed in 0..10 {
+      var disk = Disk.at_snapshot()
+      was_seen = disk.files["data/totals.prom"] == newer_text.bytes
+      disk.restart(seed)
+      is_kept = disk.files["data/totals.prom"] == newer_text.bytes
+      expect is_kept or disk.files["data/totals.prom"] == older_text.bytes
+
+      kept = decode(disk.files["data/books"])
+      expect kept == newer or (kept == older and not was_seen and not is_kept)
+      if was_seen and not is_kept { cuts_that_drop.add(changes_left) }
+    }
+  }
+
+  expect cuts_that_drop.keys() == [1]  // Only the folder's sync was left.
+  Disk.restart(0)
+  expect Fs.files["data/totals.prom"] == newer_text.bytes
 }
