@@ -2,7 +2,7 @@
 // what the samples may have missed.
 import bytes { Bytes }
 import ./counts { Count, Counts }
-import ./gaps { Gap, Gaps, Interval, Reason }
+import ./gaps { Gap, Gaps, Interval, Reason, keeps_counts }
 import ./ledger { Ledger, TaskId, keeps_totals }
 import ./rules { Rule }
 import ./samples { Process, Sample }
@@ -15,9 +15,24 @@ pub type Books {
   // Processes that are in no service are followed too, since they may join one.
   workers: Map<TaskId, Worker> = Map(),
 }
-  claim every method { keeps_totals(old @ledger, @ledger) }
+  claim every method { follows(self, old self) }
 
 pub Books is Bytes { is_saved = true }
+
+pub spec fn follows(later: Books, earlier: Books) -> Bool {
+  opaque
+  keeps_totals(earlier.ledger, later.ledger) and keeps_counts(earlier.gaps, later.gaps)
+}
+
+proof fn follows_itself(kept: Books) {
+  about follows(kept, kept)
+  claim follows(kept, kept)
+}
+
+proof fn follows_in_turn(last: Books, middle: Books, first: Books) {
+  about follows(last, middle), follows(middle, first)
+  claim if follows(last, middle) and follows(middle, first) { follows(last, first) }
+}
 
 // A process as it was at its last reading.
 data Worker {

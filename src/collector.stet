@@ -28,6 +28,13 @@ type Collector {
   saved_at: MonotonicTime,
   is_failing: Bool = false,
 }
+  claim every method { books.follows(@books, old @books) }
+
+pub spec fn follows_all_so_far(kept: Books) -> Bool {
+  Store.load returned _
+    and (every Store.load(_) returned loaded { books.follows(kept, loaded) })
+    and every Store.save(_, saved) returned _ { books.follows(kept, saved) }
+}
 
 // Runs until a signal comes. A failure in the first round, or in the last save, ends the run.
 pub fn run(folder: Path, plan: Plan, signals: sockets.SignalQueue) {
@@ -49,6 +56,8 @@ pub fn run(folder: Path, plan: Plan, signals: sockets.SignalQueue) {
 
   // The whole interval is a rest, so slow samples can't take over a processor.
   while signals.next(wait: plan.interval) is none {
+    invariant follows_all_so_far(collector.books)
+
     collector.sample_or_note()
     if Clock.monotonic() - collector.saved_at >= plan.save_every {
       collector.save() catch e {

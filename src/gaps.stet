@@ -25,8 +25,14 @@ pub data Interval { from: Moment, to: Moment }
 pub data Note { count: Int, latest: Interval }
 
 pub type Gaps { pub readonly notes: Map<Gap, Note> = Map() }
+  claim every method { keeps_counts(old self, self) }
 
 pub Gaps is Bytes
+
+// The counts are published as totals too, so none is dropped or goes down.
+pub spec fn keeps_counts(before: Gaps, after: Gaps) -> Bool {
+  every gap, was in before.notes { after.notes.get(gap) is some(now) and now.count >= was.count }
+}
 
 pub fn Gaps.new() -> Gaps { Gaps {} }
 

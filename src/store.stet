@@ -51,11 +51,17 @@ pub fn Store.save_and_publish(self, kept: Books) {
 // The books are private, since they have the addresses of other users' stacks.
 fn Store.save(self, kept: Books) {
   claim if succeeds { io.save_private returned _ }
+  claim before io.save_private(_, contents) { decode(contents) == kept }
 
   io.save_private("{@folder}/books", encode(kept))
 }
 
-fn Store.publish(self, kept: Books) { io.save("{@folder}/totals.prom", report.render(kept)) }
+fn Store.publish(self, kept: Books) {
+  claim if succeeds { io.save returned _ }
+  claim before io.save(_, text, durable) { durable and text == report.render(kept).bytes }
+
+  io.save("{@folder}/totals.prom", report.render(kept))
+}
 
 fn read_if_there(path: Path) -> List<u8>? {
   io.read(path) catch io.Error { reason: :missing, .. } { return none }
@@ -63,6 +69,8 @@ fn read_if_there(path: Path) -> List<u8>? {
 
 // A checksum comes first, since a damaged mark would have some use credited again.
 fn encode(kept: Books) -> List<u8> {
+  claim decode(result) == kept
+
   body = bytes.encode(kept)
   concat([crc.crc32(0, body).be_bytes(), body])
 }
