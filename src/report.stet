@@ -1,7 +1,9 @@
 // The published file, in Prometheus's text format.
 import ./books { Books }
-import ./counts { Count, Counter }
+import ./counts { Count, Counter, Counts }
 import ./gaps { Gap }
+
+part report_spec
 
 table Metric | title: Str                       | help: Str {
   cpu        | "service_cpu_seconds_total"      | "Processor time used by the service's processes."
@@ -22,19 +24,48 @@ const gaps_title = "service_coverage_gaps_total"
 const time_title = "service_last_sample_timestamp_seconds"
 
 pub fn render(kept: Books) -> Text {
+  // It begins with exactly one line for each total of each service in the books.
+  claim (section(kept, :cpu) + section(kept, :faults) + section(kept, :switches)).is_prefix_of(
+    result.bytes
+  )
+
+  metric_text(kept, :cpu)
+    + metric_text(kept, :faults)
+    + metric_text(kept, :switches)
+    + notes_text(kept)
+}
+
+fn metric_text(kept: Books, metric: Metric) -> Text {
+  claim result.bytes == section(kept, metric)
+
+  var text = heading(metric.title, "counter", metric.help)
+  for service, totals in kept.ledger.totals { text.add(service_text(service, totals, metric)) }
+  text
+}
+
+fn service_text(service: Str, totals: Counts, metric: Metric) -> Text {
+  claim result.bytes == service_lines(service, totals, metric)
+
   var text = ""
-  for metric in Metric.all {
-    text.add(heading(metric.title, "counter", metric.help))
-    for service, totals in kept.ledger.totals {
-      for counter in Counter.all {
-        (owner, label) = series_of(counter)
-        if owner != metric { continue }
-        amount = if metric is :cpu { seconds(totals.get(counter)) } else { "{totals.get(counter)}" }
-        text.add("{metric.title}\{{service_label(service)},{label}} {amount}\n")
-      }
+  for counter in Counter.all {
+    if series_of(counter).0 == metric {
+      text.add(total_line(service, counter, totals.get(counter)))
     }
   }
 
+  text
+}
+
+fn total_line(service: Str, counter: Counter, total: Count) -> Text {
+  claim result.bytes == spelled(service, counter, total)
+
+  (metric, label) = series_of(counter)
+  amount = if metric is :cpu { seconds(total) } else { "{total}" }
+  "{metric.title}\{{service_label(service)},{label}} {amount}\n"
+}
+
+fn notes_text(kept: Books) -> Text {
+  var text = ""
   text.add(heading(gaps_title, "counter", "Times that the totals may have missed something."))
   for gap, note in kept.gaps.notes {
     text.add("# Last between {note.latest.from} and {note.latest.to}: {gap.reason.explanation}.\n")
