@@ -1,11 +1,13 @@
 // Follows the processes from one sample to the next, enters their readings in the ledger, and notes
 // what the samples may have missed.
 import bytes { Bytes }
-import ./counts { Count, Counts }
+import ./counts { Count, Counter, Counts }
 import ./gaps { Gap, Gaps, Interval, Reason, keeps_counts }
-import ./ledger { Ledger, TaskId, keeps_totals }
+import ./ledger { Ledger, TaskId, gain, has_reached, increase, keeps_totals, remembers }
 import ./rules { Rule }
-import ./samples { Process, Sample }
+import ./samples { Process, Sample, Thread }
+
+part books_spec
 
 pub type Books {
   pub readonly ledger: Ledger = Ledger.new(),
@@ -60,27 +62,155 @@ pub fn Books.note_pause(edit self, reason: Reason, until: Moment) {
 }
 
 pub fn Books.enter(edit self, sample: Sample, rule_list: [Rule]) {
-  for rule in rule_list { @ledger.add_service(rule.service) }
-  if @boot != sample.boot {
-    @note_pause(:machine_rebooted, sample.time)
-    @boot = sample.boot
-    @workers.clear()
-    @ledger.forget_tasks()
+  // Each service gains exactly the new use of the processes that match it first.
+  claim if old @boot == sample.boot and are_apart(old @workers, sample.processes) {
+    every name: Text, counter: Counter {
+      gain(old @ledger, @ledger, name, counter)
+        == owed(old @ledger, old @workers, sample.processes, rule_list, name, counter)
+    }
   }
 
-  var unseen = replace(edit @workers, Map()), findings = Findings {}
-  for process in sample.processes {
-    @enter_process(process, unseen.swap_remove(process.id), rule_list, edit findings)
+  // In the first sample of a boot, all of their use is new.
+  claim if old @boot != sample.boot and are_apart(old @workers, sample.processes) {
+    every name: Text, counter: Counter {
+      gain(old @ledger, @ledger, name, counter)
+        == all_use(sample.processes, rule_list, name, counter)
+    }
   }
 
+  @add_services(rule_list)
+  if @boot != sample.boot { @begin_boot(sample) }
+
+  prove if old @boot == sample.boot {
+    every name: Text, counter: Counter {
+      owed(@ledger, @workers, sample.processes, rule_list, name, counter)
+        == owed(old @ledger, old @workers, sample.processes, rule_list, name, counter)
+    }
+  } by {
+    totals_are_ignored(@ledger, old @ledger, @workers, sample.processes, rule_list)
+  }
+
+  prove if old @boot != sample.boot {
+    every name: Text, counter: Counter {
+      owed(@ledger, @workers, sample.processes, rule_list, name, counter)
+        == all_use(sample.processes, rule_list, name, counter)
+    }
+  } by {
+    all_is_owed_at_first(@ledger, @workers, sample.processes, rule_list)
+  }
+
+  prove if are_apart(old @workers, sample.processes) { are_apart(@workers, sample.processes) }
+
+  var findings = Findings {}
+  unseen = @enter_processes(sample.processes, rule_list, edit findings)
   @enter_absences(unseen, sample.unreadable, edit findings)
 
   // This comes last, because a new task that's older than a closed one isn't credited from zero.
-  for task in findings.departed { @ledger.close(task) }
+  @close_accounts(findings.departed)
+  @note_gaps(findings.gaps, sample.time)
+}
 
-  interval = Interval { from: @sampled_at else sample.time, to: sample.time }
-  for gap in findings.gaps { @gaps.add(gap, interval) }
-  @sampled_at = sample.time
+fn Books.add_services(edit self, rule_list: [Rule]) {
+  claim identical(@ledger.marks, (old @ledger).marks)
+    and @ledger.latest_closed == (old @ledger).latest_closed
+  claim every name: Text, counter: Counter { gain(old @ledger, @ledger, name, counter) == 0 }
+
+  for rule in rule_list { @ledger.add_service(rule.service) }
+}
+
+fn Books.begin_boot(edit self, first: Sample) {
+  claim identical(@ledger.totals, (old @ledger).totals)
+  claim every task: TaskId { not remembers(@ledger, task) and not @workers.has(task) }
+
+  @note_pause(:machine_rebooted, first.time)
+  @boot = first.boot
+  @workers.clear()
+  @ledger.forget_tasks()
+}
+
+fn Books.close_accounts(edit self, departed: [TaskId]) {
+  claim identical(@ledger.totals, (old @ledger).totals)
+
+  for task in departed { @ledger.close(task) }
+}
+
+fn Books.note_gaps(edit self, found: [Gap], time: Moment) {
+  interval = Interval { from: @sampled_at else time, to: time }
+  for gap in found { @gaps.add(gap, interval) }
+  @sampled_at = time
+}
+
+// Returns the workers that aren't among the processes.
+fn Books.enter_processes(
+  edit self,
+  processes: [Process],
+  rule_list: [Rule],
+  edit findings: Findings,
+) -> Map<TaskId, Worker> {
+  claim if are_apart(old @workers, processes) {
+    every name: Text, counter: Counter {
+      gain(old @ledger, @ledger, name, counter)
+        == owed(old @ledger, old @workers, processes, rule_list, name, counter)
+    }
+  }
+
+  var unseen = replace(edit @workers, Map())
+  for at, process in processes {
+    invariant @ledger.latest_closed == (old @ledger).latest_closed
+    invariant every id: TaskId {
+      unseen.get(id)
+        == if any done in 0..at { processes[done].id == id } {
+          none
+        } else {
+          (old @workers).get(id)
+        }
+    }
+
+    invariant every task: TaskId {
+      @ledger.marks.get(task) == (old @ledger).marks.get(task)
+        or any done in 0..at { has_task(processes[done], task) }
+    }
+
+    invariant if are_apart(old @workers, processes) {
+      every name: Text, counter: Counter {
+        gain(old @ledger, @ledger, name, counter)
+          == owed(old @ledger, old @workers, processes[..at], rule_list, name, counter)
+      }
+    }
+
+    earlier = unseen.swap_remove(process.id)
+    prove every done in 0..=at { has_task(processes[done], processes[done].id) }
+    prove if are_apart(old @workers, processes) {
+      earlier == (old @workers).get(process.id) and has_distinct_tasks(process)
+    }
+
+    prove if are_apart(old @workers, processes) {
+      every counter: Counter {
+        new_use(@ledger, earlier, process, counter)
+          == new_use(old @ledger, earlier, process, counter)
+      }
+    } by {
+      other_accounts_are_ignored(@ledger, old @ledger, earlier, process)
+    }
+
+    prove every name: Text, counter: Counter {
+      owed(old @ledger, old @workers, processes[..at + 1], rule_list, name, counter)
+        == owed(old @ledger, old @workers, processes[..at], rule_list, name, counter)
+          + if rules.service_for(
+            rule_list,
+            process.description,
+            (old @workers).get(process.id)?.service,
+          ) == name {
+            new_use(old @ledger, (old @workers).get(process.id), process, counter)
+          } else {
+            0
+          }
+    }
+
+    @enter_process(process, earlier, rule_list, edit findings)
+  }
+
+  unseen
 }
 
 fn Books.enter_process(
@@ -90,11 +220,26 @@ fn Books.enter_process(
   rule_list: [Rule],
   edit findings: Findings,
 ) {
-  // Only the service of the first matching rule gains anything.
-  claim every name: Text {
+  // The service of the first matching rule gains all that's new, and no other gains anything.
+  claim every name: Text, counter: Counter {
     if rules.service_for(rule_list, process.description, earlier?.service) != name {
-      @ledger.total(name) == (old @ledger).total(name)
+      gain(old @ledger, @ledger, name, counter) == 0
+    } else if has_distinct_tasks(process) {
+      gain(old @ledger, @ledger, name, counter) == new_use(old @ledger, earlier, process, counter)
+    } else {
+      true
     }
+  }
+
+  claim is_entered(@ledger, process)
+  claim @ledger.latest_closed == (old @ledger).latest_closed
+  claim every task: TaskId {
+    has_task(process, task) or @ledger.marks.get(task) == (old @ledger).marks.get(task)
+  }
+
+  claim every task in findings.departed {
+    (old findings.departed).has(task)
+      or (had_thread(earlier, task) and every thread in process.other_threads { thread.id != task })
   }
 
   service = rules.service_for(rule_list, process.description, earlier?.service)
@@ -106,6 +251,7 @@ fn Books.enter_process(
     main_faults: process.main_faults,
   }
 
+  var may_have_loaded = false
   if earlier is some(worker) {
     if worker.service != service {
       findings.note(worker.service, :changed_service)
@@ -115,25 +261,83 @@ fn Books.enter_process(
     lost = worker.lost_threads(now)
     for _ in lost { findings.note(worker.service, :thread_departed) }
     findings.departed.extend(lost)
-    if worker.may_have_loaded(now, lost) {
-      suspects: [TaskId] = if worker.has_same_main_thread(process) {
-        []
-      } else {
-        worker.other_threads
-      }
+    may_have_loaded = worker.may_have_loaded(now, lost)
+    prove every at, thread in process.other_threads { now.other_threads[at] == thread.id }
+    prove may_have_loaded == could_have_loaded(worker, process)
+  }
 
-      if @ledger.allow_for_takeover(process.id, process.reading, suspects) {
-        findings.note(service, :main_thread_unsure)
-      }
+  spec before = @ledger
+  if may_have_loaded and earlier is some(worker) {
+    suspects: [TaskId] = if worker.has_same_main_thread(process) {
+      []
+    } else {
+      worker.other_threads
+    }
+
+    prove suspects == suspects_of(worker, process)
+    if @ledger.allow_for_takeover(process.id, process.reading, suspects) {
+      findings.note(service, :main_thread_unsure)
     }
   }
 
-  @record(process.id, process.reading, service, edit findings)
-  for thread in process.other_threads {
-    @record(thread.id, thread.switches, service, edit findings)
+  prove every counter: Counter {
+    increase(@ledger, process.id, process.reading, counter)
+      == main_increase(before, earlier, process, counter)
   }
 
+  @record(process.id, process.reading, service, edit findings)
+  prove every name: Text, counter: Counter {
+    gain(before, @ledger, name, counter)
+      == if service == name { main_increase(before, earlier, process, counter) } else { 0 }
+  }
+
+  prove if has_distinct_tasks(process) {
+    every counter: Counter {
+      threads_increase(@ledger, process.other_threads, counter)
+        == threads_increase(before, process.other_threads, counter)
+    }
+  }
+
+  @record_threads(process.other_threads, service, edit findings)
   @workers[process.id] = now
+}
+
+fn Books.record_threads(edit self, threads: [Thread], service: Text?, edit findings: Findings) {
+  claim if are_distinct(threads) {
+    every name: Text, counter: Counter {
+      gain(old @ledger, @ledger, name, counter)
+        == if service == name { threads_increase(old @ledger, threads, counter) } else { 0 }
+    }
+  }
+
+  claim every name: Text, counter: Counter {
+    service == name or gain(old @ledger, @ledger, name, counter) == 0
+  }
+
+  claim every thread in threads { has_reached(@ledger, thread.id, thread.switches) }
+  claim only_raises(old @ledger, @ledger, threads) and findings.departed == old findings.departed
+
+  for at, thread in threads {
+    invariant only_raises(old @ledger, @ledger, threads[..at])
+      and findings.departed == old findings.departed
+    invariant every done in threads[..at] { has_reached(@ledger, done.id, done.switches) }
+    invariant every name: Text, counter: Counter {
+      service == name or gain(old @ledger, @ledger, name, counter) == 0
+    }
+
+    invariant if are_distinct(threads) {
+      every name: Text, counter: Counter {
+        gain(old @ledger, @ledger, name, counter)
+          == if service == name { threads_increase(old @ledger, threads[..at], counter) } else { 0 }
+      }
+    }
+
+    prove if are_distinct(threads) {
+      @ledger.marks.get(thread.id) == (old @ledger).marks.get(thread.id)
+    }
+
+    @record(thread.id, thread.switches, service, edit findings)
+  }
 }
 
 fn Books.record(edit self, task: TaskId, reading: Counts, service: Text?, edit findings: Findings) {
@@ -168,6 +372,13 @@ fn Books.enter_absences(
 }
 
 fn Worker.lost_threads(self, now: Worker) -> List<TaskId> {
+  claim every thread in result {
+    @other_threads.has(thread) and not now.other_threads.has(thread)
+  }
+
+  claim (result.size == @other_threads.size)
+    == every thread in @other_threads { not now.other_threads.has(thread) }
+
   present = Set.of(now.other_threads)
   @other_threads.filter(thread => not present.has(thread))
 }

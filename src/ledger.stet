@@ -32,6 +32,7 @@ pub fn Ledger.new() -> Ledger { Ledger {} }
 // Starts a service at zero, if it's new, so that it's published before it has any process.
 pub fn Ledger.add_service(edit self, service: Str) {
   claim every name: Text { @total(name) == (old self).total(name) }
+  claim identical(@marks, old @marks) and @latest_closed == old @latest_closed
 
   if not @totals.has(service) { @totals[service] = Counts {} }
 }
@@ -46,16 +47,9 @@ pub fn Ledger.may_have_closed(self, task: TaskId) -> Bool {
 // Credits `service` with how far `reading` is above the task's mark. With no service, the mark
 // still moves, so that a service which the task joins later doesn't get this use.
 pub fn Ledger.record(edit self, task: TaskId, reading: Counts, service: Text?) {
-  // A task that's new for certain is credited from zero, whichever task had its number before.
   claim every name: Text, counter: Counter {
-    @total(name).get(counter) - (old self).total(name).get(counter)
-      == if service != name or (old self).may_have_closed(task) {
-        0
-      } else if (old @marks).get(task) is some(mark) {
-        max(reading.get(counter) - mark.get(counter), 0)
-      } else {
-        reading.get(counter)
-      }
+    gain(old self, self, name, counter)
+      == if service == name { increase(old self, task, reading, counter) } else { 0 }
   }
 
   claim @marks.get(task) is some(mark) and every counter: Counter {
@@ -70,9 +64,35 @@ pub fn Ledger.record(edit self, task: TaskId, reading: Counts, service: Text?) {
   claim @latest_closed == old @latest_closed
 
   mark = if @may_have_closed(task) { reading } else { @marks.get(task) else Counts {} }
-  increase = reading.above(mark)
-  @marks[task] = mark.plus(increase)
-  if service is some(name) { @totals[name] = @total(name).plus(increase) }
+  credit = reading.above(mark)
+  @marks[task] = mark.plus(credit)
+  if service is some(name) { @totals[name] = @total(name).plus(credit) }
+}
+
+pub spec fn gain(before: Ledger, after: Ledger, service: Text, counter: Counter) -> Int {
+  (after.totals.get(service) else Counts {}).get(counter)
+    - (before.totals.get(service) else Counts {}).get(counter)
+}
+
+// A task that's new for certain is credited from zero, whichever task had its number before.
+pub spec fn increase(before: Ledger, task: TaskId, reading: Counts, counter: Counter) -> Int {
+  if before.marks.get(task) is some(mark) {
+    max(reading.get(counter) - mark.get(counter), 0)
+  } else if remembers(before, task) {
+    0
+  } else {
+    reading.get(counter)
+  }
+}
+
+// Whether the task is safe from being credited from zero.
+pub spec fn remembers(kept: Ledger, task: TaskId) -> Bool {
+  kept.marks.has(task) or (kept.latest_closed is some(latest) and task.started <= latest)
+}
+
+pub spec fn has_reached(kept: Ledger, task: TaskId, reading: Counts) -> Bool {
+  kept.marks.get(task) is some(mark)
+    and every counter: Counter { mark.get(counter) >= reading.get(counter) }
 }
 
 // When a thread other than the main one loads a program, Linux ends all the others, and gives it
@@ -183,6 +203,7 @@ pub spec fn highest_continued(
   counter: Counter,
 ) -> Int {
   claim result >= continued(marks, main, reading, counter)
+  claim if counter.is_per_thread { result <= reading.get(counter) }
   claim every thread in suspects { result >= continued(marks, thread, reading, counter) }
 
   // No more is left out than one of the threads may really have been credited for.
