@@ -3,7 +3,9 @@
 import bytes { Bytes }
 import ./counts { Count, Counter, Counts }
 import ./gaps { Gap, Gaps, Interval, Reason, keeps_counts }
-import ./ledger { Ledger, TaskId, gain, has_reached, increase, keeps_totals, remembers }
+import ./ledger {
+  Ledger, TaskId, forgets_nothing, gain, has_reached, increase, keeps_totals, remembers,
+}
 import ./rules { Rule }
 import ./samples { Process, Sample, Thread }
 
@@ -18,6 +20,10 @@ pub type Books {
   workers: Map<TaskId, Worker> = Map(),
 }
   claim every method { follows(self, old self) }
+  // Only a reboot lets a task that has been credited be credited from zero again.
+  claim every method {
+    if @boot == old @boot { forgets_nothing(old @ledger, @ledger) }
+  }
 
 pub Books is Bytes { is_saved = true }
 
@@ -57,6 +63,8 @@ pub fn Books.new() -> Books { Books {} }
 
 // Notes that no sample was taken between the last one and `until`.
 pub fn Books.note_pause(edit self, reason: Reason, until: Moment) {
+  claim identical(self, Books { ..old self, gaps: @gaps })
+
   from = @sampled_at else return
   @gaps.add(Gap { service: none, reason }, Interval { from, to: until })
 }
@@ -77,6 +85,25 @@ pub fn Books.enter(edit self, sample: Sample, rule_list: [Rule]) {
         == all_use(sample.processes, rule_list, name, counter)
     }
   }
+
+  // A process that's in the sample keeps its accounts, and what was read can't be credited again.
+  claim if are_apart(old @workers, sample.processes) {
+    every process in sample.processes {
+      if shares_no_task(old @workers, process) { is_entered(@ledger, process) }
+    }
+  }
+
+  // One that couldn't be read is left just as it was, along with its threads.
+  claim if old @boot == sample.boot {
+    every id: TaskId, task: TaskId {
+      if (old @workers).has(id) and is_unread(old @workers, sample, id, task) {
+        @workers.get(id) == (old @workers).get(id)
+          and @ledger.marks.get(task) == (old @ledger).marks.get(task)
+      }
+    }
+  }
+
+  claim @boot == sample.boot
 
   @add_services(rule_list)
   if @boot != sample.boot { @begin_boot(sample) }
@@ -105,6 +132,16 @@ pub fn Books.enter(edit self, sample: Sample, rule_list: [Rule]) {
   unseen = @enter_processes(sample.processes, rule_list, edit findings)
   @enter_absences(unseen, sample.unreadable, edit findings)
 
+  prove if are_apart(old @workers, sample.processes) {
+    every process in sample.processes {
+      every task: TaskId {
+        if shares_no_task(old @workers, process) and has_task(process, task) {
+          not findings.departed.has(task)
+        }
+      }
+    }
+  }
+
   // This comes last, because a new task that's older than a closed one isn't credited from zero.
   @close_accounts(findings.departed)
   @note_gaps(findings.gaps, sample.time)
@@ -119,6 +156,7 @@ fn Books.add_services(edit self, rule_list: [Rule]) {
 }
 
 fn Books.begin_boot(edit self, first: Sample) {
+  proved require @boot != first.boot
   claim identical(@ledger.totals, (old @ledger).totals)
   claim every task: TaskId { not remembers(@ledger, task) and not @workers.has(task) }
 
@@ -130,6 +168,9 @@ fn Books.begin_boot(edit self, first: Sample) {
 
 fn Books.close_accounts(edit self, departed: [TaskId]) {
   claim identical(@ledger.totals, (old @ledger).totals)
+  claim every task: TaskId {
+    departed.has(task) or @ledger.marks.get(task) == (old @ledger).marks.get(task)
+  }
 
   for task in departed { @ledger.close(task) }
 }
@@ -154,6 +195,25 @@ fn Books.enter_processes(
     }
   }
 
+  claim if are_apart(old @workers, processes) {
+    every process in processes { is_entered(@ledger, process) }
+  }
+
+  claim every id: TaskId {
+    result.get(id)
+      == if any process in processes { process.id == id } { none } else { (old @workers).get(id) }
+  }
+
+  claim every task: TaskId {
+    @ledger.marks.get(task) == (old @ledger).marks.get(task)
+      or any process in processes { has_task(process, task) }
+  }
+
+  claim every task in findings.departed {
+    (old findings.departed).has(task)
+      or any process in processes { has_lost((old @workers).get(process.id), process, task) }
+  }
+
   var unseen = replace(edit @workers, Map())
   for at, process in processes {
     invariant @ledger.latest_closed == (old @ledger).latest_closed
@@ -175,6 +235,16 @@ fn Books.enter_processes(
       every name: Text, counter: Counter {
         gain(old @ledger, @ledger, name, counter)
           == owed(old @ledger, old @workers, processes[..at], rule_list, name, counter)
+      }
+    }
+
+    invariant if are_apart(old @workers, processes) {
+      every done in 0..at { is_entered(@ledger, processes[done]) }
+    }
+
+    invariant every task in findings.departed {
+      (old findings.departed).has(task) or any done in 0..at {
+        has_lost((old @workers).get(processes[done].id), processes[done], task)
       }
     }
 
@@ -238,8 +308,7 @@ fn Books.enter_process(
   }
 
   claim every task in findings.departed {
-    (old findings.departed).has(task)
-      or (had_thread(earlier, task) and every thread in process.other_threads { thread.id != task })
+    (old findings.departed).has(task) or has_lost(earlier, process, task)
   }
 
   service = rules.service_for(rule_list, process.description, earlier?.service)
@@ -353,6 +422,18 @@ fn Books.enter_absences(
   unreadable: Set<Int>,
   edit findings: Findings,
 ) {
+  claim every id, worker in absent {
+    if unreadable.has(id.number) { @workers.get(id) == worker }
+  }
+
+  claim every task in findings.departed {
+    (old findings.departed).has(task) or any id: TaskId {
+      absent.has(id)
+        and not unreadable.has(id.number)
+        and (task == id or had_thread(absent.get(id), task))
+    }
+  }
+
   var strangers = copy unreadable
   for id, worker in absent {
     if unreadable.has(id.number) {

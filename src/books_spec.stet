@@ -104,8 +104,8 @@ spec fn only_raises(before: Ledger, after: Ledger, threads: [Thread]) -> Bool {
     }
 }
 
-// The next three say what the kernel does: a number and a start time name one task, which never
-// moves to another process.
+// The next four say what the claims assume of the kernel: a number and a start time name one task,
+// which never moves to another process.
 spec fn has_distinct_tasks(process: Process) -> Bool {
   are_distinct(process.other_threads)
     and every thread in process.other_threads { thread.id != process.id }
@@ -127,6 +127,34 @@ spec fn are_apart(workers: Map<TaskId, Worker>, processes: [Process]) -> Bool {
       }
     }
   }
+}
+
+spec fn was_only_in(workers: Map<TaskId, Worker>, process: TaskId, task: TaskId) -> Bool {
+  (task == process or not workers.has(task)) and every id: TaskId {
+    if had_thread(workers.get(id), task) { id == process and task != process }
+  }
+}
+
+// Whether a sample says nothing about this task, except that its process couldn't be read.
+spec fn is_unread(
+  workers: Map<TaskId, Worker>,
+  sample: Sample,
+  process: TaskId,
+  task: TaskId,
+) -> Bool {
+  sample.unreadable.has(process.number)
+    and was_only_in(workers, process, task)
+    and every other in sample.processes { other.id != process and not has_task(other, task) }
+}
+
+spec fn shares_no_task(workers: Map<TaskId, Worker>, process: Process) -> Bool {
+  every task: TaskId {
+    if has_task(process, task) { was_only_in(workers, process.id, task) }
+  }
+}
+
+spec fn has_lost(earlier: Worker?, process: Process, task: TaskId) -> Bool {
+  had_thread(earlier, task) and every thread in process.other_threads { thread.id != task }
 }
 
 // A process's new use depends only on the accounts of the tasks that it has or had.

@@ -90,6 +90,12 @@ pub spec fn remembers(kept: Ledger, task: TaskId) -> Bool {
   kept.marks.has(task) or (kept.latest_closed is some(latest) and task.started <= latest)
 }
 
+pub spec fn forgets_nothing(before: Ledger, after: Ledger) -> Bool {
+  every task: TaskId {
+    if remembers(before, task) { remembers(after, task) }
+  }
+}
+
 pub spec fn has_reached(kept: Ledger, task: TaskId, reading: Counts) -> Bool {
   kept.marks.get(task) is some(mark)
     and every counter: Counter { mark.get(counter) >= reading.get(counter) }
