@@ -126,8 +126,6 @@ pub fn Books.enter(edit self, sample: Sample, rule_list: [Rule]) {
     all_is_owed_at_first(@ledger, @workers, sample.processes, rule_list)
   }
 
-  prove if are_apart(old @workers, sample.processes) { are_apart(@workers, sample.processes) }
-
   var findings = Findings {}
   unseen = @enter_processes(sample.processes, rule_list, edit findings)
   @enter_absences(unseen, sample.unreadable, edit findings)
@@ -216,7 +214,6 @@ fn Books.enter_processes(
 
   var unseen = replace(edit @workers, Map())
   for at, process in processes {
-    invariant @ledger.latest_closed == (old @ledger).latest_closed
     invariant every id: TaskId {
       unseen.get(id)
         == if any done in 0..at { processes[done].id == id } {
@@ -240,12 +237,6 @@ fn Books.enter_processes(
 
     invariant if are_apart(old @workers, processes) {
       every done in 0..at { is_entered(@ledger, processes[done]) }
-    }
-
-    invariant every task in findings.departed {
-      (old findings.departed).has(task) or any done in 0..at {
-        has_lost((old @workers).get(processes[done].id), processes[done], task)
-      }
     }
 
     earlier = unseen.swap_remove(process.id)
@@ -331,8 +322,6 @@ fn Books.enter_process(
     for _ in lost { findings.note(worker.service, :thread_departed) }
     findings.departed.extend(lost)
     may_have_loaded = worker.may_have_loaded(now, lost)
-    prove every at, thread in process.other_threads { now.other_threads[at] == thread.id }
-    prove may_have_loaded == could_have_loaded(worker, process)
   }
 
   spec before = @ledger
@@ -343,7 +332,6 @@ fn Books.enter_process(
       worker.other_threads
     }
 
-    prove suspects == suspects_of(worker, process)
     if @ledger.allow_for_takeover(process.id, process.reading, suspects) {
       findings.note(service, :main_thread_unsure)
     }

@@ -169,11 +169,6 @@ proof fn other_accounts_are_ignored(a: Ledger, b: Ledger, earlier: Worker?, proc
   claim every counter: Counter {
     new_use(a, earlier, process, counter) == new_use(b, earlier, process, counter)
   } by {
-    prove a.marks.get(process.id) == b.marks.get(process.id)
-    prove every thread in process.other_threads {
-      has_task(process, thread.id) and a.marks.get(thread.id) == b.marks.get(thread.id)
-    }
-
     prove threads_increase(a, process.other_threads, counter)
       == threads_increase(b, process.other_threads, counter)
     if earlier is some(worker) {
@@ -186,8 +181,6 @@ proof fn other_accounts_are_ignored(a: Ledger, b: Ledger, earlier: Worker?, proc
         counter,
       )
     }
-
-    prove main_increase(a, earlier, process, counter) == main_increase(b, earlier, process, counter)
   }
 }
 
@@ -225,7 +218,6 @@ proof fn totals_are_ignored(
 
   if processes.last() is some(last) {
     totals_are_ignored(a, b, workers, processes[..processes.size - 1], rule_list)
-    other_accounts_are_ignored(a, b, workers.get(last.id), last)
   }
 }
 

@@ -56,6 +56,7 @@ pub fn run(folder: Path, plan: Plan, signals: sockets.SignalQueue) {
 
   // The whole interval is a rest, so slow samples can't take over a processor.
   while signals.next(wait: plan.interval) is none {
+    // The books only move forward, even in a round whose sample or save fails.
     invariant follows_all_so_far(collector.books)
 
     collector.sample_or_note()
