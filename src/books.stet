@@ -93,6 +93,10 @@ pub fn Books.enter(edit self, sample: Sample, rule_list: [Rule]) {
     }
   }
 
+  claim if are_apart(old @workers, sample.processes) {
+    every process in sample.processes { is_followed(@workers, process) }
+  }
+
   // One that couldn't be read is left just as it was, along with its threads.
   claim if old @boot == sample.boot {
     every id: TaskId, task: TaskId {
@@ -194,7 +198,9 @@ fn Books.enter_processes(
   }
 
   claim if are_apart(old @workers, processes) {
-    every process in processes { is_entered(@ledger, process) }
+    every process in processes {
+      is_entered(@ledger, process) and is_followed(@workers, process)
+    }
   }
 
   claim every id: TaskId {
@@ -236,7 +242,9 @@ fn Books.enter_processes(
     }
 
     invariant if are_apart(old @workers, processes) {
-      every done in 0..at { is_entered(@ledger, processes[done]) }
+      every done in 0..at {
+        is_entered(@ledger, processes[done]) and is_followed(@workers, processes[done])
+      }
     }
 
     earlier = unseen.swap_remove(process.id)
@@ -292,7 +300,11 @@ fn Books.enter_process(
     }
   }
 
-  claim is_entered(@ledger, process)
+  claim is_entered(@ledger, process) and is_followed(@workers, process)
+  claim every id: TaskId {
+    id == process.id or @workers.get(id) == (old @workers).get(id)
+  }
+
   claim @ledger.latest_closed == (old @ledger).latest_closed
   claim every task: TaskId {
     has_task(process, task) or @ledger.marks.get(task) == (old @ledger).marks.get(task)
@@ -410,6 +422,7 @@ fn Books.enter_absences(
   unreadable: Set<Int>,
   edit findings: Findings,
 ) {
+  claim every id: TaskId { absent.has(id) or @workers.get(id) == (old @workers).get(id) }
   claim every id, worker in absent {
     if unreadable.has(id.number) { @workers.get(id) == worker }
   }

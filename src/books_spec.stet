@@ -93,6 +93,14 @@ spec fn is_entered(after: Ledger, process: Process) -> Bool {
     and every thread in process.other_threads { has_reached(after, thread.id, thread.switches) }
 }
 
+// The next sample is compared with the process as it is now.
+spec fn is_followed(workers: Map<TaskId, Worker>, process: Process) -> Bool {
+  workers.get(process.id) is some(worker)
+    and worker.other_threads == process.other_threads.map(thread => thread.id)
+    and worker.load_stamp == process.load_stamp
+    and worker.main_faults == process.main_faults
+}
+
 // No account was closed, no mark fell, and only these threads' marks moved.
 spec fn only_raises(before: Ledger, after: Ledger, threads: [Thread]) -> Bool {
   after.latest_closed == before.latest_closed
