@@ -29,9 +29,9 @@
 - No thread has replaced the main one if another thread from the last sample is still there, if the
   stack's random address is the same, or if the process's other threads, past and present, have had
   fewer minor faults than the main one had. Nor has one that had more switches of either kind.
-- A process or thread that's first seen after a younger one has left can't be told from one that was
-  counted before, dropped out of sight and came back. It's counted from that first reading, with a
-  `joined_late` note. That's mostly seen when an old process is added to the `--pids` file.
+- A process or thread that's first seen after one that's no older has left can't be told from one
+  that was counted before, dropped out of sight and came back. It's counted from that first reading,
+  with a `joined_late` note. That's mostly seen when an old process is added to the `--pids` file.
 - An exiting process has lost its command line, so conditions on `command` and `cgroup` are taken to
   hold only for the service that it was last in.
 - A reading that's below an earlier one adds nothing until it passes that one.
