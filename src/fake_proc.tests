@@ -6,6 +6,7 @@ pub data FakeTask {
   thread_of: Int? = none,
   name: Text = "worker",
   command: Text = "worker\0--busy\0",
+  cgroups: Text = "0::/work\n",
   started: Int = 100,
   ticks: Int = 0,
   switches: Int = 0,
@@ -42,7 +43,7 @@ pub fn FakeTask.files(self) -> List<(Text, Text)> {
     ("{@folder()}/stat", @stat()),
     ("{@folder()}/status", @status()),
     ("{@folder()}/cmdline", if @is_zombie { "" } else { @command }),
-    ("{@folder()}/cgroup", "0::/work\n"),
+    ("{@folder()}/cgroup", @cgroups),
   ]
 
   if @thread_of is none {

@@ -80,6 +80,37 @@ test "a zombie's last reading goes to the service that it was in" with scenarios
   })
 }
 
+test "a worker with no command line is still matched by its cgroup" with scenarios {
+  with_machine(() => {
+    write_file("rules.json", `[{"service": "web", "cgroup": "/work"}, {"service": "other"}]`)
+    zombie = FakeTask { ..web(7, 15), is_zombie: true }
+    show(
+      each(
+        zombie,
+        FakeTask { ..zombie, cgroups: "0::/work (deleted)\n" },
+        FakeTask { ..web(7, 15), command: "" },
+      )
+    )
+
+    sample_once()
+    expect cpu("web") == "0.15" and cpu("other") == "0.00" and gap_count("service_unsure") is none
+  })
+}
+
+test "a zombie whose service depends on its lost command line is noted, once" with scenarios {
+  with_machine(() => {
+    if each(false, true) {
+      show(web(7, 10))
+      sample_once()
+    }
+
+    show(FakeTask { number: 7, name: each("web", "job"), ticks: 15, is_zombie: true })
+    sample_once()
+    sample_once()
+    expect gap_count("service_unsure") == "1"
+  })
+}
+
 test "a helper thread that simply ends costs the main one nothing, even with no stamp"
     with scenarios {
   with_machine(() => {
