@@ -1,0 +1,92 @@
+// Shows the collector as much of a process as Linux would, and compares where its use goes with
+// where the rules would put it if nothing were hidden.
+import system { FakeDisk }
+import ./books { Books }
+import ./fake_proc { FakeTask, boot_file }
+import ./proc
+import ./rules { Rule }
+
+type Word = a | b
+
+data Program { name: Word, command: Word, cgroup: Word }
+
+data SmallRule { service: Word, name: Word?, command: Word?, cgroup: Word? }
+
+type Look = whole | no_command | zombie | zombie_in_removed_cgroup
+
+// Which hierarchy has the services' cgroups.
+type Layout = unified | legacy
+
+fn SmallRule.rule(self) -> Rule {
+  Rule {
+    service: @service.name,
+    name: @name.map(word => copy word.name),
+    command: @command.map(word => copy word.name),
+    cgroup: @cgroup.map(word => "/{word.name}"),
+  }
+}
+
+fn SmallRule.fits(self, program: Program) -> Bool {
+  (@name else program.name) == program.name
+    and (@command else program.command) == program.command
+    and (@cgroup else program.cgroup) == program.cgroup
+}
+
+fn Look.is_zombie(self) -> Bool { self is :zombie | :zombie_in_removed_cgroup }
+
+fn cgroup_file(cgroup: Word, look: Look, layout: Layout) -> Text {
+  match layout {
+    :legacy if look.is_zombie() => "4:cpu:/\n0::/\n"
+    :legacy => "4:cpu:/{cgroup.name}\n0::/\n"
+    :unified if look is :zombie_in_removed_cgroup => "0::/{cgroup.name} (deleted)\n"
+    :unified => "0::/{cgroup.name}\n"
+  }
+}
+
+fn doubts(kept: Books) -> Int {
+  kept.gaps.notes
+    .filter_map((gap, note) => {
+      if gap.reason.name == "service_unsure" { note.count } else { none }
+    })
+    .sum()
+}
+
+test "use goes to the first rule that matches, or else the file says that it may not have" (
+  small_rules: List<SmallRule>,
+  sightings: List<(Program, Look)>,
+  layout: Layout,
+) with Fs, Disk, FileInfo, FileControl = FakeDisk.new() {
+  Fs.files[boot_file] = "first".bytes
+  rule_list = small_rules.map(small => small.rule())
+  var kept = Books.new(), task = FakeTask { number: 7 }
+  for (program, look) in sightings {
+    // A zombie is replaced, and any other process loads the next program. It then uses one tick.
+    if task.is_zombie { task = FakeTask { number: 7, started: task.started + 1 } }
+    task = FakeTask {
+      ..task,
+      name: program.name.name,
+      command: if look is :whole { program.command.name } else { "" },
+      cgroups: cgroup_file(program.cgroup, look, layout),
+      is_zombie: look.is_zombie(),
+      ticks: task.ticks + 1,
+    }
+
+    for (path, contents) in task.files() { Fs.files[path] = contents.bytes }
+    before = copy kept
+    kept.enter(proc.sample(Moment.epoch(), rules.need_details(rule_list)), rule_list)
+
+    if doubts(kept) > doubts(before) {
+      // There's no doubt unless a rule asks for something that's hidden.
+      expect look is not :whole and small_rules.any(small => {
+        small.command is not none
+          or (small.cgroup is not none and layout is :legacy and look.is_zombie())
+      })
+    } else {
+      right = small_rules.first_where(small => small.fits(program))?.service
+      for service in Word.all {
+        expect kept.ledger.total(service.name).user_ticks
+          == before.ledger.total(service.name).user_ticks + if right == service { 1 } else { 0 }
+      }
+    }
+  }
+}
