@@ -32,8 +32,10 @@
 - A process or thread that's first seen after one that's no older has left can't be told from one
   that was counted before, dropped out of sight and came back. It's counted from that first reading,
   with a `joined_late` note. That's mostly seen when an old process is added to the `--pids` file.
-- An exiting process has lost its command line, so conditions on `command` and `cgroup` are taken to
-  hold only for the service that it was last in.
+- Linux hides the command line of a process that's exiting or loading a program, and an exiting
+  one's cgroups too, except in cgroup v2. A condition on what's hidden is taken to hold only for the
+  service that the process was last in. If that could decide its service, there's a `service_unsure`
+  note.
 - A reading that's below an earlier one adds nothing until it passes that one.
 - A process's totals leave out its children, which are matched on their own.
 - A service whose rules are removed stays in the published file, with its last totals.

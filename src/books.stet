@@ -323,6 +323,11 @@ fn Books.enter_process(
     main_faults: process.main_faults,
   }
 
+  // A zombie that has been read before has no more use to put in the wrong service.
+  if earlier?.has_exited != true and rules.is_guess(rule_list, process.description) {
+    findings.gaps.push(Gap { service: none, reason: :service_unsure })
+  }
+
   var may_have_loaded = false
   if earlier is some(worker) {
     if worker.service != service {

@@ -13,6 +13,7 @@ pub table Reason     | explanation: Str {
   joined_late        | "a process or thread may have been counted before, so its past was left out"
   main_thread_unsure | "a main thread may have been replaced, so some switches were left out"
   reading_fell       | "a reading was below an earlier one, and isn't counted until it passes that"
+  service_unsure     | "a process's command line or cgroup was hidden, so its service was guessed"
 }
 
 // A gap with no service may affect any of them.

@@ -3,6 +3,7 @@
 import system { FakeDisk }
 import ./books { Books }
 import ./fake_proc { FakeTask, boot_file }
+import ./gaps { Gap }
 import ./proc
 import ./rules { Rule }
 
@@ -44,11 +45,7 @@ fn cgroup_file(cgroup: Word, look: Look, layout: Layout) -> Text {
 }
 
 fn doubts(kept: Books) -> Int {
-  kept.gaps.notes
-    .filter_map((gap, note) => {
-      if gap.reason.name == "service_unsure" { note.count } else { none }
-    })
-    .sum()
+  kept.gaps.count(Gap { service: none, reason: :service_unsure })
 }
 
 test "use goes to the first rule that matches, or else the file says that it may not have" (

@@ -59,12 +59,10 @@ fn read_process(number: Int, with_details: Bool) -> Process {
   // A process can outlive its main thread, and then only the others have its details.
   details = if not with_details {
     none
-  } else if not before.is_exiting {
-    read_details(folder, before.is_kernel_thread)
-  } else if other_threads.first() is some(thread) {
-    read_details("{folder}/task/{thread.id.number}", false)
+  } else if before.is_exiting and other_threads.first() is some(thread) {
+    read_thread_details("{folder}/task/{thread.id.number}")
   } else {
-    none
+    read_details(folder, before)
   }
 
   // If the number has gone to a thread, its stat file repeats the counts of that thread's process.
@@ -139,16 +137,23 @@ fn is_still_there(process: Path, thread: TaskId) -> Bool {
   stat.started == thread.started and stat.state is not :dead
 }
 
-// Returns none if the command line isn't there, as when a program is being loaded. A kernel thread
-// never has one.
-fn read_details(task: Path, is_kernel_thread: Bool) -> Details? {
+fn read_thread_details(thread: Path) -> Details {
+  before = read_stat(thread)
+  details = read_details(thread, before)
+  if read_stat(thread).is_exiting != before.is_exiting { fail Inconsistent {} }
+  details
+}
+
+// The command line isn't there while a task exits or loads a program. A kernel thread never has
+// one.
+fn read_details(task: Path, stat: Stat) -> Details {
   // A kernel that's built without cgroups has no such file.
   cgroups = io.read("{task}/cgroup") catch io.Error { reason: :missing, .. } { [] }
-  command = io.read("{task}/cmdline")
-  if command.is_empty() and not is_kernel_thread { return none }
+  command = if stat.is_exiting { List<u8>() } else { io.read("{task}/cmdline") }
+  is_shown = stat.is_kernel_thread or not command.is_empty()
   Details {
-    command: proc_formats.parse_command(command),
-    cgroups: proc_formats.parse_cgroups(cgroups),
+    command: if is_shown { proc_formats.parse_command(command) } else { none },
+    cgroups: proc_formats.parse_cgroups(cgroups, stat.is_exiting),
   }
 }
 

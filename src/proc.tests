@@ -57,11 +57,12 @@ test "a task that hasn't loaded a program has no stamp while it could be doing s
   expect (only_process().load_stamp is none) == (state == 'R')
 }
 
-test "a zombie has its last reading, and no details" {
-  add(FakeTask { number: 7, ticks: 30, is_zombie: true })
+test "a zombie has its last reading and its cgroup v2, and no other details" {
+  add(FakeTask { number: 7, ticks: 30, is_zombie: true, cgroups: "4:cpu:/\n0::/work\n" })
   zombie = only_process()
   expect zombie.has_exited and zombie.reading.user_ticks == 30
-  expect zombie.description.details is none
+  expect zombie.description.details
+    == Details { command: none, cgroups: [none, copy "/work".bytes] }
 }
 
 test "a process whose main thread has ended is described by another thread" {
@@ -75,7 +76,8 @@ test "a process whose main thread has ended is described by another thread" {
 test "only a kernel thread's empty command line is believed" {
   is_kernel_thread = each(false, true)
   add(FakeTask { number: 2, command: "", flags: if is_kernel_thread { 0x20_0000 } else { 0 } })
-  expect (only_process().description.details is not none) == is_kernel_thread
+  expect only_process().description.details is some(details)
+    and (details.command is not none) == is_kernel_thread
 }
 
 test "a process that's replaced while it's being read is read again" {

@@ -90,6 +90,22 @@ fn value(status: [u8], label: [u8], index: Size) -> [u8]? {
 pub fn parse_command(contents: [u8]) -> List<u8> { contents.trim_chars("\0").replace("\0", " ") }
 
 // Returns the task's path in each hierarchy, from lines such as "0::/system.slice/web.service".
-pub fn parse_cgroups(contents: [u8]) -> List<List<u8>> {
-  contents.split('\n').filter_map(line => copy try (try line.cut(':').1).cut(':').1)
+//
+// An exiting task keeps its path only in hierarchy 0, which is cgroup v2, and that may have been
+// removed. The others show "/" wherever it was, so they give none.
+pub fn parse_cgroups(contents: [u8], is_exiting: Bool) -> List<List<u8>?> {
+  var paths = List<List<u8>?>()
+  for line in contents.split('\n') {
+    (hierarchy, some(rest)) = line.cut(':') else continue
+    path = rest.cut(':').1 else continue
+    if not is_exiting {
+      paths.push(copy path)
+    } else if hierarchy == "0".bytes {
+      paths.push(copy (path.strip_suffix(" (deleted)") else path))
+    } else {
+      paths.push(none)
+    }
+  }
+
+  paths
 }

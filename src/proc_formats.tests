@@ -54,6 +54,6 @@ test "a command's arguments are joined by spaces" {
 }
 
 test "each line of a cgroup file has a path" {
-  paths = parse_cgroups("4:memory:/a:b\n0::/system.slice/web.service\n")
-  expect paths.map(path => path.utf8_lossy()) == ["/a:b", "/system.slice/web.service"]
+  paths = parse_cgroups("4:memory:/a:b\n0::/system.slice/web.service\n", false)
+  expect paths.filter_map(path => path?.utf8_lossy()) == ["/a:b", "/system.slice/web.service"]
 }

@@ -5,8 +5,8 @@ import json { Json }
 // What the rules can ask about a process. The texts are bytes, since a process chooses its own.
 pub data Description { name: List<u8>, user: Int, details: Details? }
 
-// The kernel takes these from a process as it exits, before its last reading can be made.
-pub data Details { command: List<u8>, cgroups: List<List<u8>> }
+// Each is none if the kernel doesn't show it, as for a process that's exiting.
+pub data Details { command: List<u8>?, cgroups: List<List<u8>?> }
 
 pub type ServiceName = Text where not it.is_empty(), "can't be empty"
 
@@ -40,22 +40,76 @@ pub fn service_for(rules: [Rule], process: Description, previous: Text?) -> Text
   rules[first].service
 }
 
-pub fn need_details(rules: [Rule]) -> Bool { rules.any(rule => rule.needs_details()) }
+// Whether the process's service depends on details that are hidden, so that it can only be guessed.
+pub fn is_guess(rules: [Rule], process: Description) -> Bool {
+  // If it isn't, the service is the one that the process would get with nothing hidden.
+  claim result or every whole: Description, previous: Text? {
+    if fills_in(whole, process) {
+      service_for(rules, process, previous) == service_for(rules, whole, none)
+    }
+  }
 
-fn Rule.needs_details(self) -> Bool { @command is not none or @cgroup is not none }
-
-fn Rule.matches(self, process: Description, previous: Text?) -> Bool {
-  if not allows(@name, process.name) { return false }
-  if @user is some(user) and user != process.user { return false }
-  if not @needs_details() { return true }
-
-  // The details of an exiting process are taken to be as they were. Otherwise its last reading
-  // would fall through to a later rule.
-  details = process.details else return previous == @service
-  allows(@command, details.command)
-    and (@cgroup is none or details.cgroups.any(path => allows(@cgroup, path)))
+  certain = rules.find_where(rule => rule.verdict(process) is :yes)
+  service = certain.map(at => copy rules[at].service)
+  rules[..certain else rules.size].any(rule => {
+    rule.verdict(process) is :unknown and rule.service != service
+  })
 }
 
-fn allows(pattern: Text?, text: [u8]) -> Bool {
-  if pattern is some(given) { glob.matches_wildcard(given, text) } else { true }
+// Whether `whole` has all that's shown in `part`, and hides nothing.
+spec fn fills_in(whole: Description, part: Description) -> Bool {
+  whole.name == part.name
+    and whole.user == part.user
+    and whole.details is some(all)
+    and all.command is not none
+    and (every path in all.cgroups { path is not none })
+    and if part.details is some(shown) {
+      (shown.command is none or shown.command == all.command)
+        and shown.cgroups.size == all.cgroups.size
+        and every at, path in shown.cgroups { path is none or path == all.cgroups[at] }
+    }
+}
+
+pub fn need_details(rules: [Rule]) -> Bool {
+  rules.any(rule => rule.command is not none or rule.cgroup is not none)
+}
+
+// Hidden details are taken to be as they were. Otherwise the last reading of an exiting process
+// would fall through to a later rule.
+fn Rule.matches(self, process: Description, previous: Text?) -> Bool {
+  match @verdict(process) {
+    :yes => true
+    :no => false
+    :unknown => previous == @service
+  }
+}
+
+type Verdict = yes | no | unknown
+
+table both(first: Verdict, second: Verdict) -> Verdict {
+  :no  | _    => :no
+  _    | :no  => :no
+  :yes | :yes => :yes
+  _    | _    => :unknown
+}
+
+fn Rule.verdict(self, process: Description) -> Verdict {
+  if @name is some(name) and not glob.matches_wildcard(name, process.name) { return :no }
+  if @user is some(user) and user != process.user { return :no }
+  details = process.details else {
+    return if @command is none and @cgroup is none { :yes } else { :unknown }
+  }
+
+  both(fits(@command, details.command), fits_any(@cgroup, details.cgroups))
+}
+
+fn fits(pattern: Text?, text: List<u8>?) -> Verdict {
+  wanted = pattern else return :yes
+  shown = text else return :unknown
+  if glob.matches_wildcard(wanted, shown) { :yes } else { :no }
+}
+
+fn fits_any(pattern: Text?, texts: [List<u8>?]) -> Verdict {
+  if pattern is none or texts.any(text => fits(pattern, text) is :yes) { return :yes }
+  if texts.any(text => text is none) { :unknown } else { :no }
 }

@@ -1,7 +1,7 @@
 import json
 
 fn process(name: Str, command: Str = "", user: Int = 0) -> Description {
-  cgroups: List<List<u8>> = [copy "/".bytes, copy "/system.slice/{name}.service".bytes]
+  cgroups: List<List<u8>?> = [copy "/".bytes, copy "/system.slice/{name}.service".bytes]
   Description { name: name.bytes, user, details: Details { command: command.bytes, cgroups } }
 }
 
@@ -43,6 +43,18 @@ test "an exiting process stays in its service, unless what's left of it says oth
   expect service(exiting, previous: "scripts") == "scripts"
   expect service(exiting, previous: none) == "scripts"
   expect service(Description { ..exiting, name: "vi".bytes }, previous: "reports") is none
+}
+
+test "a service is only a guess if a hidden detail could change it" {
+  for (name, is_in_doubt) in [("python3", true), ("nginx", false)] {
+    shown = process(name, user: 33)
+    hidden = Description { ..shown, details: Details { command: none, cgroups: [] } }
+    expect is_guess(parse(sample_rules), hidden) == is_in_doubt
+    expect not is_guess(parse(sample_rules), shown)
+  }
+
+  either_way = parse(`[{"service": "web", "command": "web *"}, {"service": "web"}]`)
+  expect not is_guess(either_way, Description { ..process("web"), details: none })
 }
 
 test "a mistake in a rule is refused" {
