@@ -293,6 +293,20 @@ test "a second collector can't use the same folder" with scenarios {
   })
 }
 
+test "a collector whose lock was removed doesn't publish over another's totals" with scenarios {
+  with_machine(() => {
+    show(web(7, 100))
+    first = start_collector()
+    remove_file("data/lock")
+    show(web(8, 500, started: 200))
+    sample_once()
+    reap(8)
+    wait(1m)
+    expect cpu("web") == "6.00"
+    expect first.wait_for_exit(1s) == 1 and first.stderr().contains("another collector")
+  })
+}
+
 test "two runs at once count nothing twice" with scenarios {
   with_machine(() => {
     show(web(7, 100))
