@@ -307,6 +307,48 @@ test "a collector whose lock was removed doesn't publish over another's totals" 
   })
 }
 
+type Chore = remove_lock | replace_folder | start | run_once | stop_newest | pass_a_worker
+
+type Chores = List<Chore> where it.size <= 10
+
+// Puts a copy of the folder in its place, as a move to another disk would.
+fn replace_folder() {
+  files = ["data/books", "data/totals.prom"].map(path => (path, read_file_bytes(path) else []))
+  main_host().edit_disk(disk => {
+    disk.files.retain((path, _) => not path.starts_with("data/"))
+  })
+
+  for (path, contents) in files { write_file(path, contents) }
+}
+
+test "no total drops, whatever is done to the folder between saves" (chores: Chores)
+    with scenarios {
+  with_machine(() => {
+    var collectors: List<HostProcess> = [start_collector("--save-every 2s")], seen = published()
+    for at, chore in chores + [:pass_a_worker] {
+      match chore {
+        :remove_lock => main_host().edit_disk(disk => _ = disk.files.swap_remove("data/lock"))
+        :replace_folder => replace_folder()
+        :start => collectors.push(start_collector("--save-every 2s"))
+        :run_once => _ = run_command(once)
+        :stop_newest => if collectors.pop() is some(newest) { newest.signal(:term) }
+        :pass_a_worker => show(web(7, 100, started: 100 + at))
+      }
+
+      for _ in 0..3 {
+        wait(400ms)
+        expect report.follows(published(), seen)
+        seen = published()
+      }
+    }
+
+    for collector in collectors { collector.signal(:term) }
+    wait(1s)
+    sample_once()
+    expect report.follows(published(), seen)
+  })
+}
+
 test "two runs at once count nothing twice" with scenarios {
   with_machine(() => {
     show(web(7, 100))
