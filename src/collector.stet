@@ -36,7 +36,8 @@ pub spec fn follows_all_so_far(kept: Books) -> Bool {
     and every Store.save(_, saved) returned _ { books.follows(kept, saved) }
 }
 
-// Runs until a signal comes. A failure in the first round, or in the last save, ends the run.
+// Runs until a signal comes. A failure in the first round or in the last save ends the run, and so
+// does losing the folder to another collector.
 pub fn run(folder: Path, plan: Plan, signals: sockets.SignalQueue) {
   opened = store.open(folder)
   start = Clock.monotonic()
@@ -61,7 +62,7 @@ pub fn run(folder: Path, plan: Plan, signals: sockets.SignalQueue) {
 
     collector.sample_or_note()
     if Clock.monotonic() - collector.saved_at >= plan.save_every {
-      collector.save() catch e {
+      collector.save() catch io.Error(e) {
         Log.line("couldn't save and publish, and will try again: {e}")
       }
     }
@@ -101,5 +102,6 @@ fn Collector.sample_or_note(edit self) {
 
 fn Collector.save(edit self) {
   @saved_at = Clock.monotonic()
+  @store.renew_lock(@books)
   @store.save_and_publish(@books)
 }

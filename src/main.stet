@@ -16,7 +16,13 @@ claim before store.Store.publish(_, published) {
 // No total in the books that are saved is below one that this run has loaded or saved.
 claim before store.Store.save(_, saved) { collector.follows_all_so_far(saved) }
 
-claim never uses files except [files.read, store.open, store.Store.save, store.Store.publish]
+claim never uses files except [
+  files.read,
+  store.open,
+  store.take_lock,
+  store.Store.save,
+  store.Store.publish,
+]
 
 // Keeps per-service totals that never run backward.
 data Options {

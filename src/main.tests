@@ -307,6 +307,18 @@ test "a collector whose lock was removed doesn't publish over another's totals" 
   })
 }
 
+test "a collector whose lock was removed takes it again, and carries on" with scenarios {
+  with_machine(() => {
+    show(web(7, 100))
+    first = start_collector()
+    if each(false, true) { remove_file("data/lock") } else { replace_folder() }
+    show(web(7, 150))
+    wait(11s)
+    expect cpu("web") == "1.50" and first.exit_code() is none and first.stderr() == ""
+    expect run_command(once).stderr.contains("another collector is using it")
+  })
+}
+
 type Chore = remove_lock | replace_folder | start | run_once | stop_newest | pass_a_worker
 
 type Chores = List<Chore> where it.size <= 10

@@ -1,6 +1,7 @@
 // The collector's folder, which has its books and the published totals.
 import bytes
 import crc
+import file_details
 import io
 import ./books { Books }
 import ./report
@@ -9,15 +10,31 @@ pub table Refusal | message: LogLine {
   in_use          | "another collector is using it"
   damaged_books   | "the books are damaged, or are from a newer version"
   books_behind    | "totals.prom is ahead of the books. Restore them, or remove it to let totals drop"
+  overtaken       | "this collector's lock was removed, and another collector has published since"
 }
 
 // The kernel releases the lock however the collector ends, so it's never stale.
-pub type Store { folder: Path, _lock: io.Lock }
+pub type Store { folder: Path, lock: io.Lock }
 
 pub fn open(folder: Path) -> Store {
   io.make_folders(folder)
-  lock = io.lock("{folder}/lock", 0s) catch io.Error { reason: :busy, .. } { fail Refusal.in_use }
-  Store { folder, _lock: lock }
+  Store { folder, lock: take_lock(folder) }
+}
+
+fn take_lock(folder: Path) -> io.Lock {
+  io.lock("{folder}/lock", 0s) catch io.Error { reason: :busy, .. } { fail Refusal.in_use }
+}
+
+// A lock keeps nobody out once its file has been removed, or the folder replaced. This takes the
+// new one, unless another collector has it or has got ahead of `kept` meanwhile.
+pub fn Store.renew_lock(edit self, kept: Books) {
+  held = file_details.metadata_of(@lock.file)
+  named = io.stat("{@folder}/lock")
+  if named is some(file) and file.device == held.device and file.inode == held.inode { return }
+
+  lock = take_lock(@folder)
+  if not @is_covered_by(kept) { fail Refusal.overtaken }
+  @lock = lock
 }
 
 // Refuses books that would lower a published total, as when they've been removed or replaced by
@@ -30,9 +47,14 @@ pub fn Store.load(self) -> Books {
     Books.new()
   }
 
-  published = read_if_there("{@folder}/totals.prom") else []
-  if not report.follows(report.render(kept), published.utf8_lossy()) { fail Refusal.books_behind }
+  if not @is_covered_by(kept) { fail Refusal.books_behind }
   kept
+}
+
+// Whether publishing these books would lower nothing that's in totals.prom.
+fn Store.is_covered_by(self, kept: Books) -> Bool {
+  published = read_if_there("{@folder}/totals.prom") else []
+  report.follows(report.render(kept), published.utf8_lossy())
 }
 
 // Publishes books that a crash left ahead of totals.prom, without waiting for a sample, which may
