@@ -115,7 +115,7 @@ test "a thread that has taken over, and still has the old program's stack, is co
   not_loaded = 0x40_0040
   main = FakeTask { number: 7, switches: 10, thread_count: 2, flags: each(0x40_0000, not_loaded) }
   loader = FakeTask { ..main, number: 9, thread_of: 7, switches: 1000, flags: not_loaded }
-  loading = FakeTask { number: 7, switches: 1005, flags: not_loaded, state: each('R', 'D') }
+  loading = FakeTask { number: 7, switches: 1005, flags: not_loaded, state: each('R', 'D', 'S') }
   loaded = FakeTask { number: 7, switches: 1007, flags: 0x40_0000, stack_address: 8192 }
 
   var kept = Books.new()
