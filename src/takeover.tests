@@ -123,3 +123,72 @@ test "a thread that has taken over, and still has the old program's stack, is co
   expect see(edit kept, [Stage { from_call: 0, tasks: [loading] }]) == 1015
   expect see(edit kept, [Stage { from_call: 0, tasks: [loaded] }]) == 1017
 }
+
+// A stage may be over within a few calls to /proc, or last for several samples.
+type Calls = Int where 0 <= it <= 150
+
+const calls_per_sample = 50
+
+test "a thread that loads a program is counted once, whatever state each stage is seen in" (
+  stages: [(Calls, u8); 4],
+  was_forked: Bool,
+  is_stack_hidden: Bool,
+  is_main_ahead: Bool,
+) {
+  (has_loaded, not_loaded) = (0x40_0000, 0x40_0040)
+  main = FakeTask {
+    number: 7,
+    switches: if is_main_ahead { 5000 } else { 10 },
+    faults: 900,
+    others_faults: 5,
+    thread_count: 2,
+    flags: if was_forked { not_loaded } else { has_loaded },
+    stack_address: if is_stack_hidden { 0 } else { 4096 },
+  }
+
+  loader = FakeTask {
+    ..main,
+    number: 9,
+    thread_of: 7,
+    switches: 1000,
+    faults: 5,
+    others_faults: 0,
+    flags: not_loaded,
+  }
+
+  in_charge = FakeTask {
+    ..loader,
+    number: 7,
+    thread_of: none,
+    switches: 1005,
+    others_faults: 900,
+    thread_count: 1,
+  }
+
+  views: [List<FakeTask>; 4] = [
+    [
+      FakeTask { ..in_charge, thread_count: 2 },
+      FakeTask { ..loader, switches: main.switches, state: 'X' },
+    ],
+    [in_charge],
+    [FakeTask { ..in_charge, stack_address: 0 }],
+    [FakeTask { ..in_charge, flags: has_loaded, stack_address: main.stack_address * 2 }],
+  ]
+
+  running = Stage { from_call: 0, tasks: [main, loader] }
+  var timeline: List<Stage> = [running], begins = 0
+  for at, (delay, state) in stages {
+    var tasks = copy views[at]
+    tasks[0].state = ['R', 'S', 'D', 'T', 't', 'I'][state % 6]
+    begins += delay
+    timeline.push(Stage { from_call: begins, tasks })
+  }
+
+  var kept = Books.new(), total = see(edit kept, [running])
+  for elapsed in 0..=begins + calls_per_sample by calls_per_sample {
+    total =
+      see(edit kept, timeline.map(stage => Stage { ..stage, from_call: stage.from_call - elapsed }))
+  }
+
+  expect total == main.switches + 1005
+}
