@@ -27,8 +27,9 @@
   from the highest reading that they could be continuing, or from zero if there's none. That can
   leave out some of one interval's switches, where the other choice would count some twice.
 - No thread has replaced the main one if another thread from the last sample is still there, if the
-  stack's random address is the same, or if the process's other threads, past and present, have had
-  fewer minor faults than the main one had. Nor has one that had more switches of either kind.
+  main one has loaded a program and its stack's random address is the same, or if the process's other
+  threads, past and present, have had fewer minor faults than the main one had. Nor has one that had
+  more switches of either kind.
 - A process or thread that's first seen after one that's no older has left can't be told from one
   that was counted before, dropped out of sight and came back. It's counted from that first reading,
   with a `joined_late` note. That's mostly seen when an old process is added to the `--pids` file.

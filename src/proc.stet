@@ -98,15 +98,15 @@ fn is_same_program(before: Stat, after: Stat) -> Bool {
 
 // Each program that's loaded gets its stack at a random address, unless that's turned off.
 fn load_stamp(stat: Stat) -> u64? {
-  // A thread takes over from the main one a moment before it gets its new stack.
-  if not stat.has_loaded and stat.state is not :asleep { return none }
+  // A thread takes over from the main one before it gets its new stack, and may sleep in between.
+  if not stat.has_loaded { return none }
   if stat.is_randomized and stat.stack_address != 0 { stat.stack_address } else { none }
 }
 
 // Saves a read where a process has one thread, and its stamp can say whether that was replaced.
 fn read_main_faults(process: Path, main_thread: Int, stat: Stat) -> Count? {
-  has_steady_stamp = stat.has_loaded and load_stamp(stat) is not none
-  if stat.is_kernel_thread or (stat.thread_count == 1 and has_steady_stamp) { return none }
+  has_stamp = load_stamp(stat) is not none
+  if stat.is_kernel_thread or (stat.thread_count == 1 and has_stamp) { return none }
   read_stat("{process}/task/{main_thread}").usage.minor_faults
 }
 

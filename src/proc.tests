@@ -51,10 +51,9 @@ test "the stack's address only stamps a load if it's random and can be seen" {
   expect only_process().load_stamp == expected
 }
 
-test "a task that hasn't loaded a program has no stamp while it could be doing so" {
-  state = each('S', 'R')
-  add(FakeTask { number: 7, flags: 0x40_0040, state })
-  expect (only_process().load_stamp is none) == (state == 'R')
+test "a task that hasn't loaded a program has no stamp, since it could be doing so" {
+  add(FakeTask { number: 7, flags: 0x40_0040, state: each('S', 'R') })
+  expect only_process().load_stamp is none
 }
 
 test "a zombie has its last reading and its cgroup v2, and no other details" {

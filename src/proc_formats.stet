@@ -19,10 +19,9 @@ pub data Stat {
   has_loaded: Bool,
 }
 
-pub type State = asleep | zombie | dead | other
+pub type State = zombie | dead | other
 
 table state_of(letter: u8) -> State {
-  'S'  => :asleep
   'Z'  => :zombie
   'X'  => :dead
   else => :other

@@ -12,7 +12,7 @@ test "a stat file gives the process's own counts, and not its children's" {
     started: 5650,
     usage: Counts { minor_faults: 101, major_faults: 103, user_ticks: 105, system_ticks: 106 },
     thread_count: 3,
-    state: :asleep,
+    state: :other,
     is_exiting: false,
     is_kernel_thread: false,
     stack_address: 140723840140272,
