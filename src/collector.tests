@@ -63,3 +63,34 @@ test "a thread that a listing skips, and that then loads a program, is counted o
   collector.see(1005, [])
   expect collector.switches() == 1015
 }
+
+// What happens to one of three threads before a sample. Ending one that has ended starts another
+// with the same number.
+type Event = work(amount: u8, is_skipped: Bool) | end_or_start
+
+test "whichever known threads are skipped, each switch and each departure is counted once" (
+  rounds: List<[Event; 3]>,
+) {
+  var collector = new_collector(), running = Map<Int, FakeTask>(), switches = 0, ended = 0
+  for now, events in rounds {
+    var skipped = List<Int>()
+    for at, event in events {
+      number = 8 + at
+      match event {
+        :work(amount, is_skipped) => if edit running.get(number) is some(task) {
+          task.switches += amount
+          switches += amount
+          if is_skipped { skipped.push(number) }
+        }
+        :end_or_start => if running.swap_remove(number) is none {
+          running[number] = thread(number, 0, started: 100 + now)
+        } else {
+          ended += 1
+        }
+      }
+    }
+
+    collector.see(0, running.values(), skipped)
+    expect collector.switches() == switches and collector.noted(:thread_departed) == ended
+  }
+}
