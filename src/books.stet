@@ -61,6 +61,18 @@ fn Findings.note(edit self, service: Text?, reason: Reason) {
 
 pub fn Books.new() -> Books { Books {} }
 
+// Returns the numbers of each process's other threads, under the process's number.
+pub fn Books.known_threads(self) -> Map<Int, List<Int>> {
+  var known = Map<Int, List<Int>>()
+  for process, worker in @workers {
+    for thread in worker.other_threads {
+      known.get_or_insert(process.number, []).push(thread.number)
+    }
+  }
+
+  known
+}
+
 // Notes that no sample was taken between the last one and `until`.
 pub fn Books.note_pause(edit self, reason: Reason, until: Moment) {
   claim identical(self, Books { ..old self, gaps: @gaps })

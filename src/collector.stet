@@ -75,7 +75,7 @@ pub fn run(folder: Path, plan: Plan, signals: sockets.SignalQueue) {
 fn Collector.sample(edit self) {
   start = Clock.monotonic()
   given = if @plan.pids_file is some(path) { read_pids(path) } else { none }
-  found = proc.sample(Clock.now(), rules.need_details(@plan.rules), given)
+  found = proc.sample(Clock.now(), rules.need_details(@plan.rules), given, @books.known_threads())
   if start - @sampled_at > @plan.interval * 2 { @books.note_pause(:samples_delayed, found.time) }
   @books.enter(found, @plan.rules)
   @sampled_at = start

@@ -17,11 +17,19 @@ data Inconsistent {}
 //
 // Leaves out every process's details unless `with_details` is set. Reading a command line takes a
 // lock on the process's memory, so it's worth avoiding where no rule asks for one.
-pub fn sample(time: Moment, with_details: Bool, given: Set<Int>? = none) -> Sample {
+//
+// `known_threads` has the numbers of the threads that each process had at its last reading.
+pub fn sample(
+  time: Moment,
+  with_details: Bool,
+  given: Set<Int>? = none,
+  known_threads: Map<Int, List<Int>> = Map(),
+) -> Sample {
   var found = Sample { boot: io.read_text("/proc/sys/kernel/random/boot_id").trim(), time }
   for number in numbers_in("/proc") {
     if given is some(numbers) and not numbers.has(number) { continue }
-    if read_steadily(number, with_details) is some(process) {
+    known: [Int] = known_threads.get(number) else []
+    if read_steadily(number, with_details, known) is some(process) {
       found.processes.push(process)
     } else if not is_gone("/proc/{number}") {
       found.unreadable.add(number)
@@ -38,18 +46,23 @@ fn is_gone(task: Path) -> Bool {
   not (io.exists(task) catch _ { true })
 }
 
-fn read_steadily(number: Int, with_details: Bool) -> Process? {
+fn read_steadily(number: Int, with_details: Bool, known_threads: [Int]) -> Process? {
   for _ in 0..attempts {
-    return read_process(number, with_details) catch _ { continue }
+    return read_process(number, with_details, known_threads) catch _ { continue }
   }
 
   none
 }
 
-fn read_process(number: Int, with_details: Bool) -> Process {
+fn read_process(number: Int, with_details: Bool, known_threads: [Int]) -> Process {
   folder: Path = "/proc/{number}"
   before = read_stat(folder)
-  other_threads = if before.thread_count > 1 { read_other_threads(folder, number) } else { [] }
+  other_threads = if before.thread_count > 1 {
+    read_other_threads(folder, number, known_threads)
+  } else {
+    []
+  }
+
   status = read_status(folder)
 
   // This comes after the switches and before the process's faults, so that it can't vouch for a
@@ -110,9 +123,13 @@ fn read_main_faults(process: Path, main_thread: Int, stat: Stat) -> Count? {
   read_stat("{process}/task/{main_thread}").usage.minor_faults
 }
 
-fn read_other_threads(process: Path, main_thread: Int) -> List<Thread> {
+fn read_other_threads(process: Path, main_thread: Int, known: [Int]) -> List<Thread> {
+  // If a thread ends during the listing, Linux can skip others, so the known ones are tried anyway.
+  var numbers = Set.of(numbers_in("{process}/task"))
+  numbers.extend(known)
+
   var threads = List<Thread>()
-  for number in numbers_in("{process}/task") {
+  for number in numbers {
     if number == main_thread { continue }
     folder: Path = "{process}/task/{number}"
     thread = read_thread(folder, number) catch e {

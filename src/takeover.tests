@@ -51,7 +51,8 @@ with Fs, Disk, FileInfo, FileControl = FakeDisk.new()
 // Takes a sample, and returns the total of voluntary switches.
 fn see(edit kept: Books, stages: [Stage]) -> Int {
   with Fs = ChangingProc { stages } {
-    kept.enter(proc.sample(Moment.epoch(), false), [Rule { service: "all" }])
+    found = proc.sample(Moment.epoch(), false, known_threads: kept.known_threads())
+    kept.enter(found, [Rule { service: "all" }])
     expect stages.size > 1 or Fs.calls_made < calls_to_try
   }
 
