@@ -8,7 +8,7 @@ expect_refusal() {
   expected_code=$1 message=$2
   shift 2
   code=0
-  "$PROGRAM" "$@" 2> err || code=$?
+  timeout -k 5 20 "$PROGRAM" "$@" 2> err || code=$?
   test $code = "$expected_code" && grep -q "$message" err || { echo "$*: $code $(cat err)"; exit 1; }
 }
 
@@ -16,6 +16,13 @@ echo '[{"service": "everything"}]' > rules.json
 echo $$ > pids
 "$PROGRAM" --help | grep -q usage
 expect_refusal 2 'no such file' missing.json data
+
+# A pipe would be empty from the second sample on, so it's only taken for a single one.
+echo $$ | "$PROGRAM" rules.json piped --pids /dev/stdin --once
+grep -q '^service_page_faults_total{service="everything",kind="minor"} [1-9]' piped/totals.prom
+echo $$ | expect_refusal 1 'not a regular file' rules.json piped --pids /dev/stdin
+mkfifo fifo
+expect_refusal 1 'not a regular file' rules.json piped --pids fifo
 
 "$PROGRAM" rules.json data --pids pids --interval 1h &
 collector=$!
