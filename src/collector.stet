@@ -1,4 +1,5 @@
 // The loop that samples, saves and publishes.
+import file_details
 import io
 import sockets
 import ./books { Books }
@@ -74,16 +75,18 @@ pub fn run(folder: Path, plan: Plan, signals: sockets.SignalQueue) {
 
 fn Collector.sample(edit self) {
   start = Clock.monotonic()
-  given = if @plan.pids_file is some(path) { read_pids(path) } else { none }
+  given = if @plan.pids_file is some(path) { read_pids(path, @plan.once) } else { none }
   found = proc.sample(Clock.now(), rules.need_details(@plan.rules), given, @books.known_threads())
   if start - @sampled_at > @plan.interval * 2 { @books.note_pause(:samples_delayed, found.time) }
   @books.enter(found, @plan.rules)
   @sampled_at = start
 }
 
-fn read_pids(path: Path) -> Set<Int> {
+// A pipe can only be read once. After that it would seem to say that every process had left.
+fn read_pids(path: Path, once: Bool) -> Set<Int> {
+  listing = if once { io.read(path) } else { file_details.open_regular_file(path).read_all() }
   var pids = Set<Int>()
-  for word in io.read(path).words() { pids.add(word.parse_digits(10) else fail BadPidsFile {}) }
+  for word in listing.words() { pids.add(word.parse_digits(10) else fail BadPidsFile {}) }
 
   pids
 }

@@ -20,9 +20,9 @@ expect_refusal 2 'no such file' missing.json data
 # A pipe would be empty from the second sample on, so it's only taken for a single one.
 echo $$ | "$PROGRAM" rules.json piped --pids /dev/stdin --once
 grep -q '^service_page_faults_total{service="everything",kind="minor"} [1-9]' piped/totals.prom
-echo $$ | expect_refusal 1 'not a regular file' rules.json piped --pids /dev/stdin
+echo $$ | expect_refusal 1 "it's a pipe" rules.json piped --pids /dev/stdin
 mkfifo fifo
-expect_refusal 1 'not a regular file' rules.json piped --pids fifo
+expect_refusal 1 "it's a pipe" rules.json piped --pids fifo
 
 "$PROGRAM" rules.json data --pids pids --interval 1h &
 collector=$!
