@@ -5,6 +5,17 @@
   Today there's one case in which it doesn't (README.md, "After a power cut"). Readers see a rename
   before it's on the disk, so the cure is to remove `totals.prom` durably before each new one, and
   then a reader would find no file for a moment at every save. The atomic replacement is kept.
+  Another cure is an option to publish in a folder that a boot empties, such as /run. The file would
+  then only be missing from the boot until the collector starts.
+- **Should workers that start and end between two samples be counted, or at least noted?** Today
+  they're neither. Their parent's totals for its children would show their time and faults, but not
+  which rule they matched. Exact figures need the kernel's exit records, and so more privileges.
+- **Where does a zombie's use go if its rule asks for the command line that it has lost?** To the
+  service that it was last in, even if its name has changed, or else to the first rule that's sure to
+  match, with a note. It could instead go to a service of its own for unknown use.
+- **Should a process that's dropped from `--pids` keep its account while it lives?** Today the account
+  is closed. So a list that's briefly empty loses two intervals' use, and an old process that's added
+  later may lose its past, both with a note. Keeping it would mean reading unlisted processes.
 - **Which are the "given processes"?** Taken to be every process in /proc, or, with `--pids`, those
   that a file lists.
 - **Who gets the use between the two samples on either side of a change of service?** The kernel
@@ -32,7 +43,8 @@
   more switches of either kind.
 - A process or thread that's first seen after one that's no older has left can't be told from one
   that was counted before, dropped out of sight and came back. It's counted from that first reading,
-  with a `joined_late` note. That's mostly seen when an old process is added to the `--pids` file.
+  with a `joined_late` note. That's mostly seen when an old process is added to the `--pids` file,
+  or with an interval below 10 ms, which is the step of the kernel's start times.
 - Linux hides the command line of a process that's exiting or loading a program, and an exiting
   one's cgroups too, except in cgroup v2. A condition on what's hidden is taken to hold only for the
   service that the process was last in. If that could decide its service, there's a `service_unsure`
