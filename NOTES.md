@@ -1,31 +1,15 @@
 # Notes
 
 ## Open questions
-- **Does rule 1 have to hold through a power cut, at the price of a file that's sometimes missing?**
-  Today there's one case in which it doesn't (README.md, "After a power cut"). Readers see a rename
-  before it's on the disk, so the cure is to remove `totals.prom` durably before each new one, and
-  then a reader would find no file for a moment at every save. The atomic replacement is kept.
-  Another cure is an option to publish in a folder that a boot empties, such as /run. The file would
-  then only be missing from the boot until the collector starts.
-- **Should workers that start and end between two samples be counted, or at least noted?** Today
-  they're neither. Their parent's totals for its children would show their time and faults, but not
-  which rule they matched. Exact figures need the kernel's exit records, and so more privileges.
-- **Where does a zombie's use go if its rule asks for the command line that it has lost?** To the
-  service that it was last in, even if its name has changed, or else to the first rule that's sure to
-  match, with a note. It could instead go to a service of its own for unknown use.
 - **Should a process that's dropped from `--pids` keep its account while it lives?** Today the account
   is closed. So a list that's briefly empty loses two intervals' use, and an old process that's added
   later may lose its past, both with a note. Keeping it would mean reading unlisted processes.
-- **Which are the "given processes"?** Taken to be every process in /proc, or, with `--pids`, those
-  that a file lists.
-- **Who gets the use between the two samples on either side of a change of service?** The kernel
-  doesn't say when the change came. It all goes to the service that matches at the later sample,
-  which is when the increase is observed, and both services get a note.
-- **Does use from before a process was first seen count?** Yes, or a short-lived worker would lose
-  most of its use. So the first totals include the past of the processes that are already running.
 
 ## Rules that must always hold
-1. A published total never goes down, even after a crash or a restart.
+1. A published total never goes down, even after a crash or a restart. The one exception is a power
+   cut after a new `totals.prom` has been renamed into place and before its folder has been synced.
+   That can bring back the file from one save earlier, until the collector starts (README.md, "After
+   a power cut").
 2. No use is counted twice, and no increase that's known to be new is left out.
 3. An increase goes to the first service whose rule matches, and to no other.
 4. What a worker has used stays with its service when it leaves or loads another program.
@@ -33,6 +17,13 @@
 6. Where the collector sees that it has missed something, the published file says so.
 
 ## Other rules
+- `totals.prom` is replaced atomically, so once it's there a reader never finds it missing.
+- The given processes are every process in /proc, or, with `--pids`, those that the file lists.
+- Use from before a process was first seen counts. So the first totals include the past of the
+  processes that are already running.
+- A worker that starts and ends between two samples is neither counted nor noted.
+- The use between the two samples on either side of a change of service all goes to the service that
+  matches at the later one, and both services get a note.
 - Linux keeps context switches only for each thread, and a thread that loads a program takes the
   main thread's number. So when the main thread may have been replaced, its switches are counted
   from the highest reading that they could be continuing, or from zero if there's none. That can
@@ -47,8 +38,9 @@
   or with an interval below 10 ms, which is the step of the kernel's start times.
 - Linux hides the command line of a process that's exiting or loading a program, and an exiting
   one's cgroups too, except in cgroup v2. A condition on what's hidden is taken to hold only for the
-  service that the process was last in. If that could decide its service, there's a `service_unsure`
-  note.
+  service that the process was last in. So a zombie stays in that service if the rest of its rule
+  holds, and otherwise goes to the first rule that's sure to match. If what's hidden could decide its
+  service, there's a `service_unsure` note.
 - A reading that's below an earlier one adds nothing until it passes that one.
 - A process's totals leave out its children, which are matched on their own.
 - A service whose rules are removed stays in the published file, with its last totals.
