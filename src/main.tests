@@ -1,4 +1,5 @@
 // These tests run the real main on a simulated machine, whose /proc they fill themselves.
+import sim
 import tasks
 import server/scenarios {
   CommandResult, HostProcess, start_command, wait, set_disk_fault, main_host, power_loss, read_file,
@@ -288,8 +289,7 @@ test "a collector that was held up notes it" with scenarios {
 test "a second collector can't use the same folder" with scenarios {
   with_machine(() => {
     _ = start_collector()
-    expect run_command(once)
-      == CommandResult { exit_code: 1, stderr: "counters: data: another collector is using it\n" }
+    expect run_command(once) == refused_as_second
   })
 }
 
@@ -304,6 +304,50 @@ test "a collector whose lock was removed doesn't publish over another's totals" 
     wait(1m)
     expect cpu("web") == "6.00"
     expect first.wait_for_exit(1s) == 1 and first.stderr().contains("another collector")
+  })
+}
+
+fn remove_lock() {
+  main_host().edit_disk(disk => _ = disk.files.swap_remove("data/lock"))
+}
+
+fn saved_files() -> List<List<u8>?> {
+  ["data/books", "data/totals.prom"].map(path => read_file_bytes(path))
+}
+
+const refused_as_second = CommandResult {
+  exit_code: 1,
+  stderr: "counters: data: another collector is using it\n",
+}
+
+// More file operations than one sample and one save take.
+const round_operations = 80
+
+// Waits through a collector's next round, and freezes it before that round's `operation`th file
+// operation while `meanwhile` runs.
+fn freeze_at(operation: Int, meanwhile: fn()) {
+  (_, frozen) = sim.pause_at_file_operation(operation, 1m, () => wait(1s), _ => meanwhile())
+  if operation == round_operations { expect frozen is none }  // So none was left out.
+}
+
+test "a frozen collector keeps a second one out when its lock is removed" with scenarios {
+  with_machine(() => {
+    show(web(7, 60))
+    first = start_collector("--save-every 1s")
+    show(web(7, 61))
+    freeze_at(each(1..=round_operations), () => {
+      remove_lock()
+      show(web(7, 79))
+      before = saved_files()
+      expect run_command(once) == refused_as_second and saved_files() == before
+    })
+
+    show(web(7, 80))
+    wait(2s)
+    expect cpu("web") == "0.80" and first.exit_code() is none and first.stderr() == ""
+    first.signal(:kill)
+    wait(1s)
+    sample_once()
   })
 }
 
@@ -339,7 +383,7 @@ test "no total drops, whatever is done to the folder between saves" (chores: Cho
     var collectors: List<HostProcess> = [start_collector("--save-every 2s")], seen = published()
     for at, chore in chores + [:pass_a_worker] {
       match chore {
-        :remove_lock => main_host().edit_disk(disk => _ = disk.files.swap_remove("data/lock"))
+        :remove_lock => remove_lock()
         :replace_folder => replace_folder()
         :start => collectors.push(start_collector("--save-every 2s"))
         :run_once => _ = run_command(once)
