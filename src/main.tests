@@ -321,21 +321,23 @@ const refused_as_second = CommandResult {
 }
 
 // More file operations than one sample and one save take.
-const round_operations = 80
+const round_operations = 30
 
-// Waits through a collector's next round, and freezes it before that round's `operation`th file
-// operation while `meanwhile` runs.
-fn freeze_at(operation: Int, meanwhile: fn()) {
-  (_, frozen) = sim.pause_at_file_operation(operation, 1m, () => wait(1s), _ => meanwhile())
-  if operation == round_operations { expect frozen is none }  // So none was left out.
+// Waits through the second round of a collector that was just started with `--interval 1m`. It's
+// frozen before that round's `operation`th file operation while `meanwhile` runs, which has to take
+// under 30 s. Returns none if the round had fewer.
+fn freeze_at<T: Owned>(operation: Int, meanwhile: fn() -> T) -> T? {
+  (_, outcome) = sim.pause_at_file_operation(operation, 1m, () => wait(90s), _ => meanwhile())
+  if operation == round_operations { expect outcome is none }  // So none was left out.
+  outcome
 }
 
 test "a frozen collector keeps a second one out when its lock is removed" with scenarios {
   with_machine(() => {
     show(web(7, 60))
-    first = start_collector("--save-every 1s")
+    first = start_collector("--interval 1m")
     show(web(7, 61))
-    freeze_at(each(1..=round_operations), () => {
+    _ = freeze_at(each(1..=round_operations), () => {
       remove_lock()
       show(web(7, 79))
       before = saved_files()
@@ -343,7 +345,7 @@ test "a frozen collector keeps a second one out when its lock is removed" with s
     })
 
     show(web(7, 80))
-    wait(2s)
+    wait(1m)
     expect cpu("web") == "0.80" and first.exit_code() is none and first.stderr() == ""
     first.signal(:kill)
     wait(1s)
@@ -377,31 +379,73 @@ fn replace_folder() {
   for (path, contents) in files { write_file(path, contents) }
 }
 
-test "no total drops, whatever is done to the folder between saves" (chores: Chores)
-    with scenarios {
-  with_machine(() => {
-    var collectors: List<HostProcess> = [start_collector("--save-every 2s")], seen = published()
-    for at, chore in chores + [:pass_a_worker] {
-      match chore {
-        :remove_lock => remove_lock()
-        :replace_folder => replace_folder()
-        :start => collectors.push(start_collector("--save-every 2s"))
-        :run_once => _ = run_command(once)
-        :stop_newest => if collectors.pop() is some(newest) { newest.signal(:term) }
-        :pass_a_worker => show(web(7, 100, started: 100 + at))
-      }
+// Someone who does chores while a collector runs, and who watches the totals.
+type Operator { collectors: List<HostProcess>, seen: Text, workers: Int = 0 }
 
-      for _ in 0..3 {
-        wait(400ms)
-        expect report.follows(published(), seen)
-        seen = published()
+fn Operator.new(options: Str) -> Operator {
+  first = start_collector(options)
+  Operator { collectors: [first], seen: published() }
+}
+
+fn Operator.look(edit self) {
+  expect report.follows(published(), @seen)
+  @seen = published()
+}
+
+fn Operator.perform(edit self, chores: [Chore]) {
+  for chore in chores {
+    match chore {
+      :remove_lock => remove_lock()
+      :replace_folder => replace_folder()
+      :start => @collectors.push(start_collector("--save-every 2s"))
+      :run_once => _ = run_command(once)
+      :stop_newest => if @collectors.pop() is some(newest) { newest.signal(:term) }
+      :pass_a_worker => {
+        @workers += 1
+        show(web(7, 100, started: 100 + @workers))
       }
     }
 
-    for collector in collectors { collector.signal(:term) }
-    wait(1s)
-    sample_once()
-    expect report.follows(published(), seen)
+    for _ in 0..3 {
+      wait(400ms)
+      @look()
+    }
+  }
+}
+
+fn Operator.finish(edit self) {
+  @perform([:pass_a_worker])
+  for collector in @collectors { collector.signal(:term) }
+  wait(1s)
+  sample_once()
+  @look()
+}
+
+test "no total drops, whatever is done to the folder between saves" (chores: Chores)
+    with scenarios {
+  with_machine(() => {
+    var operator = Operator.new("--save-every 2s")
+    operator.perform(chores)
+    operator.finish()
+  })
+}
+
+type Operation = Int where 1 <= it <= round_operations
+
+test "no total drops, whatever is done while a collector is frozen at any point" (
+  operation: Operation,
+  chores: Chores,
+) with scenarios {
+  with_machine(() => {
+    at_first = Operator.new("--interval 1m")
+    var operator = freeze_at(operation, () => {
+      var busy = copy at_first
+      busy.perform(chores + [:pass_a_worker, :run_once])
+      busy
+    }) else at_first
+
+    operator.look()
+    operator.finish()
   })
 }
 
