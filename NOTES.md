@@ -15,6 +15,8 @@
 4. What a worker has used stays with its service when it leaves or loads another program.
 5. A process that gets an old process number starts a separate account.
 6. Where the collector sees that it has missed something, the published file says so.
+7. While a collector lives, a second one on the same folder is refused, whether or not `lock` is
+   still there. An earlier build and this one keep each other out as long as it is.
 
 ## Other rules
 - `totals.prom` is replaced atomically, so once it's there a reader never finds it missing.

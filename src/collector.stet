@@ -105,6 +105,6 @@ fn Collector.sample_or_note(edit self) {
 
 fn Collector.save(edit self) {
   @saved_at = Clock.monotonic()
-  @store.renew_lock(@books)
+  @store.renew_locks(@books)
   @store.save_and_publish(@books)
 }

@@ -1,4 +1,5 @@
 // These tests run the real main on a simulated machine, whose /proc they fill themselves.
+import io
 import sim
 import tasks
 import server/scenarios {
@@ -293,11 +294,11 @@ test "a second collector can't use the same folder" with scenarios {
   })
 }
 
-test "a collector whose lock was removed doesn't publish over another's totals" with scenarios {
+test "a collector whose folder was replaced doesn't publish over another's totals" with scenarios {
   with_machine(() => {
     show(web(7, 100))
     first = start_collector()
-    remove_file("data/lock")
+    replace_folder()
     show(web(8, 500, started: 200))
     sample_once()
     reap(8)
@@ -321,7 +322,7 @@ const refused_as_second = CommandResult {
 }
 
 // More file operations than one sample and one save take.
-const round_operations = 30
+const round_operations = 40
 
 // Waits through the second round of a collector that was just started with `--interval 1m`. It's
 // frozen before that round's `operation`th file operation while `meanwhile` runs, which has to take
@@ -357,25 +358,46 @@ test "a collector whose lock was removed takes it again, and carries on" with sc
   with_machine(() => {
     show(web(7, 100))
     first = start_collector()
-    if each(false, true) { remove_file("data/lock") } else { replace_folder() }
+    match each(0..3) {
+      0 => remove_lock()
+      1 => replace_files()
+      else => replace_folder()
+    }
+
     show(web(7, 150))
     wait(11s)
     expect cpu("web") == "1.50" and first.exit_code() is none and first.stderr() == ""
-    expect run_command(once).stderr.contains("another collector is using it")
+    expect read_file("data/lock") is not none
+    if each(false, true) { remove_lock() }
+    expect run_command(once) == refused_as_second
   })
 }
 
-type Chore = remove_lock | replace_folder | start | run_once | stop_newest | pass_a_worker
+type Chore =
+  | remove_lock
+  | replace_files
+  | replace_folder
+  | start
+  | run_once
+  | stop_newest
+  | pass_a_worker
 
 type Chores = List<Chore> where it.size <= 10
 
-// Puts a copy of the folder in its place, as a move to another disk would.
-fn replace_folder() {
+// Empties the folder, and puts copies of its files back.
+fn replace_files() {
   files = ["data/books", "data/totals.prom"].map(path => (path, read_file_bytes(path) else []))
   main_host().edit_disk(disk => {
     disk.files.retain((path, _) => not path.starts_with("data/"))
   })
 
+  for (path, contents) in files { write_file(path, contents) }
+}
+
+// Puts a copy of the folder in its place, as a move to another disk would.
+fn replace_folder() {
+  files = ["data/books", "data/totals.prom"].map(path => (path, read_file_bytes(path) else []))
+  main_host().run_function(() => io.rename("data", "data.{Clock.now().ms()}"))
   for (path, contents) in files { write_file(path, contents) }
 }
 
@@ -396,6 +418,7 @@ fn Operator.perform(edit self, chores: [Chore]) {
   for chore in chores {
     match chore {
       :remove_lock => remove_lock()
+      :replace_files => replace_files()
       :replace_folder => replace_folder()
       :start => @collectors.push(start_collector("--save-every 2s"))
       :run_once => _ = run_command(once)
@@ -440,7 +463,9 @@ test "no total drops, whatever is done while a collector is frozen at any point"
     at_first = Operator.new("--interval 1m")
     var operator = freeze_at(operation, () => {
       var busy = copy at_first
-      busy.perform(chores + [:pass_a_worker, :run_once])
+      busy.perform(
+        chores.filter(chore => chore is not :replace_folder) + [:pass_a_worker, :run_once]
+      )
       busy
     }) else at_first
 

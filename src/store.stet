@@ -13,28 +13,41 @@ pub table Refusal | message: LogLine {
   overtaken       | "this collector's lock was removed, and another collector has published since"
 }
 
-// The kernel releases the lock however the collector ends, so it's never stale.
-pub type Store { folder: Path, lock: io.Lock }
+// The kernel releases the locks however the collector ends, so they're never stale. The one on the
+// folder itself holds whatever is removed from it. Earlier builds only know the one on `lock`.
+pub type Store { folder: Path, folder_lock: io.Lock, file_lock: io.Lock }
 
+// The folder's lock always comes first, so that a collector which is refused can't get a new `lock`
+// file ahead of the one that's running.
 pub fn open(folder: Path) -> Store {
   io.make_folders(folder)
-  Store { folder, lock: take_lock(folder) }
+  folder_lock = take_lock("{folder}/")
+  Store { folder, folder_lock, file_lock: take_lock("{folder}/lock") }
 }
 
-fn take_lock(folder: Path) -> io.Lock {
-  io.lock("{folder}/lock", 0s) catch io.Error { reason: :busy, .. } { fail Refusal.in_use }
+fn take_lock(path: Path) -> io.Lock {
+  io.lock(path, 0s) catch io.Error { reason: :busy, .. } { fail Refusal.in_use }
 }
 
-// A lock keeps nobody out once its file has been removed, or the folder replaced. This takes the
-// new one, unless another collector has it or has got ahead of `kept` meanwhile.
-pub fn Store.renew_lock(edit self, kept: Books) {
-  held = file_details.metadata_of(@lock.file)
-  named = io.stat("{@folder}/lock")
-  if named is some(file) and file.device == held.device and file.inode == held.inode { return }
+// A lock keeps nobody out once what it's on has been removed or replaced. This takes the new ones,
+// unless another collector has one or has got ahead of `kept` meanwhile.
+pub fn Store.renew_locks(edit self, kept: Books) {
+  new_folder_lock = retake_if_lost(@folder_lock, "{@folder}/")
+  new_file_lock = retake_if_lost(@file_lock, "{@folder}/lock")
+  if new_folder_lock is none and new_file_lock is none { return }
 
-  lock = take_lock(@folder)
   if not @is_covered_by(kept) { fail Refusal.overtaken }
-  @lock = lock
+  if take new_folder_lock is some(lock) { @folder_lock = lock }
+  if take new_file_lock is some(lock) { @file_lock = lock }
+}
+
+fn retake_if_lost(lock: io.Lock, path: Path) -> io.Lock? {
+  held = file_details.metadata_of(lock.file)
+  if io.stat(path) is some(named) and named.device == held.device and named.inode == held.inode {
+    return none
+  }
+
+  take_lock(path)
 }
 
 // Refuses books that would lower a published total, as when they've been removed or replaced by

@@ -59,3 +59,41 @@ test "a power cut takes back only a publication that hadn't finished, and never 
   Disk.restart(0)
   expect Fs.files["data/totals.prom"] == newer_text.bytes
 }
+
+// An earlier build locks only the `lock` file.
+fn lock_as_earlier_build() -> io.Lock { io.lock("data/lock", 0s) }
+
+test "this build and an earlier one keep each other out"
+    with Fs, Disk, FileInfo, FileControl = FakeDisk.new() {
+  io.make_folders("data")
+  earlier = lock_as_earlier_build()
+  expect open("data") fails Refusal.in_use
+
+  _ = take earlier
+  _opened = open("data")
+  expect lock_as_earlier_build() fails io.Error { reason: :busy, .. }
+}
+
+test "a collector gives way to an earlier build that got in when the lock was removed"
+    with Fs, Disk, FileInfo, FileControl = FakeDisk.new() {
+  var opened = open("data")
+  io.remove("data/lock")
+  earlier = lock_as_earlier_build()
+  expect opened.renew_locks(books_with(1)) fails Refusal.in_use
+
+  io.save("data/totals.prom", report.render(books_with(2)))
+  _ = take earlier
+  expect opened.renew_locks(books_with(1)) fails Refusal.overtaken
+}
+
+test "a new folder is locked, even if the same lock file was moved into it"
+    with Fs, Disk, FileInfo, FileControl = FakeDisk.new() {
+  var opened = open("data")
+  io.rename("data", "old")
+  io.make_folders("data")
+  io.rename("old/lock", "data/lock")
+  opened.renew_locks(Books.new())
+
+  io.remove("data/lock")
+  expect open("data") fails Refusal.in_use
+}

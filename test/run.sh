@@ -26,13 +26,18 @@ expect_refusal 1 "it's a pipe" rules.json piped --pids fifo
 
 "$PROGRAM" rules.json data --pids pids --interval 1h &
 collector=$!
-trap 'kill $collector 2> /dev/null || true' EXIT
+trap 'kill -KILL $collector 2> /dev/null || true' EXIT
 for _ in $(seq 300); do
   if test -e data/totals.prom; then break; fi
   sleep 0.1
 done
 grep '^service_page_faults_total{service="everything",kind="minor"} [1-9]' data/totals.prom > first
 expect_refusal 1 'another collector' rules.json data --once
+
+kill -STOP $collector
+rm data/lock
+expect_refusal 1 'another collector is using it' rules.json data --once
+kill -CONT $collector
 
 # This shell has had more page faults since, and only the sample at SIGTERM can have seen them.
 kill -TERM $collector
