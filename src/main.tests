@@ -354,6 +354,24 @@ test "a frozen collector keeps a second one out when its lock is removed" with s
   })
 }
 
+test "a frozen collector's save doesn't land in a folder that has replaced its own" with scenarios {
+  with_machine(() => {
+    show(web(7, 60))
+    first = start_collector("--interval 1m")
+    second_saved = freeze_at(each(1..=round_operations), () => {
+      replace_folder()
+      show(web(8, 500, started: 200))
+      sample_once()
+      reap(8)
+      saved_files()
+    }) else return
+
+    wait(1m)
+    expect saved_files() == second_saved and cpu("web") == "5.60"
+    expect first.exit_code() == 1 and first.stderr().contains("another collector")
+  })
+}
+
 test "a collector whose lock was removed takes it again, and carries on" with scenarios {
   with_machine(() => {
     show(web(7, 100))
