@@ -481,9 +481,7 @@ test "no total drops, whatever is done while a collector is frozen at any point"
     at_first = Operator.new("--interval 1m")
     var operator = freeze_at(operation, () => {
       var busy = copy at_first
-      busy.perform(
-        chores.filter(chore => chore is not :replace_folder) + [:pass_a_worker, :run_once]
-      )
+      busy.perform(chores + [:pass_a_worker, :run_once])
       busy
     }) else at_first
 
