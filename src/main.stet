@@ -19,7 +19,8 @@ claim before store.Store.save(_, saved) { collector.follows_all_so_far(saved) }
 claim never uses files except [
   files.read,
   store.open,
-  store.take_lock,
+  store.lock_folder,
+  store.lock_file,
   store.Store.save,
   store.Store.publish,
 ]

@@ -6,6 +6,8 @@ import io
 import ./books { Books }
 import ./report
 
+const private_mode = 0o600
+
 pub table Refusal | message: LogLine {
   in_use          | "another collector is using it"
   damaged_books   | "the books are damaged, or are from a newer version"
@@ -15,39 +17,44 @@ pub table Refusal | message: LogLine {
 
 // The kernel releases the locks however the collector ends, so they're never stale. The one on the
 // folder itself holds whatever is removed from it. Earlier builds only know the one on `lock`.
-pub type Store { folder: Path, folder_lock: io.Lock, file_lock: io.Lock }
+pub type Store { folder: Path, locked: LockedFolder, file_lock: io.Lock }
+
+// Saves go through `handle`, so one that's held up can't land in a folder that has replaced this.
+type LockedFolder { handle: io.Folder, lock: io.Lock }
 
 // The folder's lock always comes first, so that a collector which is refused can't get a new `lock`
 // file ahead of the one that's running.
 pub fn open(folder: Path) -> Store {
   io.make_folders(folder)
-  folder_lock = take_lock("{folder}/")
-  Store { folder, folder_lock, file_lock: take_lock("{folder}/lock") }
+  locked = lock_folder(folder)
+  Store { folder, locked, file_lock: lock_file(folder) }
 }
 
-fn take_lock(path: Path) -> io.Lock {
-  io.lock(path, 0s) catch io.Error { reason: :busy, .. } { fail Refusal.in_use }
+fn lock_folder(folder: Path) -> LockedFolder {
+  handle = io.Folder.open_to_edit(folder)
+  lock = handle.lock(0s) catch io.Error { reason: :busy, .. } { fail Refusal.in_use }
+  LockedFolder { handle, lock }
+}
+
+fn lock_file(folder: Path) -> io.Lock {
+  io.lock("{folder}/lock", 0s) catch io.Error { reason: :busy, .. } { fail Refusal.in_use }
 }
 
 // A lock keeps nobody out once what it's on has been removed or replaced. This takes the new ones,
 // unless another collector has one or has got ahead of `kept` meanwhile.
 pub fn Store.renew_locks(edit self, kept: Books) {
-  new_folder_lock = retake_if_lost(@folder_lock, "{@folder}/")
-  new_file_lock = retake_if_lost(@file_lock, "{@folder}/lock")
-  if new_folder_lock is none and new_file_lock is none { return }
+  new_folder = if is_on(@locked.lock, @folder) { none } else { lock_folder(@folder) }
+  new_file_lock = if is_on(@file_lock, "{@folder}/lock") { none } else { lock_file(@folder) }
+  if new_folder is none and new_file_lock is none { return }
 
   if not @is_covered_by(kept) { fail Refusal.overtaken }
-  if take new_folder_lock is some(lock) { @folder_lock = lock }
+  if take new_folder is some(locked) { @locked = locked }
   if take new_file_lock is some(lock) { @file_lock = lock }
 }
 
-fn retake_if_lost(lock: io.Lock, path: Path) -> io.Lock? {
+fn is_on(lock: io.Lock, path: Path) -> Bool {
   held = file_details.metadata_of(lock.file)
-  if io.stat(path) is some(named) and named.device == held.device and named.inode == held.inode {
-    return none
-  }
-
-  take_lock(path)
+  io.stat(path) is some(named) and named.device == held.device and named.inode == held.inode
 }
 
 // Refuses books that would lower a published total, as when they've been removed or replaced by
@@ -85,17 +92,32 @@ pub fn Store.save_and_publish(self, kept: Books) {
 
 // The books are private, since they have the addresses of other users' stacks.
 fn Store.save(self, kept: Books) {
-  claim if succeeds { io.save_private returned _ }
+  claim if succeeds { io.Folder.save returned _ or io.save_private returned _ }
+  claim before io.Folder.save(_, _, contents, _, durable) { durable and decode(contents) == kept }
   claim before io.save_private(_, contents) { decode(contents) == kept }
 
-  io.save_private("{@folder}/books", encode(kept))
+  // A handle can neither follow a link nor make a file private that isn't.
+  if file_details.metadata_in(@locked.handle, "books") is some(file) and file.mode != private_mode {
+    io.save_private("{@folder}/books", encode(kept))
+  } else {
+    @locked.handle.save("books", encode(kept), private_mode)
+  }
 }
 
 fn Store.publish(self, kept: Books) {
-  claim if succeeds { io.save returned _ }
+  claim if succeeds { io.Folder.save returned _ or io.save returned _ }
+  claim before io.Folder.save(_, _, text, _, durable) {
+    durable and text == report.render(kept).bytes
+  }
+
   claim before io.save(_, text, durable) { durable and text == report.render(kept).bytes }
 
-  io.save("{@folder}/totals.prom", report.render(kept))
+  // A handle can't follow a link.
+  if @locked.handle.stat("totals.prom")?.kind is some(:link) {
+    io.save("{@folder}/totals.prom", report.render(kept))
+  } else {
+    @locked.handle.save("totals.prom", report.render(kept))
+  }
 }
 
 fn read_if_there(path: Path) -> List<u8>? {

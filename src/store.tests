@@ -97,3 +97,21 @@ test "a new folder is locked, even if the same lock file was moved into it"
   io.remove("data/lock")
   expect open("data") fails Refusal.in_use
 }
+
+test "a save follows a link, and makes the books private whatever they were"
+    with Fs, Disk, FileInfo, FileControl = FakeDisk.new() {
+  opened = open("data")
+  io.make_folders("data/real")
+  file_details.make_symlink("real/books", "data/books")
+  file_details.make_symlink("real/totals.prom", "data/totals.prom")
+
+  opened.save_and_publish(books_with(1))
+  expect decode(io.read("data/real/books")) == books_with(1)
+  expect io.read_text("data/real/totals.prom") == report.render(books_with(1))
+
+  io.rename("data/real/books", "data/books")
+  file_details.chmod("data/books", each(0o600, 0o644, 0o400))
+  opened.save_and_publish(books_with(2))
+  expect opened.load() == books_with(2)
+  expect file_details.metadata("data/books", true)?.mode == 0o600
+}
