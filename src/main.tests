@@ -548,6 +548,69 @@ test "only the given processes are followed, and one that's given again isn't re
   })
 }
 
+fn with_web_and_db(scene: fn()) {
+  with_machine(() => {
+    write_file("rules.json", `[{"service": "web", "name": "web"}, {"service": "db", "name": "db"}]`)
+    scene()
+  })
+}
+
+// Samples the listed processes in a run of its own, and returns web's time.
+fn sample_listed(pids: Str) -> Text? {
+  write_file("pids", pids)
+  expect run_command("{once} --pids pids") == CommandResult {}
+  cpu("web")
+}
+
+test "a worker that's missing from one list loses nothing, and leaves no note" with scenarios {
+  with_web_and_db(() => {
+    for (ticks, pids, expected) in [(100, "7", "1.00"), (200, "", "1.00"), (300, "7", "3.00")] {
+      show(web(7, ticks))
+      expect sample_listed(pids) == expected
+    }
+
+    expect gap_count("worker_departed") is none and gap_count("joined_late") is none
+  })
+}
+
+test "an unlisted worker loses nothing when a younger one leaves" with scenarios {
+  with_web_and_db(() => {
+    show(web(7, 100))
+    show(web(8, 50, started: 200))
+    expect sample_listed("7 8") == "1.50"
+    reap(8)
+    show(web(7, 200))
+    expect sample_listed("") == "1.50"
+    show(web(7, 300))
+    expect sample_listed("7") == "3.50"
+    expect gap_count("worker_departed") == "1" and gap_count("joined_late") is none
+  })
+}
+
+test "the number of a worker that ended while unlisted starts a separate account" with scenarios {
+  with_web_and_db(() => {
+    show(web(7, 100))
+    expect sample_listed("7") == "1.00" and sample_listed("") == "1.00"
+    expect gap_count("worker_departed") is none
+    show(web(7, 25, started: 200))
+    if each(false, true) { expect sample_listed("") == "1.00" }
+    expect sample_listed("7") == "1.25" and gap_count("worker_departed") == "1"
+  })
+}
+
+test "what a worker used while unlisted goes to the service that matches when it's back"
+    with scenarios {
+  with_web_and_db(() => {
+    show(web(7, 100))
+    expect sample_listed("7") == "1.00" and sample_listed("") == "1.00"
+    show(FakeTask { number: 7, name: "db", ticks: 250 })
+    expect sample_listed("7") == "1.00" and cpu("db") == "1.50"
+    for service in ["web", "db"] {
+      expect value_of("service=\"{service}\",reason=\"changed_service\"}") == "1"
+    }
+  })
+}
+
 test "a list of processes that's wrong or missing stops a start, but not a run" with scenarios {
   with_machine(() => {
     show(web(7, 100))
