@@ -1,5 +1,6 @@
-// When a thread ends while /proc is listing its process's threads, Linux can skip others.
+// Tasks that are missing from a list, and are still there.
 import system { FakeDisk }
+import ./counts { Counts }
 import ./fake_proc { FakeTask, boot_file }
 import ./gaps { Gap, Reason }
 
@@ -20,7 +21,7 @@ fn new_collector() -> Collector {
 }
 
 // Samples process 7, which has these other threads. Its listing leaves out those that are
-// `skipped`.
+// `skipped`, as Linux can when another thread ends meanwhile.
 fn Collector.see(edit self, main_switches: Int, threads: [FakeTask], skipped: [Int] = []) {
   Fs.files.retain((path, _) => not path.starts_with("/proc/7/"))
   Fs.folders.retain((path, _) => not path.starts_with("/proc/7/"))
@@ -92,5 +93,132 @@ test "whichever known threads are skipped, each switch and each departure is cou
 
     collector.see(0, running.values(), skipped)
     expect collector.switches() == switches and collector.noted(:thread_departed) == ended
+  }
+}
+
+type Program = web | db | shell
+
+fn Program.service(self) -> Text? {
+  if self is :shell { none } else { copy @name }
+}
+
+// What happens to one of three process numbers before a sample.
+type Change = work(u8) | load(Program) | become_zombie | leave | start(Program)
+
+data Round { changes: [(Change, Bool); 3], restarts: Bool }
+
+data Running { program: Program, task: FakeTask, last_read: Reading? = none }
+
+data Reading { service: Text?, used: Counts, was_zombie: Bool }
+
+// A pretend machine, and what the books should say of it.
+type Machine {
+  now: Int = 0,
+  running: Map<Int, Running> = Map(),
+  latest_closed: Int = 0,
+  totals: Map<Text, Counts> = Map.of_pairs([("web", Counts {}), ("db", Counts {})]),
+  notes: Map<Gap, Int> = Map(),
+}
+
+fn Machine.note(edit self, service: Text?, reason: Reason) {
+  if service is not none { @notes.increment(Gap { service, reason }) }
+}
+
+// Returns the process that has gone, if one has.
+fn Machine.change(edit self, number: Int, change: Change) -> Running? {
+  @now += 1
+  if change is :leave { return @running.swap_remove(number) }
+  if change is :start(program) {
+    gone = @running.swap_remove(number)
+    @running[number] = Running { program, task: FakeTask { number, started: @now, ticks: 1 } }
+    return gone
+  }
+
+  if edit @running.get(number) is some(process) and not process.task.is_zombie {
+    if change is :load(program) { process.program = program }
+    amount = if change is :work(n) { Int(n) } else { 1 }
+    process.task.ticks += amount
+    process.task.faults += 2 * amount
+    process.task.switches += 3 * amount
+    process.task.is_zombie = change is :become_zombie
+  }
+
+  none
+}
+
+fn Machine.read(edit self, number: Int) {
+  process = @running.get(number) else return
+  task = process.task
+  service = process.program.service()
+  used = Counts {
+    user_ticks: task.ticks,
+    minor_faults: task.faults,
+    voluntary_switches: task.switches,
+  }
+
+  var new_use = used
+  if process.last_read is some(last) {
+    new_use = used.above(last.used)
+    if last.service != service {
+      for either in [last.service, service] { @note(either, :changed_service) }
+    }
+  } else if task.started <= @latest_closed {
+    new_use = Counts {}
+    @note(service, :joined_late)
+  }
+
+  if service is some(name) { @totals[name] = @totals[name].plus(new_use) }
+  @running[number].last_read = Reading { service, used, was_zombie: task.is_zombie }
+}
+
+fn Machine.close_account(edit self, gone: Running) {
+  last = gone.last_read else return
+  if not last.was_zombie { @note(last.service, :worker_departed) }
+  @latest_closed = max(@latest_closed, gone.task.started)
+}
+
+fn Machine.show(self) {
+  for number in 1..=3 {
+    Fs.files.retain((path, _) => not path.starts_with("/proc/{number}/"))
+    Fs.folders.retain((path, _) => not "{path}/".starts_with("/proc/{number}/"))
+  }
+
+  for _, process in @running {
+    task = FakeTask { ..process.task, name: process.program.name }
+    for (path, contents) in task.files() { Fs.files[path] = contents.bytes }
+  }
+}
+
+test "whatever the lists leave out, the totals, the notes and the open accounts are exact" (
+  rounds: List<Round>,
+) {
+  var collector = new_collector(), machine = Machine {}
+  collector.plan.pids_file = "pids"
+  collector.plan.rules = [Rule { service: "web", name: "web" }, Rule { service: "db", name: "db" }]
+  for number in 1..=3 { _ = machine.change(number, :start(Program.all[number - 1])) }
+
+  for round in rounds {
+    var departed = List<Running>(), listed = List<Int>()
+    for at, (change, is_listed) in round.changes {
+      if machine.change(at + 1, change) is some(gone) { departed.push(gone) }
+      if is_listed { listed.push(at + 1) }
+    }
+
+    for number in listed { machine.read(number) }
+    for gone in departed { machine.close_account(gone) }
+
+    if round.restarts {
+      collector.save()
+      collector.books = collector.store.load()
+    }
+
+    machine.show()
+    Fs.files["pids"] = listed.map(number => "{number}\n").join("").bytes
+    collector.sample()
+
+    kept = collector.books
+    expect kept.ledger.totals == machine.totals
+    expect Map.of_pairs(kept.gaps.notes.map((gap, note) => (gap, note.count))) == machine.notes
+    expect kept.ledger.marks.size == machine.running.count((_, each) => each.last_read is not none)
   }
 }
