@@ -1,10 +1,5 @@
 # Notes
 
-## Open questions
-- **Should a process that's dropped from `--pids` keep its account while it lives?** Today the account
-  is closed. So a list that's briefly empty loses two intervals' use, and an old process that's added
-  later may lose its past, both with a note. Keeping it would mean reading unlisted processes.
-
 ## Rules that must always hold
 1. A published total never goes down, even after a crash or a restart. The one exception is a power
    cut after a new `totals.prom` has been renamed into place and before its folder has been synced.
@@ -13,14 +8,19 @@
 2. No use is counted twice, and no increase that's known to be new is left out.
 3. An increase goes to the first service whose rule matches, and to no other.
 4. What a worker has used stays with its service when it leaves or loads another program.
-5. A process that gets an old process number starts a separate account.
+5. A process that gets an old process number starts a separate account, even if the old process
+   ended while it was left off the `--pids` list.
 6. Where the collector sees that it has missed something, the published file says so.
 7. While a collector lives, a second one on the same folder is refused, whether or not `lock` is
    still there. An earlier build and this one keep each other out as long as it is.
+8. A worker that's left off the `--pids` list and then listed again loses none of its processor time
+   or page faults, even across restarts.
 
 ## Other rules
 - `totals.prom` is replaced atomically, so once it's there a reader never finds it missing.
 - The given processes are every process in /proc, or, with `--pids`, those that the file lists.
+- An unlisted process counts as gone once it has been reaped, or its number has a new owner. So a
+  zombie keeps its account, and so does a process that can't be read, with no note.
 - Use from before a process was first seen counts. So the first totals include the past of the
   processes that are already running.
 - A worker that starts and ends between two samples is neither counted nor noted.
@@ -36,8 +36,9 @@
   more switches of either kind.
 - A process or thread that's first seen after one that's no older has left can't be told from one
   that was counted before, dropped out of sight and came back. It's counted from that first reading,
-  with a `joined_late` note. That's mostly seen when an old process is added to the `--pids` file,
-  or with an interval below 10 ms, which is the step of the kernel's start times.
+  with a `joined_late` note. That's mostly seen when an old process is first added to the `--pids`
+  file, for a thread that began while its process was unlisted, or with an interval below 10 ms,
+  which is the step of the kernel's start times.
 - Linux hides the command line of a process that's exiting or loading a program, and an exiting
   one's cgroups too, except in cgroup v2. A condition on what's hidden is taken to hold only for the
   service that the process was last in. So a zombie stays in that service if the rest of its rule

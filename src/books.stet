@@ -61,6 +61,8 @@ fn Findings.note(edit self, service: Text?, reason: Reason) {
 
 pub fn Books.new() -> Books { Books {} }
 
+pub fn Books.known_processes(self) -> List<TaskId> { @workers.keys() }
+
 // Returns the numbers of each process's other threads, under the process's number.
 pub fn Books.known_threads(self) -> Map<Int, List<Int>> {
   var known = Map<Int, List<Int>>()
@@ -109,13 +111,20 @@ pub fn Books.enter(edit self, sample: Sample, rule_list: [Rule]) {
     every process in sample.processes { is_followed(@workers, process) }
   }
 
-  // One that couldn't be read is left just as it was, along with its threads.
+  // One that's unlisted or couldn't be read is left just as it was, along with its threads.
   claim if old @boot == sample.boot {
     every id: TaskId, task: TaskId {
       if (old @workers).has(id) and is_unread(old @workers, sample, id, task) {
         @workers.get(id) == (old @workers).get(id)
           and @ledger.marks.get(task) == (old @ledger).marks.get(task)
       }
+    }
+  }
+
+  // Any other that's missing from the sample is no longer followed, and its account is closed.
+  claim every id: TaskId {
+    if (old @workers).has(id) and has_departed(sample, id) {
+      not @workers.has(id) and (old @boot != sample.boot or not @ledger.marks.has(id))
     }
   }
 
@@ -144,7 +153,7 @@ pub fn Books.enter(edit self, sample: Sample, rule_list: [Rule]) {
 
   var findings = Findings {}
   unseen = @enter_processes(sample.processes, rule_list, edit findings)
-  @enter_absences(unseen, sample.unreadable, edit findings)
+  @enter_absences(unseen, sample.unreadable, sample.unlisted, edit findings)
 
   prove if are_apart(old @workers, sample.processes) {
     every process in sample.processes {
@@ -186,6 +195,8 @@ fn Books.close_accounts(edit self, departed: [TaskId]) {
     departed.has(task) or @ledger.marks.get(task) == (old @ledger).marks.get(task)
   }
 
+  claim every task in departed { not @ledger.marks.has(task) }
+
   for task in departed { @ledger.close(task) }
 }
 
@@ -225,6 +236,12 @@ fn Books.enter_processes(
       or any process in processes { has_task(process, task) }
   }
 
+  claim every id: TaskId {
+    if @workers.has(id) {
+      any process in processes { process.id == id }
+    }
+  }
+
   claim every task in findings.departed {
     (old findings.departed).has(task)
       or any process in processes { has_lost((old @workers).get(process.id), process, task) }
@@ -239,6 +256,12 @@ fn Books.enter_processes(
         } else {
           (old @workers).get(id)
         }
+    }
+
+    invariant every id: TaskId {
+      if @workers.has(id) {
+        any done in 0..at { processes[done].id == id }
+      }
     }
 
     invariant every task: TaskId {
@@ -432,22 +455,33 @@ fn Books.record(edit self, task: TaskId, reading: Counts, service: Text?, edit f
   if @ledger.marks[task] != reading { findings.note(service, :reading_fell) }
 }
 
-// A worker that isn't in the sample has departed, unless it's there and couldn't be read.
+// A worker that isn't in the sample has departed, unless it's there, and is unlisted or couldn't be
+// read.
 fn Books.enter_absences(
   edit self,
   absent: Map<TaskId, Worker>,
   unreadable: Set<Int>,
+  unlisted: Set<TaskId>,
   edit findings: Findings,
 ) {
   claim every id: TaskId { absent.has(id) or @workers.get(id) == (old @workers).get(id) }
   claim every id, worker in absent {
-    if unreadable.has(id.number) { @workers.get(id) == worker }
+    if unreadable.has(id.number) or unlisted.has(id) { @workers.get(id) == worker }
+  }
+
+  claim every id: TaskId {
+    unreadable.has(id.number) or unlisted.has(id) or @workers.get(id) == (old @workers).get(id)
+  }
+
+  claim every id, _ in absent {
+    unreadable.has(id.number) or unlisted.has(id) or findings.departed.has(id)
   }
 
   claim every task in findings.departed {
     (old findings.departed).has(task) or any id: TaskId {
       absent.has(id)
         and not unreadable.has(id.number)
+        and not unlisted.has(id)
         and (task == id or had_thread(absent.get(id), task))
     }
   }
@@ -457,6 +491,8 @@ fn Books.enter_absences(
     if unreadable.has(id.number) {
       _ = strangers.swap_remove(id.number)
       findings.note(worker.service, :process_unreadable)
+      @workers[id] = worker
+    } else if unlisted.has(id) {
       @workers[id] = worker
     } else {
       if not worker.has_exited { findings.note(worker.service, :worker_departed) }

@@ -119,6 +119,16 @@ test "a process that couldn't be read for a while loses nothing" {
   expect books.ticks("web") == 25
 }
 
+test "an unlisted process's threads keep their accounts, and one that took over is counted once" {
+  var books = Books.new()
+  worker = threaded(10, [(9, 1000)])
+  books.see([worker])
+  books.enter(Sample { boot: "first", time: Moment.epoch(), unlisted: Set.of([worker.id]) }, [])
+  expect books.switches() == 1010 and books.noted() == []
+  books.see([each(threaded(10, [(9, 1005)]), threaded(1005, []))])
+  expect books.switches() == 1015
+}
+
 test "after a reboot, a process with the same number and start time is a new one" {
   var books = Books.new()
   books.see([process(7, "web", 10)])

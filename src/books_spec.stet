@@ -143,16 +143,23 @@ spec fn was_only_in(workers: Map<TaskId, Worker>, process: TaskId, task: TaskId)
   }
 }
 
-// Whether a sample says nothing about this task, except that its process couldn't be read.
+// Whether a sample says nothing about this task, except that its process is unlisted or couldn't
+// be read.
 spec fn is_unread(
   workers: Map<TaskId, Worker>,
   sample: Sample,
   process: TaskId,
   task: TaskId,
 ) -> Bool {
-  sample.unreadable.has(process.number)
+  (sample.unreadable.has(process.number) or sample.unlisted.has(process))
     and was_only_in(workers, process, task)
     and every other in sample.processes { other.id != process and not has_task(other, task) }
+}
+
+spec fn has_departed(sample: Sample, process: TaskId) -> Bool {
+  not sample.unreadable.has(process.number)
+    and not sample.unlisted.has(process)
+    and every other in sample.processes { other.id != process }
 }
 
 spec fn shares_no_task(workers: Map<TaskId, Worker>, process: Process) -> Bool {

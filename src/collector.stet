@@ -76,13 +76,19 @@ pub fn run(folder: Path, plan: Plan, signals: sockets.SignalQueue) {
 fn Collector.sample(edit self) {
   start = Clock.monotonic()
   given = if @plan.pids_file is some(path) { read_pids(path, @plan.once) } else { none }
-  found = proc.sample(Clock.now(), rules.need_details(@plan.rules), given, @books.known_threads())
+  found = proc.sample(
+    Clock.now(),
+    rules.need_details(@plan.rules),
+    given,
+    @books.known_threads(),
+    @books.known_processes(),
+  )
   if start - @sampled_at > @plan.interval * 2 { @books.note_pause(:samples_delayed, found.time) }
   @books.enter(found, @plan.rules)
   @sampled_at = start
 }
 
-// A pipe can only be read once. After that it would seem to say that every process had left.
+// A pipe can only be read once. After that it would seem to list no process.
 fn read_pids(path: Path, once: Bool) -> Set<Int> {
   listing = if once { io.read(path) } else { file_details.open_regular_file(path).read_all() }
   var pids = Set<Int>()

@@ -178,11 +178,7 @@ fn Machine.close_account(edit self, gone: Running) {
 }
 
 fn Machine.show(self) {
-  for number in 1..=3 {
-    Fs.files.retain((path, _) => not path.starts_with("/proc/{number}/"))
-    Fs.folders.retain((path, _) => not "{path}/".starts_with("/proc/{number}/"))
-  }
-
+  for number in 1..=3 { io.remove_tree("/proc/{number}") }
   for _, process in @running {
     task = FakeTask { ..process.task, name: process.program.name }
     for (path, contents) in task.files() { Fs.files[path] = contents.bytes }

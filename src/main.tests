@@ -544,7 +544,7 @@ test "only the given processes are followed, and one that's given again isn't re
 
     show(web(7, 101))
     wait(1s)
-    expect cpu("web") == "11.01" and gap_count("joined_late") == "1"
+    expect cpu("web") == "11.01" and gap_count("joined_late") is none
   })
 }
 

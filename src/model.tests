@@ -238,7 +238,7 @@ test "the totals are exact however a helper thread ends" {
 
 // A process may be missing from a sample and still be running, a crash takes the books back to the
 // last save, and a thread that loads a program takes the place of the main one.
-type Mishap = hidden(Number) | unreadable(Number) | unsaved | takeover(Number)
+type Mishap = hidden(Number) | unreadable(Number) | unlisted(Number) | unsaved | takeover(Number)
 
 test "whatever is missed, nothing is counted twice" (rounds: List<(List<Step>, Mishap?)>) {
   var machine = busy_machine(), saved = Books.new()
@@ -250,7 +250,11 @@ test "whatever is missed, nothing is counted twice" (rounds: List<(List<Step>, M
     }
 
     var sample = machine.sample(), kept = copy saved
-    if mishap is some(:hidden(number) | :unreadable(number)) {
+    if mishap is some(:unlisted(number)) and machine.running.get(number) is some(p) {
+      sample.unlisted.add(TaskId { number, started: p.main.started })
+    }
+
+    if mishap is some(:hidden(number) | :unreadable(number) | :unlisted(number)) {
       sample.processes.retain(process => process.id.number != number)
     }
 

@@ -19,11 +19,13 @@ data Inconsistent {}
 // lock on the process's memory, so it's worth avoiding where no rule asks for one.
 //
 // `known_threads` has the numbers of the threads that each process had at its last reading.
+// `known_processes` that aren't given aren't read, except to see whether they're still there.
 pub fn sample(
   time: Moment,
   with_details: Bool,
   given: Set<Int>? = none,
   known_threads: Map<Int, List<Int>> = Map(),
+  known_processes: [TaskId] = [],
 ) -> Sample {
   var found = Sample { boot: io.read_text("/proc/sys/kernel/random/boot_id").trim(), time }
   for number in numbers_in("/proc") {
@@ -36,7 +38,20 @@ pub fn sample(
     }
   }
 
+  if given is some(numbers) {
+    for process in known_processes {
+      if not numbers.has(process.number) and not has_left(process) { found.unlisted.add(process) }
+    }
+  }
+
   found
+}
+
+// A zombie hasn't, since it could yet be listed and give its last reading.
+fn has_left(process: TaskId) -> Bool {
+  folder: Path = "/proc/{process.number}"
+  stat = read_stat(folder) catch _ { return is_gone(folder) }
+  stat.started != process.started
 }
 
 fn numbers_in(folder: Path) -> List<Int> { io.list_names(folder).filter_map(name => name.to_int()) }

@@ -113,3 +113,16 @@ test "a process or a thread that has gone since it was listed is left out" {
   Fs.list.answer_next(:ok(["7", "9"]))
   expect only_process().other_threads.is_empty()
 }
+
+test "a known process that isn't given is unlisted, until it's sure to have left" {
+  known = [7, 8, 9, 10, 11, 12].map(number => TaskId { number, started: 100 })
+  for number in [7, 8, 9, 13] { add(FakeTask { number }) }
+  Fs.denied = ["/proc/9/stat"]
+  add(FakeTask { number: 10, is_zombie: true })
+  add(FakeTask { number: 11, started: 200 })
+
+  found = sample(Moment.epoch(), true, Set.of([7]), known_processes: known)
+  expect found.processes.map(process => process.id.number) == [7] and found.unreadable.is_empty()
+  expect found.unlisted.map(process => process.number) == [8, 9, 10]
+  expect sample(Moment.epoch(), true, known_processes: known).unlisted.is_empty()
+}

@@ -10,6 +10,8 @@ pub data Sample {
   processes: List<Process> = [],
   // The numbers of processes that are there, but couldn't be read this time.
   unreadable: Set<Int> = Set(),
+  // Processes that were read before, and haven't gone, but weren't asked for this time.
+  unlisted: Set<TaskId> = Set(),
 }
 
 // Linux adds up a process's time and faults, but keeps its switches only for each thread. So

@@ -53,8 +53,13 @@ def read_totals(folder):
     return {series: float(amount) for series, amount in lines}
 
 
-def sample(folder):
-    subprocess.run([PROGRAM, "rules.json", folder, "--once"], check=True)
+def sample(folder, listed=None):
+    command = [PROGRAM, "rules.json", folder, "--once"]
+    if listed is None:
+        subprocess.run(command, check=True)
+    else:
+        pids = "".join(f"{worker.pid}\n" for worker in listed)
+        subprocess.run(command + ["--pids", "/dev/stdin"], input=pids, text=True, check=True)
     return read_totals(folder)
 
 
@@ -122,6 +127,19 @@ def test_a_thread_loads_another_program():
     assert switches <= usage.ru_nvcsw + usage.ru_nivcsw, (switches, usage)
 
 
+def test_a_worker_is_left_off_the_list():
+    worker = start_worker()
+    tell(worker, "burn(0.2)")
+    first = sample("list", [worker])
+    tell(worker, "burn(0.2)")
+    assert total(sample("list", []), "cpu_seconds", "web") == total(first, "cpu_seconds", "web")
+    tell(worker, "burn(0.2)")
+    sample("list", [worker])
+    totals, usage = finish(worker, "list")
+    check_time_and_faults(totals, usage)
+    assert total(totals, "coverage_gaps", "web") == 0, totals
+
+
 def test_turnover_and_kills():
     """A reader watches while workers are replaced and the collector is killed again and again."""
     seen, faults = sample("kills"), 0
@@ -163,5 +181,6 @@ with open("rules.json", "w") as rules:
 test_threads()
 test_a_helper_ends_with_its_worker()
 test_a_thread_loads_another_program()
+test_a_worker_is_left_off_the_list()
 test_turnover_and_kills()
 test_many_threads()
