@@ -7,6 +7,7 @@ pub data FakeTask {
   name: Text = "worker",
   command: Text = "worker\0--busy\0",
   cgroups: Text = "0::/work\n",
+  user: Int = 33,
   started: Int = 100,
   ticks: Int = 0,
   switches: Int = 0,
@@ -33,7 +34,7 @@ pub fn FakeTask.stat(self) -> Text {
 }
 
 pub fn FakeTask.status(self) -> Text {
-  "Name:\t{@name}\nTgid:\t{@thread_of else @number}\nUid:\t33\t33\t33\t33\n"
+  "Name:\t{@name}\nTgid:\t{@thread_of else @number}\nUid:\t1\t{@user}\t2\t3\n"
     + "voluntary_ctxt_switches:\t{@switches}\nnonvoluntary_ctxt_switches:\t0\n"
 }
 

@@ -69,6 +69,15 @@ test "totals carry on across runs, as workers are replaced and change service" w
   })
 }
 
+test "a rule for one user takes no other user's processes" with scenarios {
+  with_machine(() => {
+    write_file("rules.json", `[{"service": "web", "user": 33}, {"service": "other"}]`)
+    for user in [32, 33, 34, 1000] { show(FakeTask { number: user, user, ticks: 100 }) }
+    sample_once()
+    expect cpu("web") == "1.00" and cpu("other") == "3.00"
+  })
+}
+
 test "a zombie's last reading goes to the service that it was in" with scenarios {
   with_machine(() => {
     show(web(7, 10))

@@ -7,6 +7,8 @@ import ./gaps { Gap }
 import ./proc
 import ./rules { Rule }
 
+with Fs, Disk, FileInfo, FileControl = FakeDisk.new()
+
 type Word = a | b
 
 data Program { name: Word, command: Word, cgroup: Word }
@@ -52,7 +54,7 @@ test "use goes to the first rule that matches, or else the file says that it may
   small_rules: List<SmallRule>,
   sightings: List<(Program, Look)>,
   layout: Layout,
-) with Fs, Disk, FileInfo, FileControl = FakeDisk.new() {
+) {
   Fs.files[boot_file] = "first".bytes
   rule_list = small_rules.map(small => small.rule())
   var kept = Books.new(), task = FakeTask { number: 7 }
@@ -86,4 +88,44 @@ test "use goes to the first rule that matches, or else the file says that it may
       }
     }
   }
+}
+
+// Returns the service that a process gets, under this rule for "web" and then one for the rest.
+fn service_of(task: FakeTask, rule: Rule) -> Text? {
+  Fs.files[boot_file] = "first".bytes
+  for (path, contents) in task.files() { Fs.files[path] = contents.bytes }
+  rule_list: List<Rule> = [rule, Rule { service: "other" }]
+  found = proc.sample(Moment.epoch(), rules.need_details(rule_list))
+  rules.service_for(rule_list, found.processes[0].description, none)
+}
+
+test "a pattern takes no text that only resembles it, and looks at no other detail" {
+  (pattern, text, is_match) = each(
+    ("/web", "/web", true),
+    ("/web", "/we", false),
+    ("/web", "/web2", false),
+    ("/web", "/web/a", false),
+    ("/web", "/a/web", false),
+    ("/web", "/wea", false),
+    ("/web", "/wec", false),
+    ("/web", "/WEB", false),
+    ("/web", "/*", false),
+    ("/w?b*", "/web a:b", true),
+    ("/w?b*", "/wb", false),
+    (`/w\*`, "/w*", true),
+    (`/w\*`, "/web", false),
+  )
+
+  // The other details would give the opposite answer.
+  other = if is_match { "/x" } else { pattern }
+  task = FakeTask { number: 7, name: other, command: other, cgroups: "0::{other}\n" }
+  web = Rule { service: "web" }
+  (shown, rule) = each(
+    (FakeTask { ..task, name: text }, Rule { ..web, name: pattern }),
+    (FakeTask { ..task, command: "{text.replace(" ", "\0")}\0" }, Rule { ..web, command: pattern }),
+    (FakeTask { ..task, cgroups: "4:cpu:{text}\n0::/\n" }, Rule { ..web, cgroup: pattern }),
+    (FakeTask { ..task, cgroups: "4:cpu:/\n0::{text}\n" }, Rule { ..web, cgroup: pattern }),
+  )
+
+  expect service_of(shown, rule) == if is_match { "web" } else { "other" }
 }

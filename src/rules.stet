@@ -56,6 +56,19 @@ pub fn is_guess(rules: [Rule], process: Description) -> Bool {
   })
 }
 
+// README.md's table of conditions, for a process that has nothing hidden.
+spec fn conditions_hold(rule: Rule, process: Description) -> Bool {
+  process.details is some(details)
+    and (if rule.user is some(user) { user == process.user })
+    and (if rule.name is some(name) { glob.matches_wildcard(name, process.name) })
+    and (if rule.command is some(command) {
+      details.command is some(text) and glob.matches_wildcard(command, text)
+    })
+    and if rule.cgroup is some(cgroup) {
+      any path in details.cgroups { path is some(text) and glob.matches_wildcard(cgroup, text) }
+    }
+}
+
 // Whether `whole` has all that's shown in `part`, and hides nothing.
 spec fn fills_in(whole: Description, part: Description) -> Bool {
   whole.name == part.name
@@ -77,6 +90,9 @@ pub fn need_details(rules: [Rule]) -> Bool {
 // Hidden details are taken to be as they were. Otherwise the last reading of an exiting process
 // would fall through to a later rule.
 fn Rule.matches(self, process: Description, previous: Text?) -> Bool {
+  // With nothing hidden, it matches just when all of its conditions hold.
+  claim if fills_in(process, process) { result == conditions_hold(self, process) }
+
   match @verdict(process) {
     :yes => true
     :no => false
