@@ -172,6 +172,8 @@ fn is_still_there(process: Path, thread: TaskId) -> Bool {
 fn read_thread_details(thread: Path) -> Details {
   before = read_stat(thread)
   details = read_details(thread, before)
+
+  // If it has started to exit meanwhile, cgroup v1 may have shown "/" in place of its cgroups.
   if read_stat(thread).is_exiting != before.is_exiting { fail Inconsistent {} }
   details
 }

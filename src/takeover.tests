@@ -1,7 +1,8 @@
-// Has a thread load a program while its process is being read, at each point of the reading.
+// Has a thread load a program, or start to exit, at each point in the reading of its process.
 import system { At, FakeDisk }
 import ./books { Books }
 import ./fake_proc { FakeTask, boot_file }
+import ./gaps { Gap }
 import ./proc
 import ./rules { Rule }
 
@@ -192,4 +193,53 @@ test "a thread that loads a program is counted once, whatever state each stage i
   }
 
   expect total == main.switches + 1005
+}
+
+// Takes a sample for rules that go by the cgroup, and returns how many calls that took.
+fn see_cgroups(edit kept: Books, stages: [Stage]) -> Int {
+  with Fs = ChangingProc { stages } {
+    found = proc.sample(Moment.epoch(), true, known_threads: kept.known_threads())
+    kept.enter(found, [Rule { service: "web", cgroup: "/web" }, Rule { service: "other" }])
+    Fs.calls_made
+  }
+}
+
+// A process in /web under cgroup v1, which shows "/" for each thread that has started to exit.
+fn web_process(ticks: Int, has_main_ended: Bool, is_exiting: Bool) -> List<FakeTask> {
+  last = FakeTask {
+    number: 7,
+    ticks,
+    flags: if is_exiting { 0x4 } else { 0 },
+    cgroups: if is_exiting { "4:cpu:/\n" } else { "4:cpu:/web\n" },
+  }
+
+  if not has_main_ended { return [last] }
+  [
+    FakeTask { ..last, is_zombie: true, thread_count: 2, cgroups: "4:cpu:/\n" },
+    FakeTask { ..last, number: 9, thread_of: 7 },
+  ]
+}
+
+test "the / that cgroup v1 shows for an exiting thread never passes for its cgroup" {
+  (has_main_ended, was_seen) = (each(true, false), each(true, false))
+  var before = Books.new()
+  if was_seen {
+    _ = see_cgroups(edit before, [
+      Stage { from_call: 0, tasks: web_process(100, has_main_ended, is_exiting: false) },
+    ])
+  }
+
+  running = Stage { from_call: 0, tasks: web_process(150, has_main_ended, is_exiting: false) }
+  exiting = web_process(150, has_main_ended, is_exiting: true)
+  var undisturbed = copy before
+  for exits_at in 0..=see_cgroups(edit undisturbed, [running]) {
+    var kept = copy before
+    _ = see_cgroups(edit kept, [running, Stage { from_call: exits_at, tasks: exiting }])
+    ticks = ["web", "other"].map(service => kept.ledger.total(service).user_ticks)
+    guesses = kept.gaps.count(Gap { service: none, reason: :service_unsure })
+
+    // Only a process that has no earlier service can be put in the wrong one, and that's noted.
+    expect ticks == if was_seen or guesses == 0 { [150, 0] } else { [0, 150] }
+    if exits_at == 0 { expect guesses == 1 }
+  }
 }
