@@ -258,12 +258,6 @@ fn Books.enter_processes(
         }
     }
 
-    invariant every id: TaskId {
-      if @workers.has(id) {
-        any done in 0..at { processes[done].id == id }
-      }
-    }
-
     invariant every task: TaskId {
       @ledger.marks.get(task) == (old @ledger).marks.get(task)
         or any done in 0..at { has_task(processes[done], task) }

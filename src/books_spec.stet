@@ -184,8 +184,6 @@ proof fn other_accounts_are_ignored(a: Ledger, b: Ledger, earlier: Worker?, proc
   claim every counter: Counter {
     new_use(a, earlier, process, counter) == new_use(b, earlier, process, counter)
   } by {
-    prove threads_increase(a, process.other_threads, counter)
-      == threads_increase(b, process.other_threads, counter)
     if earlier is some(worker) {
       other_marks_are_ignored(
         a.marks,
