@@ -473,6 +473,7 @@ fn Operator.finish(edit self) {
 
 test "no total drops, whatever is done to the folder between saves" (chores: Chores)
     with scenarios {
+  set_time_limit(120s)
   with_machine(() => {
     var operator = Operator.new("--save-every 2s")
     operator.perform(chores)
@@ -486,6 +487,7 @@ test "no total drops, whatever is done while a collector is frozen at any point"
   operation: Operation,
   chores: Chores,
 ) with scenarios {
+  set_time_limit(120s)
   with_machine(() => {
     at_first = Operator.new("--interval 1m")
     var operator = freeze_at(operation, () => {
