@@ -1,12 +1,22 @@
 # Notes
 
+## Open questions
+- Should a shell and its job that go together get a `children_unsure` note when some other ancestor
+  has reaped as much in the same interval? Linux shows the same numbers whether the shell reaped the
+  job, or that ancestor reaped it as an orphan while the shell's parent reaped other work. The ticket
+  wants the first to be exact, with no note, so under one `children` service both are taken to be the
+  first. In the second, that service is then short or early by what the job had been counted for,
+  though the totals never pass what was really used.
+
 ## Rules that must always hold
 1. A published total never goes down, even after a crash or a restart. The one exception is a power
    cut after a new `totals.prom` has been renamed into place and before its folder has been synced.
    That can bring back the file from one save earlier, until the collector starts (README.md, "After
    a power cut").
-2. No use is counted twice, and no increase that's known to be new is left out.
-3. An increase goes to the first service whose rule matches, and to no other.
+2. No use is counted twice, whether it's read from a worker, from its ancestors or from both, even
+   across kills and restarts. No increase that's known to be new is left out.
+3. An increase goes to the first service whose rule matches, and to no other. What a process has
+   reaped goes only to the `children` service of its first matching rule.
 4. What a worker has used stays with its service when it leaves or loads another program.
 5. A process that gets an old process number starts a separate account, even if the old process
    ended while it was left off the `--pids` list.
@@ -15,6 +25,9 @@
    still there. An earlier build and this one keep each other out as long as it is.
 8. A worker that's left off the `--pids` list and then listed again loses none of its processor time
    or page faults, even across restarts.
+9. All the time and page faults that a parent with `children` reaps are in some service's totals by
+   the second sample after that, unless a note or the rule on older books says otherwise.
+10. The books don't grow with the number of workers that have come and gone.
 
 ## Other rules
 - `totals.prom` is replaced atomically, so once it's there a reader never finds it missing.
@@ -23,7 +36,8 @@
   zombie keeps its account, and so does a process that can't be read, with no note.
 - Use from before a process was first seen counts. So the first totals include the past of the
   processes that are already running.
-- A worker that starts and ends between two samples is neither counted nor noted.
+- A worker that starts and ends between two samples is never noted, and is only counted through an
+  ancestor with `children`.
 - The use between the two samples on either side of a change of service all goes to the service that
   matches at the later one, and both services get a note.
 - Linux keeps context switches only for each thread, and a thread that loads a program takes the
@@ -45,7 +59,18 @@
   holds, and otherwise goes to the first rule that's sure to match. If what's hidden could decide its
   service, there's a `service_unsure` note.
 - A reading that's below an earlier one adds nothing until it passes that one.
-- A process's totals leave out its children, which are matched on their own.
+- A process's own totals leave out its children, which are matched on their own.
+- What a process was seen to reap while its rule had no `children` isn't added if it later gets a rule
+  that has. It can still be counted when that process is reaped.
+- A past that's left out as `joined_late` includes what the process had reaped. A process that's in
+  no service gets no such note, so none of its past is left out when it's reaped.
+- The rule on older books holds even if the machine has restarted since they were saved.
+- Older books don't say whether a process that's in no service was once in one. If they have no
+  `changed_service` note, it wasn't. Otherwise what they had read of it is left out when it's reaped,
+  with a `children_unsure` note.
+- What a parent with `children` reaps after its last sample is covered by its `worker_departed` note.
+- `children_unsure` is noted when the service would have got the use, so behind a wrapper it waits
+  until the wrapper is reaped.
 - A service whose rules are removed stays in the published file, with its last totals.
 - A sample is noted as late if it begins more than two intervals after the last one.
 - A kill loses what departed workers used since the last save. None of that had been published.
