@@ -175,7 +175,10 @@ fn Books.add_services(edit self, rule_list: [Rule]) {
     and @ledger.latest_closed == (old @ledger).latest_closed
   claim every name: Text, counter: Counter { gain(old @ledger, @ledger, name, counter) == 0 }
 
-  for rule in rule_list { @ledger.add_service(rule.service) }
+  for rule in rule_list {
+    @ledger.add_service(rule.service)
+    if rule.children is some(service) { @ledger.add_service(service) }
+  }
 }
 
 fn Books.begin_boot(edit self, first: Sample) {

@@ -213,6 +213,21 @@ test "rules that are missing or wrong are refused" with scenarios {
   })
 }
 
+test "a children service is published from the start" with scenarios {
+  with_machine(() => {
+    write_file("rules.json", `[{"service": "runner", "name": "runner", "children": "jobs"}]`)
+    sample_once()
+    expect cpu("runner") == "0.00" and cpu("jobs") == "0.00"
+  })
+}
+
+test "a children service with no proper name is refused, and nothing is published" with scenarios {
+  with_machine(() => {
+    write_file("rules.json", "[\{\"service\": \"runner\", \"children\": {each(`""`, "7")}}]")
+    expect run_command(once).exit_code == 2 and read_file("data/totals.prom") is none
+  })
+}
+
 // Starts the collector, and waits until halfway between its first two samples.
 fn start_collector(options: Str = "") -> HostProcess {
   collecting = start_command("rules.json data {options}".trim())

@@ -17,6 +17,8 @@ pub data Rule {
   user: u32? = none,
   command: Text? = none,
   cgroup: Text? = none,
+  // This isn't a condition. It's the service that gets what the process's children used unseen.
+  children: ServiceName? = none,
 }
 
 Rule is Json
