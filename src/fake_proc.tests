@@ -1,9 +1,11 @@
 // Writes the files that /proc would have for a task, for the tests of other modules.
+import ./counts { Counts }
 
 pub data FakeTask {
   number: Int,
   // For a thread other than the main one, this is the number of its process.
   thread_of: Int? = none,
+  parent: Int = 1,
   name: Text = "worker",
   command: Text = "worker\0--busy\0",
   cgroups: Text = "0::/work\n",
@@ -14,6 +16,7 @@ pub data FakeTask {
   // The task's own minor faults, and those of all the other threads that its process has had.
   faults: Int = 0,
   others_faults: Int = 0,
+  reaped: Counts = Counts {},
   thread_count: Int = 1,
   state: Char = 'S',
   is_zombie: Bool = false,
@@ -29,8 +32,9 @@ pub fn FakeTask.folder(self) -> Text {
 
 pub fn FakeTask.stat(self) -> Text {
   (state, flags) = if @is_zombie { ('Z', 4) } else { (@state, @flags) }
-  "{@number} ({@name}) {state} 1 1 1 0 -1 {flags} {@faults + @others_faults} 0 0 0 {@ticks} "
-    + "0 0 0 20 0 {@thread_count} 0 {@started} 0 0 0 0 0 {@stack_address} 0 0\n"
+  "{@number} ({@name}) {state} {@parent} 1 1 0 -1 {flags} {@faults + @others_faults} "
+    + "{@reaped.minor_faults} 0 {@reaped.major_faults} {@ticks} 0 {@reaped.user_ticks} "
+    + "{@reaped.system_ticks} 20 0 {@thread_count} 0 {@started} 0 0 0 0 0 {@stack_address} 0 0\n"
 }
 
 pub fn FakeTask.status(self) -> Text {

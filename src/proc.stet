@@ -5,7 +5,7 @@ import ./counts { Count }
 import ./ledger { TaskId }
 import ./proc_formats { Stat }
 import ./rules { Description, Details }
-import ./samples { Process, Sample, Thread }
+import ./samples { Census, Process, Relative, Sample, Thread }
 
 // How often a process that changes while it's being read is tried, before it waits for next time.
 const attempts = 3
@@ -20,19 +20,23 @@ data Inconsistent {}
 //
 // `known_threads` has the numbers of the threads that each process had at its last reading.
 // `known_processes` that aren't given aren't read, except to see whether they're still there.
+// A census comes first if `with_census` is set, and reads the `stat` file of every process.
 pub fn sample(
   time: Moment,
   with_details: Bool,
   given: Set<Int>? = none,
   known_threads: Map<Int, List<Int>> = Map(),
   known_processes: [TaskId] = [],
+  with_census: Bool = false,
 ) -> Sample {
   var found = Sample { boot: io.read_text("/proc/sys/kernel/random/boot_id").trim(), time }
-  for number in numbers_in("/proc") {
+  present = numbers_in("/proc")
+  if with_census { found.census = take_census(present) }
+  for number in present {
     if given is some(numbers) and not numbers.has(number) { continue }
     known: [Int] = known_threads.get(number) else []
     if read_steadily(number, with_details, known) is some(process) {
-      found.processes.push(process)
+      add_process(edit found, process)
     } else if not is_gone("/proc/{number}") {
       found.unreadable.add(number)
     }
@@ -45,6 +49,78 @@ pub fn sample(
   }
 
   found
+}
+
+// A process that the census missed has to wait. If it were counted with no known parent, its use
+// could be counted again when it's reaped.
+fn add_process(edit found: Sample, take process: Process) {
+  if found.census is some(census) and not census.relatives.has(process.id) {
+    if census.unreadable.has(process.id.number) { found.unreadable.add(process.id.number) }
+    return
+  }
+
+  found.processes.push(process)
+}
+
+// A process that goes during a look may or may not be in its parent's reading. So this looks until
+// the processes are those of the look before, and if they never are, says which were leaving.
+fn take_census(numbers: [Int]) -> Census {
+  var census = look_at(numbers)
+  for attempt in 1..=attempts {
+    earlier = replace(edit census, look_at(numbers))
+    left = earlier.relatives.keys().filter(id => not census.relatives.has(id))
+    if not left.is_empty() and attempt < attempts { continue }
+
+    for id in left {
+      census.relatives[id] = Relative { ..earlier.relatives[id], is_leaving: true }
+    }
+
+    census.unreadable.add_all(earlier.unreadable)
+    break
+  }
+
+  census
+}
+
+// Reads each process after its parent, so one that's found isn't yet in any ancestor's reading.
+fn look_at(numbers: [Int]) -> Census {
+  var census = Census {}, begun = Set.of([0]), waiting = List<Int>()
+  for first in numbers {
+    if begun.add(first) { waiting.push(first) }
+    while waiting.pop() is some(number) {
+      stat = read_stat_steadily(number) else {
+        if not is_gone("/proc/{number}") { census.unreadable.add(number) }
+        continue
+      }
+
+      if begun.add(stat.parent) {
+        waiting.extend([number, stat.parent])
+      } else {
+        census.relatives[TaskId { number, started: stat.started }] = relative_of(stat)
+      }
+    }
+  }
+
+  census
+}
+
+// Linux marks a process as dead, then adds its use to its parent's, and then takes it out of /proc.
+fn relative_of(stat: Stat) -> Relative {
+  Relative {
+    parent: stat.parent,
+    reaped: stat.reaped,
+    has_exited: stat.has_exited(),
+    is_leaving: stat.state is :dead,
+  }
+}
+
+fn read_stat_steadily(number: Int) -> Stat? {
+  for _ in 0..attempts {
+    stat = read_stat("/proc/{number}") catch _ { continue }
+    if stat.thread_count > 0 { return stat }
+  }
+
+  none
 }
 
 // A zombie hasn't, since it could yet be listed and give its last reading.
@@ -112,7 +188,7 @@ fn read_process(number: Int, with_details: Bool, known_threads: [Int]) -> Proces
     other_threads,
     load_stamp: load_stamp(after),
     main_faults,
-    has_exited: before.state is :zombie and before.thread_count == 1,
+    has_exited: before.has_exited(),
   }
 }
 

@@ -126,3 +126,60 @@ test "a known process that isn't given is unlisted, until it's sure to have left
   expect found.unlisted.map(process => process.number) == [8, 9, 10]
   expect sample(Moment.epoch(), true, known_processes: known).unlisted.is_empty()
 }
+
+fn census_of(found: Sample) -> Census { found.census else panic("one was asked for") }
+
+fn id(number: Int) -> TaskId { TaskId { number, started: 100 } }
+
+// Has the next reads of /proc give these tasks' stat files.
+fn answer_with(tasks: [FakeTask]) {
+  for task in tasks { Fs.read.answer_next(:ok(task.stat().bytes)) }
+}
+
+test "a census has every process, listed or not, and is only taken if it's asked for" {
+  add(FakeTask { number: 7, parent: 0, reaped: Counts { user_ticks: 5 } })
+  add(FakeTask { number: 8, parent: 7, is_zombie: true })
+  add(FakeTask { number: 9, parent: 7, state: 'X' })
+  expect sample(Moment.epoch(), false, Set.of([7])).census is none
+  expect census_of(sample(Moment.epoch(), false, Set.of([7]), with_census: true)) == Census {
+    relatives: Map.of_pairs([
+      (id(7), Relative { parent: 0, reaped: Counts { user_ticks: 5 } }),
+      (id(8), Relative { parent: 7, reaped: Counts {}, has_exited: true }),
+      (id(9), Relative { parent: 7, reaped: Counts {}, is_leaving: true }),
+    ]),
+  }
+}
+
+test "a process is read after its parent, even if that has a higher number or wasn't listed" {
+  for (number, parent) in [(7, 9), (8, 0), (9, 8)] { add(FakeTask { number, parent }) }
+  expect look_at(each([7, 8, 9], [7, 8, 8])).relatives.keys() == [id(8), id(9), id(7)]
+}
+
+test "a census looks again if a process goes, and in the end says which were leaving" {
+  tasks = [7, 8, 9, 10].map(number => FakeTask { number, parent: 0 })
+  add(tasks[0])
+
+  // Each look finds one fewer, for as long as this lasts.
+  looks = each(1..=attempts)
+  for look in 0..looks {
+    answer_with(tasks[..4 - look])
+    for _ in 0..look * attempts { Fs.read.answer_next(:failed(:missing)) }
+  }
+
+  found = take_census([7, 8, 9, 10]).relatives.map((task, each) => (task.number, each.is_leaving))
+  expect found == if looks == attempts { [(7, false), (8, true)] } else { [(7, false)] }
+}
+
+test "a process that the census missed isn't counted yet" {
+  add(FakeTask { number: 7, parent: 0 })
+  Fs.read.answer_next(:ok("first\n".bytes))
+  is_unreadable = each(false, true)
+  if is_unreadable {
+    answer_with(List.filled(2 * attempts, FakeTask { number: 7, thread_count: 0 }))
+  } else {
+    answer_with(List.filled(2, FakeTask { number: 7, parent: 0, started: 50 }))
+  }
+
+  found = sample(Moment.epoch(), false, with_census: true)
+  expect found.processes.is_empty() and found.unreadable.has(7) == is_unreadable
+}

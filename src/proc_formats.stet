@@ -7,6 +7,10 @@ pub data Stat {
   name: List<u8>,
   started: Int,
   usage: Counts,
+  // The time and faults of the children that the process has reaped, with all that they had reaped.
+  reaped: Counts,
+  // The parent's number, which is 0 if it has none in this /proc.
+  parent: Int,
   // This is 0 in the moment when a process is reaped, and its counts then read as 0 too.
   thread_count: Int,
   state: State,
@@ -18,6 +22,9 @@ pub data Stat {
   // Whether this very task has loaded a program since it was made.
   has_loaded: Bool,
 }
+
+// A process outlives its main thread, which is a zombie until the others have ended too.
+pub fn Stat.has_exited(self) -> Bool { @state is :zombie and @thread_count == 1 }
 
 pub type State = zombie | dead | other
 
@@ -52,6 +59,13 @@ pub fn parse_stat(contents: [u8]) -> Stat? {
       user_ticks: try count(field(fields, 14)),
       system_ticks: try count(field(fields, 15)),
     },
+    reaped: Counts {
+      minor_faults: try count(field(fields, 11)),
+      major_faults: try count(field(fields, 13)),
+      user_ticks: try count(field(fields, 16)),
+      system_ticks: try count(field(fields, 17)),
+    },
+    parent: try count(field(fields, 4)),
     thread_count: try count(field(fields, 20)),
     state: state_of(try (try field(fields, 3)).first()),
     is_exiting: (flags & exiting_flag) != 0,

@@ -1,16 +1,18 @@
 // The fields that follow the name in a real file, with a different number in each that's used.
 const fields =
-  "S 2227 2227 1519 0 -1 4194304 101 102 103 104 105 106 107 108 20 0 3 0 5650 3133440 "
+  "S 2227 2226 1519 0 -1 4194304 101 102 103 104 105 106 107 108 20 0 3 0 5650 3133440 "
     + "411 18446744073709551615 93959953547264 93959953567145 140723840140272 0 0 0 0 0 0 0 0 0 17\n"
 
 const status = "Name:\tTgid: 1\\nUid: 2 2\nState:\tR (running)\nTgid:\t2237\nPid:\t2240\n"
   + "Uid:\t1000\t33\t0\t0\nvoluntary_ctxt_switches:\t12\nnonvoluntary_ctxt_switches:\t5\n"
 
-test "a stat file gives the process's own counts, and not its children's" {
+test "a stat file gives the process's own counts apart from its children's" {
   expect parse_stat("2237 (cat) {fields}") == Stat {
     name: "cat".bytes,
     started: 5650,
     usage: Counts { minor_faults: 101, major_faults: 103, user_ticks: 105, system_ticks: 106 },
+    reaped: Counts { minor_faults: 102, major_faults: 104, user_ticks: 107, system_ticks: 108 },
+    parent: 2227,
     thread_count: 3,
     state: :other,
     is_exiting: false,

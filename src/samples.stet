@@ -12,6 +12,8 @@ pub data Sample {
   unreadable: Set<Int> = Set(),
   // Processes that were read before, and haven't gone, but weren't asked for this time.
   unlisted: Set<TaskId> = Set(),
+  // This is only taken if a rule has `children`. Then each of `processes` is in it.
+  census: Census? = none,
 }
 
 // Linux adds up a process's time and faults, but keeps its switches only for each thread. So
@@ -30,3 +32,18 @@ pub data Process {
 }
 
 pub data Thread { id: TaskId, switches: Counts }
+
+// Every process on the machine, listed or not, with what it has reaped.
+//
+// A process that's missing had gone before any of these readings, so its use is in that of whoever
+// reaped it. One that's here is in no other's reading. That isn't known of one that's leaving or
+// unreadable.
+pub data Census { relatives: Map<TaskId, Relative> = Map(), unreadable: Set<Int> = Set() }
+
+pub data Relative {
+  parent: Int,
+  reaped: Counts,
+  has_exited: Bool = false,
+  // It was being reaped as the census was taken, and may have reaped more than this says.
+  is_leaving: Bool = false,
+}
