@@ -59,6 +59,17 @@ pub fn Counts.above(self, mark: Counts) -> Counts {
   Counts.by(counter => max(@get(counter) - mark.get(counter), 0))
 }
 
+// As much of each count as fits in `limit`.
+pub fn Counts.up_to(self, limit: Counts) -> Counts {
+  claim every counter: Counter {
+    result.get(counter) == min(@get(counter), limit.get(counter))
+  }
+
+  Counts.by(counter => min(@get(counter), limit.get(counter)))
+}
+
+pub fn Counts.is_zero(self) -> Bool { self == Counts {} }
+
 test "each counter has a field of its own" {
   counts = Counts.by(counter => Int(counter))
   for counter in Counter.all { expect counts.get(counter) == Int(counter) }
