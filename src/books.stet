@@ -2,6 +2,7 @@
 // what the samples may have missed.
 import bytes { Bytes }
 import ./counts { Count, Counter, Counts }
+import ./families { Families, Shares, Sighting }
 import ./gaps { Gap, Gaps, Interval, Reason, keeps_counts }
 import ./ledger {
   Ledger, TaskId, forgets_nothing, gain, has_reached, increase, keeps_totals, remembers,
@@ -9,7 +10,7 @@ import ./ledger {
 import ./rules { Rule }
 import ./samples { Process, Sample, Thread }
 
-part books_spec
+part books_children, books_spec
 
 pub type Books {
   pub readonly ledger: Ledger = Ledger.new(),
@@ -18,6 +19,8 @@ pub type Books {
   boot: Text? = none,
   // Processes that are in no service are followed too, since they may join one.
   workers: Map<TaskId, Worker> = Map(),
+  // This is none unless the last sample's rules had `children`.
+  pub readonly families: Families? = none,
 }
   claim every method { follows(self, old self) }
   // Only a reboot lets a task that has been credited be credited from zero again.
@@ -84,11 +87,13 @@ pub fn Books.note_pause(edit self, reason: Reason, until: Moment) {
 }
 
 pub fn Books.enter(edit self, sample: Sample, rule_list: [Rule]) {
-  // Each service gains exactly the new use of the processes that match it first.
+  // Each service gains exactly the new use of the processes that match it first, and its share of
+  // what has been reaped.
   claim if old @boot == sample.boot and are_apart(old @workers, sample.processes) {
     every name: Text, counter: Counter {
       gain(old @ledger, @ledger, name, counter)
         == owed(old @ledger, old @workers, sample.processes, rule_list, name, counter)
+          + share_of((old self).reaping(sample, rule_list).shares.credits, name, counter)
     }
   }
 
@@ -97,6 +102,7 @@ pub fn Books.enter(edit self, sample: Sample, rule_list: [Rule]) {
     every name: Text, counter: Counter {
       gain(old @ledger, @ledger, name, counter)
         == all_use(sample.processes, rule_list, name, counter)
+          + share_of((old self).reaping(sample, rule_list).shares.credits, name, counter)
     }
   }
 
@@ -130,6 +136,8 @@ pub fn Books.enter(edit self, sample: Sample, rule_list: [Rule]) {
 
   claim @boot == sample.boot
 
+  Reaping { families: followed, shares } = @reaping(sample, rule_list)
+  @families = followed
   @add_services(rule_list)
   if @boot != sample.boot { @begin_boot(sample) }
 
@@ -165,8 +173,10 @@ pub fn Books.enter(edit self, sample: Sample, rule_list: [Rule]) {
     }
   }
 
-  // This comes last, because a new task that's older than a closed one isn't credited from zero.
+  // This comes after the readings, because a new task that's older than a closed one isn't credited
+  // from zero.
   @close_accounts(findings.departed)
+  @credit_children(shares.credits)
   @note_gaps(findings.gaps, sample.time)
 }
 

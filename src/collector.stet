@@ -82,6 +82,7 @@ fn Collector.sample(edit self) {
     given,
     @books.known_threads(),
     @books.known_processes(),
+    rules.need_census(@plan.rules),
   )
   if start - @sampled_at > @plan.interval * 2 { @books.note_pause(:samples_delayed, found.time) }
   @books.enter(found, @plan.rules)

@@ -50,6 +50,8 @@ pub fn Counts.plus(self, other: Counts) -> Counts {
   Counts.by(counter => @get(counter) + other.get(counter))
 }
 
+pub fn Counts.add(edit self, other: Counts) { self = @plus(other) }
+
 // How far each count is above the same count in `mark`, which is 0 if it isn't above it.
 pub fn Counts.above(self, mark: Counts) -> Counts {
   claim every counter: Counter {
@@ -66,6 +68,10 @@ pub fn Counts.up_to(self, limit: Counts) -> Counts {
   }
 
   Counts.by(counter => min(@get(counter), limit.get(counter)))
+}
+
+pub fn Counts.without_switches(self) -> Counts {
+  Counts.by(counter => if counter.is_per_thread { 0 } else { @get(counter) })
 }
 
 pub fn Counts.is_zero(self) -> Bool { self == Counts {} }

@@ -69,6 +69,17 @@ pub fn Ledger.record(edit self, task: TaskId, reading: Counts, service: Text?) {
   if service is some(name) { @totals[name] = @total(name).plus(credit) }
 }
 
+// Credits `service` with use that's in no task's reading any more.
+pub fn Ledger.credit(edit self, service: Str, amount: Counts) {
+  claim every name: Text, counter: Counter {
+    gain(old self, self, name, counter) == if service == name { amount.get(counter) } else { 0 }
+  }
+
+  claim identical(@marks, old @marks) and @latest_closed == old @latest_closed
+
+  @totals[service] = @total(service).plus(amount)
+}
+
 pub spec fn gain(before: Ledger, after: Ledger, service: Text, counter: Counter) -> Int {
   (after.totals.get(service) else Counts {}).get(counter)
     - (before.totals.get(service) else Counts {}).get(counter)

@@ -6,6 +6,7 @@ import server/scenarios {
   CommandResult, HostProcess, start_command, wait, set_disk_fault, main_host, power_loss, read_file,
   read_file_bytes, remove_file, run_command, write_file,
 }
+import ./counts { Counts }
 import ./fake_proc { FakeTask, boot_file }
 import ./report
 
@@ -693,5 +694,50 @@ test "after an upgrade, each account carries on from its mark" with scenarios {
     show(FakeTask { number: 9, thread_of: 7, started: 120, switches: 1005 })
     sample_once()
     expect cpu("web") == "11.48" and switches("web") == "1265"
+  })
+}
+
+const runner_and_jobs = `[{"service": "runner", "name": "runner", "children": "jobs"}, {"service": "jobs", "name": "job"}]`
+
+fn runner(reaped_ticks: Int) -> FakeTask {
+  FakeTask { number: 10, name: "runner", started: 1, reaped: Counts { user_ticks: reaped_ticks } }
+}
+
+fn job(ticks: Int) -> FakeTask {
+  FakeTask { number: 20, parent: 10, name: "job", started: 3, ticks }
+}
+
+test "what's reaped while the collector is down is counted once" with scenarios {
+  with_machine(() => {
+    write_file("rules.json", runner_and_jobs)
+    show(runner(0))
+    show(job(100))
+    start_collector().signal(:kill)
+    wait(1s)
+    expect cpu("jobs") == "1.00"
+
+    reap(20)
+    show(runner(250))
+    for _ in 0..2 {
+      collecting = start_collector()
+      expect cpu("jobs") == "2.50" and cpu("runner") == "0.00"
+      collecting.signal(:kill)
+      wait(1s)
+    }
+  })
+}
+
+test "whatever fails, what has been reaped is counted once" with scenarios {
+  with_machine(() => {
+    write_file("rules.json", runner_and_jobs)
+    show(runner(0))
+    show(job(100))
+    sample_once()
+    reap(20)
+    show(runner(250))
+    _ = simulate(() => run_command(once))
+    before = published()
+    sample_once()
+    expect report.follows(published(), before) and cpu("jobs") == "2.50"
   })
 }

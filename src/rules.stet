@@ -42,6 +42,13 @@ pub fn service_for(rules: [Rule], process: Description, previous: Text?) -> Text
   rules[first].service
 }
 
+// Returns the `children` of the first rule that matches. Later rules aren't tried.
+pub fn children_service_for(rules: [Rule], process: Description, previous: Text?) -> Text? {
+  try rules.first_where(rule => rule.matches(process, previous))?.children
+}
+
+pub fn need_census(rules: [Rule]) -> Bool { rules.any(rule => rule.children is not none) }
+
 // Whether the process's service depends on details that are hidden, so that it can only be guessed.
 pub fn is_guess(rules: [Rule], process: Description) -> Bool {
   // If it isn't, the service is the one that the process would get with nothing hidden.

@@ -1,51 +1,10 @@
 // Has a thread load a program, or start to exit, at each point in the reading of its process.
-import system { At, FakeDisk }
+import system { FakeDisk }
 import ./books { Books }
-import ./fake_proc { FakeTask, boot_file }
+import ./fake_proc { ChangingProc, FakeTask, Stage }
 import ./gaps { Gap }
 import ./proc
 import ./rules { Rule }
-
-// What /proc shows once this many calls have been made to it.
-data Stage { from_call: Int, tasks: List<FakeTask> }
-
-type ChangingProc { stages: List<Stage> = [], calls_made: Int = 0 }
-
-fn ChangingProc.next_view(edit self) -> Map<Text, Text> {
-  stage = @stages.last_where(each => each.from_call <= @calls_made) else panic("one is from 0")
-  var view = Map.of_pairs(stage.tasks.flat_map(task => task.files()))
-  view[boot_file] = "first"
-  @calls_made += 1
-  view
-}
-
-fn path_of(at: At) -> Text {
-  :path(path) = at else panic("/proc is read by path")
-  path.display()
-}
-
-ChangingProc is Fs {
-  fn read(edit self, at: At, _max_bytes: Int) -> Fs.read {
-    view = @next_view()
-    :ok(copy (view.get(path_of(at)) else return :failed(:missing)).bytes)
-  }
-
-  fn list(edit self, at: At) -> Fs.list {
-    view = @next_view()
-    names = view.filter_map((path, _) => copy (try path.strip_prefix("{path_of(at)}/")).cut('/').0)
-    :ok(Set.of(names).keys().sorted())
-  }
-
-  fn stat_path(edit self, at: At) -> Fs.stat_path {
-    if @next_view().has("{path_of(at)}/stat") {
-      Fs.stat_path(:path("."))
-    } else {
-      :failed(:missing)
-    }
-  }
-
-  forward begin, write, list_with_stat, prefetch, mkdir, mkdir_above, rename, remove
-}
 
 with Fs, Disk, FileInfo, FileControl = FakeDisk.new()
 

@@ -1,0 +1,48 @@
+// What a sample adds for the children that its processes have reaped.
+part of books
+
+data Reaping { families: Families? = none, shares: Shares = Shares {} }
+
+// This goes by the books as they were before the sample.
+fn Books.reaping(self, sample: Sample, rule_list: [Rule]) -> Reaping {
+  claim if sample.census is none { result.shares.credits.is_empty() }
+
+  census = sample.census else return Reaping {}
+  is_same_boot = @boot == sample.boot
+  var followed = if is_same_boot { @families else Families.new() } else { Families.new() }
+  sightings = sample.processes.map(process => if is_same_boot {
+    @sighting(process, rule_list)
+  } else {
+    Books.new().sighting(process, rule_list)
+  })
+
+  shares = followed.enter(census, sightings)
+  Reaping { families: followed, shares }
+}
+
+fn Books.sighting(self, process: Process, rule_list: [Rule]) -> Sighting {
+  previous = @workers.get(process.id)?.service
+  is_in_service = rules.service_for(rule_list, process.description, previous) is not none
+  increase = process.reading.above(@ledger.marks.get(process.id) else Counts {})
+  Sighting {
+    id: process.id,
+    counted: if is_in_service { increase.without_switches() } else { Counts {} },
+    children_service: rules.children_service_for(rule_list, process.description, previous),
+    is_past_left_out: is_in_service and @ledger.may_have_closed(process.id),
+  }
+}
+
+fn Books.credit_children(edit self, credits: Map<Text, Counts>) {
+  claim every name: Text, counter: Counter {
+    gain(old @ledger, @ledger, name, counter) == share_of(credits, name, counter)
+  }
+
+  claim identical(@ledger.marks, (old @ledger).marks)
+    and @ledger.latest_closed == (old @ledger).latest_closed
+
+  for service, amount in credits { @ledger.credit(service, amount) }
+}
+
+spec fn share_of(credits: Map<Text, Counts>, service: Text, counter: Counter) -> Int {
+  (credits.get(service) else Counts {}).get(counter)
+}

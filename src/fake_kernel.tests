@@ -1,0 +1,97 @@
+// A pretend kernel whose processes start, exit and are reaped, and a collector that samples it.
+import bytes
+import ./books { Books }
+import ./counts { Counts }
+import ./fake_proc { ChangingProc, FakeTask, Stage }
+import ./gaps { Gap, Reason }
+import ./proc
+import ./rules { Rule }
+
+pub data Kernel { tasks: Map<Int, FakeTask>, now: Int = 0 }
+
+pub fn Kernel.new() -> Kernel {
+  Kernel { tasks: Map.of_pairs([(1, FakeTask { number: 1, parent: 0, name: "init", started: 0 })]) }
+}
+
+pub fn Kernel.start(edit self, number: Int, name: Str, parent: Int = 1) {
+  @now += 1
+  @tasks[number] = FakeTask { number, name, parent, started: @now }
+}
+
+// Each tick comes with 50 minor faults and a switch.
+pub fn Kernel.work(edit self, number: Int, ticks: Int) {
+  edit task = @tasks[number]
+  task.ticks += ticks
+  task.faults += 50 * ticks
+  task.switches += ticks
+}
+
+pub fn Kernel.exit(edit self, number: Int, orphans_to: Int = 1) {
+  @tasks[number].is_zombie = true
+  for _, edit task in @tasks {
+    if task.parent == number { task.parent = orphans_to }
+  }
+}
+
+// Adds a process's use to its parent's. It's still in /proc, and is marked as dead.
+pub fn Kernel.collect(edit self, number: Int) {
+  @tasks[number] = FakeTask { ..@tasks[number], is_zombie: false, state: 'X' }
+  task = copy @tasks[number]
+  edit parent = @tasks[task.parent]
+  own = Counts { user_ticks: task.ticks, minor_faults: task.faults }
+  parent.reaped = parent.reaped.plus(own).plus(task.reaped)
+}
+
+pub fn Kernel.remove(edit self, number: Int) { _ = @tasks.swap_remove(number) }
+
+// Has a process use `ticks` more, exit and be reaped.
+pub fn Kernel.finish(edit self, number: Int, ticks: Int = 0, orphans_to: Int = 1) {
+  @work(number, ticks)
+  @exit(number, orphans_to)
+  @collect(number)
+  @remove(number)
+}
+
+// Runs a job that no sample sees.
+pub fn Kernel.run_job(edit self, parent: Int, ticks: Int) {
+  @start(99, "job", parent)
+  @finish(99, ticks)
+}
+
+pub fn Kernel.stage(self, from_call: Int = 0) -> Stage {
+  Stage { from_call, tasks: @tasks.values() }
+}
+
+pub data Watcher { rules: List<Rule>, listed: List<Int>? = none, books: Books = Books.new() }
+
+// Takes a sample, and returns how many calls to /proc that took.
+pub fn Watcher.see_stages(edit self, stages: [Stage]) -> Int {
+  with Fs = ChangingProc { stages } {
+    found = proc.sample(
+      Moment.epoch(),
+      rules.need_details(@rules),
+      @listed.map(numbers => Set.of(numbers)),
+      @books.known_threads(),
+      @books.known_processes(),
+      rules.need_census(@rules),
+    )
+    @books.enter(found, @rules)
+    Fs.calls_made
+  }
+}
+
+// Takes a sample, and restarts.
+pub fn Watcher.see(edit self, kernel: Kernel) {
+  _ = @see_stages([kernel.stage()])
+  @books = bytes.try_decode<Books>(bytes.encode(@books)) else panic("the books read back")
+}
+
+pub fn Watcher.ticks(self, service: Str) -> Int { @books.ledger.total(service).user_ticks }
+
+// Returns the services that have this note.
+pub fn Watcher.noted(self, reason: Reason) -> List<Text> {
+  @books.gaps.notes.keys()
+    .filter(gap => gap.reason == reason)
+    .map(gap => copy (gap.service else "any"))
+    .sorted()
+}

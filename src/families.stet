@@ -1,0 +1,146 @@
+// Follows counted use up the tree of processes as they're reaped, so that each `children` service
+// can be given what its processes have reaped, less what some service has had already.
+import bytes { Bytes }
+import ./counts { Counts }
+import ./ledger { TaskId }
+import ./samples { Census, Relative }
+import ./tallies { Tally }
+
+// Every living process is a member, since any of them may reap one that was counted.
+pub type Families { members: Map<TaskId, Member> = Map() }
+
+pub Families is Bytes
+
+data Member {
+  parent: TaskId? = none,
+  // The part of its own time and faults that's in some service's totals, or was left out for good.
+  counted: Counts = Counts {},
+  reaped: Tally = Tally.new(),
+  // Counted use of children that have gone, which is yet to be deducted from `reaped`.
+  awaited: Counts = Counts {},
+  // The `children` of the rule that it last matched.
+  children_service: Text? = none,
+}
+
+// What the books made of a process that was read in full.
+pub data Sighting {
+  id: TaskId,
+  // The time and faults that this sample adds to its own service, or leaves out for good.
+  counted: Counts,
+  children_service: Text?,
+  is_past_left_out: Bool,
+}
+
+// What one sample gives to the `children` services.
+pub data Shares { credits: Map<Text, Counts> = Map() }
+
+pub fn Families.new() -> Families { Families {} }
+
+pub fn Families.enter(edit self, census: Census, sightings: [Sighting]) -> Shares {
+  // The old links stay until the end, since it's the earlier ancestors that may have reaped.
+  numbers = @living_by_number(census)
+  for id, relative in census.relatives {
+    if not @members.has(id) {
+      @members[id] = Member { parent: numbers.get(relative.parent) }
+    }
+  }
+
+  for sighting in sightings {
+    edit member = @members[sighting.id]
+    member.counted.add(sighting.counted)
+    member.children_service = sighting.children_service
+  }
+
+  for id in @members.keys() {
+    if has_gone(census, id) { @pass_up(id, census) }
+  }
+
+  held = @held_back(census)
+  for id, relative in census.relatives {
+    if relative.is_leaving { continue }
+    edit member = @members[id]
+    member.read(relative)
+    member.reaped.release(held.get(id) else Counts {})
+  }
+
+  @relink(census, numbers)
+  var shares = Shares {}
+  for sighting in sightings { @members[sighting.id].share_out(sighting, edit shares) }
+  shares
+}
+
+fn has_gone(census: Census, id: TaskId) -> Bool {
+  not census.relatives.has(id) and not census.unreadable.has(id.number)
+}
+
+// Whether the process is sure to be in no other's reading, and its own reading is up to date.
+fn is_steady(census: Census, id: TaskId) -> Bool {
+  census.relatives.get(id) is some(relative) and not relative.is_leaving
+}
+
+fn Families.living_by_number(self, census: Census) -> Map<Int, TaskId> {
+  unread = @members.keys().filter(id => census.unreadable.has(id.number))
+  Map.of(unread + census.relatives.keys(), id => (id.number, id))
+}
+
+// Returns the ancestors, nearest first, with any that have just gone.
+fn Families.ancestors(self, id: TaskId) -> List<TaskId> {
+  // A number that's reused during a census could link a process to its own descendant.
+  var line = Set<TaskId>(), above = @members[id].parent
+  while above is some(ancestor) and ancestor != id and line.add(ancestor) {
+    above = @members[ancestor].parent
+  }
+
+  line.keys()
+}
+
+// All the counted use that will be in the reading of whoever reaps it.
+fn Member.all_counted(self) -> Counts { @counted.plus(@reaped.counted).plus(@awaited) }
+
+// Leaves the counted use of a process that has gone with its nearest ancestor that hasn't.
+fn Families.pass_up(edit self, id: TaskId, census: Census) {
+  amount = @members[id].all_counted()
+  nearest = @ancestors(id).first_where(ancestor => not has_gone(census, ancestor)) else return
+  @members[nearest].awaited.add(amount)
+}
+
+fn Member.read(edit self, relative: Relative) {
+  @reaped.read(relative.reaped)
+  @awaited = @awaited.above(@reaped.deduct(@awaited))
+}
+
+// A process that's leaving or unreadable may be in an ancestor's reading already. Returns how much
+// each has to hold back until that's known.
+fn Families.held_back(self, census: Census) -> Map<TaskId, Counts> {
+  var held = Map<TaskId, Counts>()
+  for id, member in @members {
+    if has_gone(census, id) or is_steady(census, id) { continue }
+    for ancestor in @ancestors(id) {
+      held.get_or_insert(ancestor, Counts {}).add(member.all_counted())
+    }
+  }
+
+  held
+}
+
+// Drops those that have gone, and links the others to their present parents.
+fn Families.relink(edit self, census: Census, numbers: Map<Int, TaskId>) {
+  for id in @members.keys() {
+    if has_gone(census, id) or census.relatives.has(id) { continue }
+    nearest = @ancestors(id).first_where(ancestor => not has_gone(census, ancestor))
+    @members[id].parent = nearest
+  }
+
+  for id, relative in census.relatives { @members[id].parent = numbers.get(relative.parent) }
+  @members.retain((id, _) => not has_gone(census, id))
+}
+
+fn Member.share_out(edit self, sighting: Sighting, edit shares: Shares) {
+  if sighting.is_past_left_out { _ = @reaped.hand_out() }
+  service = sighting.children_service else {
+    @reaped.pass_over()
+    return
+  }
+
+  shares.credits.get_or_insert(service, Counts {}).add(@reaped.hand_out())
+}

@@ -1,0 +1,228 @@
+// These tests sample a pretend /proc. Times are in ticks, of 0.01 s each.
+import system { FakeDisk }
+import ./fake_kernel { Kernel, Watcher }
+import ./fake_proc { FakeTask, Stage }
+import ./rules { Rule }
+import ./samples { Sample }
+
+with Fs, Disk, FileInfo, FileControl = FakeDisk.new()
+
+const runner_rule = Rule { service: "runner", name: "runner", children: "jobs" }
+const usual_rules: List<Rule> = [runner_rule, Rule { service: "jobs", name: "job" }]
+
+const runner = 10
+const shell = 15
+const job = 20
+
+// A runner, which has been sampled once.
+fn with_runner(rule_list: [Rule] = usual_rules) -> (Kernel, Watcher) {
+  var kernel = Kernel.new(), watcher = Watcher { rules: rule_list }
+  kernel.start(runner, "runner")
+  watcher.see(kernel)
+  (kernel, watcher)
+}
+
+fn after_fifty_jobs(rule_list: [Rule]) -> Watcher {
+  var (kernel, watcher) = with_runner(rule_list)
+  for _ in 0..50 { kernel.run_job(runner, 2) }
+  for _ in 0..2 { watcher.see(kernel) }
+  watcher
+}
+
+test "jobs that no sample saw give their time and faults, but no switches" {
+  watcher = after_fifty_jobs(usual_rules)
+  expect watcher.books.ledger.total("jobs") == Counts { user_ticks: 100, minor_faults: 5000 }
+  expect watcher.books.ledger.total("runner").is_zero() and watcher.books.gaps.notes.is_empty()
+}
+
+test "only the first matching rule can name the children's service, which may be its own" {
+  behind = after_fifty_jobs([Rule { service: "first", name: "runner" }] + usual_rules)
+  expect behind.ticks("jobs") == 0 and behind.ticks("first") == 0
+  expect after_fifty_jobs([Rule { service: "ci", name: "runner", children: "ci" }]).ticks("ci")
+    == 100
+}
+
+test "what was counted stays where it is, and the rest goes to the children's service" {
+  var (kernel, watcher) = with_runner([runner_rule, Rule { service: "db", name: "db" }])
+  for (number, name, ticks) in [(20, "db", 100), (21, "cc", 200)] {
+    kernel.start(number, name, runner)
+    kernel.work(number, ticks)
+  }
+
+  watcher.see(kernel)
+  kernel.finish(20, 50)
+  kernel.finish(21, 25)
+  watcher.see(kernel)
+  expect watcher.ticks("db") == 100 and watcher.ticks("jobs") == 275
+}
+
+test "a child that was in a service for a while gives all that it used outside it" {
+  var (kernel, watcher) = with_runner([runner_rule, Rule { service: "db", name: "db" }])
+  kernel.start(job, "sh", runner)
+  for (name, ticks) in [("sh", 1), ("db", 20), ("cc", 300)] {
+    kernel.tasks[job].name = name
+    kernel.work(job, ticks)
+    watcher.see(kernel)
+  }
+
+  kernel.finish(job, 4000)
+  watcher.see(kernel)
+  expect watcher.ticks("db") == 20 and watcher.ticks("jobs") == 4301
+}
+
+// Starts a shell and its job under `parent`, and samples the job at 100.
+fn start_in_shell(edit kernel: Kernel, edit watcher: Watcher, parent: Int = runner) {
+  kernel.start(shell, "sh", parent)
+  kernel.start(job, "job", shell)
+  kernel.work(job, 100)
+  watcher.see(kernel)
+}
+
+test "a shell that reaps its job and is then reaped is exact, whichever of them are listed" {
+  var (kernel, watcher) = with_runner()
+  watcher.listed = each<List<Int>?>(none, [runner, job], [runner])
+  start_in_shell(edit kernel, edit watcher)
+  kernel.finish(job, 40)
+  if each(false, true) { watcher.see(kernel) }
+  kernel.finish(shell, 10)
+  watcher.see(kernel)
+  expect watcher.ticks("jobs") == 150
+}
+
+test "a job that's reaped at any point in a sample is counted once" {
+  (number, in_shell) = (each(5, 20), each(false, true))
+  var (kernel, before) = with_runner()
+  if in_shell { kernel.start(shell, "sh", runner) }
+  kernel.start(number, "job", if in_shell { shell } else { runner })
+  kernel.work(number, 100)
+  before.see(kernel)
+
+  running = kernel.stage()
+  kernel.work(number, 30)
+  kernel.collect(number)
+  dead = kernel.stage()
+  kernel.remove(number)
+  if in_shell { kernel.finish(shell) }
+
+  var undisturbed = copy before
+  lingers = each(0, 1, 1000)
+  for at in 0..=undisturbed.see_stages([running]) {
+    var watcher = copy before
+    _ = watcher.see_stages([running, Stage { ..dead, from_call: at }, kernel.stage(at + lingers)])
+    expect watcher.ticks("jobs") is 100 | 130
+    for _ in 0..2 {
+      watcher.see(kernel)
+      expect watcher.ticks("jobs") == 130
+    }
+  }
+}
+
+test "a job that's reaped during a sample doesn't hold up what was reaped before it" {
+  var (kernel, before) = with_runner()
+  kernel.start(job, "job", runner)
+  kernel.work(job, 1000)
+  before.see(kernel)
+  kernel.run_job(runner, 7)
+  running = kernel.stage()
+  kernel.finish(job)
+
+  var undisturbed = copy before
+  for at in 0..=undisturbed.see_stages([running]) {
+    var watcher = copy before
+    _ = watcher.see_stages([running, kernel.stage(at)])
+    expect watcher.ticks("jobs") == 1007
+  }
+}
+
+test "what's reaped before the parent is seen, or while it's unlisted, counts when it's read" {
+  var kernel = Kernel.new(), watcher = Watcher { rules: usual_rules, listed: [job] }
+  kernel.start(runner, "runner")
+  kernel.run_job(runner, 5)
+  if each(false, true) { watcher.listed = [runner, job] }
+  watcher.see(kernel)
+
+  watcher.listed = [job]
+  before = watcher.ticks("jobs")
+  kernel.run_job(runner, 30)
+  watcher.see(kernel)
+  expect watcher.ticks("jobs") == before
+  watcher.listed = [runner]
+  watcher.see(kernel)
+  expect watcher.ticks("jobs") == 35
+}
+
+test "what's reaped under a rule with no children waits until the parent is reaped" {
+  var (kernel, watcher) =
+    with_runner(usual_rules + [Rule { service: "ci", name: "make", children: "ci" }])
+  kernel.start(shell, "sh", runner)
+  kernel.run_job(shell, 100)
+  watcher.see(kernel)
+  kernel.run_job(shell, 20)
+  kernel.tasks[shell].name = "make"
+  watcher.see(kernel)
+  expect watcher.ticks("ci") == 20 and watcher.ticks("jobs") == 0
+
+  kernel.run_job(shell, 3)
+  kernel.finish(shell)
+  watcher.see(kernel)
+  expect watcher.ticks("ci") == 20 and watcher.ticks("jobs") == 103
+}
+
+test "a past that's left out as joined_late stays out, with what was reaped in it" {
+  var (kernel, watcher) = with_runner()
+  (name, expected, notes) = each(("job", 4, 1), ("runner", 4, 1), ("sh", 234, 0))
+  kernel.start(shell, name, runner)
+  kernel.work(shell, 200)
+  kernel.run_job(shell, 30)
+  kernel.start(job, "cc")
+  watcher.listed = [runner, job]
+  watcher.see(kernel)
+  kernel.finish(job)
+  watcher.see(kernel)
+
+  watcher.listed = [runner, shell]
+  watcher.see(kernel)
+  kernel.finish(shell, 4)
+  watcher.see(kernel)
+  expect watcher.ticks("jobs") == expected and watcher.noted(:joined_late).size == notes
+}
+
+test "a job or a runner that can't be read for a while is counted once" {
+  var (kernel, watcher) = with_runner()
+  start_in_shell(edit kernel, edit watcher)
+  kernel.finish(job, 40)
+  var before = copy kernel
+  kernel.finish(shell, 10)
+
+  // The shell's folder is still there in the first case, though it has been reaped.
+  var garbled = copy kernel
+  unreadable = each(shell, runner)
+  garbled.tasks[unreadable] = FakeTask { ..before.tasks[unreadable], thread_count: 0 }
+  for _ in 0..2 { watcher.see(garbled) }
+  expect watcher.ticks("jobs") == if unreadable == shell { 150 } else { 100 }
+  watcher.see(kernel)
+  expect watcher.ticks("jobs") == 150
+}
+
+test "after a reboot, all that a parent has reaped is new" {
+  var (kernel, watcher) = with_runner()
+  kernel.run_job(runner, 30)
+  watcher.see(kernel)
+  watcher.books.enter(
+    Sample { boot: "other", time: Moment.epoch(), census: Census {} },
+    usual_rules,
+  )
+  watcher.see(kernel)
+  expect watcher.ticks("jobs") == 60
+}
+
+test "the books don't grow as workers come and go" {
+  var (kernel, watcher) = with_runner()
+  for _ in 0..5 {
+    start_in_shell(edit kernel, edit watcher)
+    kernel.finish(job)
+    kernel.finish(shell)
+    watcher.see(kernel)
+    expect watcher.books.families?.members.size == 2 and watcher.books.ledger.marks.size == 2
+  }
+}
