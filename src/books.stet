@@ -2,7 +2,7 @@
 // what the samples may have missed.
 import bytes { Bytes }
 import ./counts { Count, Counter, Counts }
-import ./families { Families, Shares, Sighting }
+import ./families { Families, Past, Shares, Sighting }
 import ./gaps { Gap, Gaps, Interval, Reason, keeps_counts }
 import ./ledger {
   Ledger, TaskId, forgets_nothing, gain, has_reached, increase, keeps_totals, remembers,
@@ -177,6 +177,10 @@ pub fn Books.enter(edit self, sample: Sample, rule_list: [Rule]) {
   // from zero.
   @close_accounts(findings.departed)
   @credit_children(shares.credits)
+  for service in shares.unsure {
+    findings.gaps.push(Gap { service, reason: :children_unsure })
+  }
+
   @note_gaps(findings.gaps, sample.time)
 }
 

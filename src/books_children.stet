@@ -9,7 +9,14 @@ fn Books.reaping(self, sample: Sample, rule_list: [Rule]) -> Reaping {
 
   census = sample.census else return Reaping {}
   is_same_boot = @boot == sample.boot
-  var followed = if is_same_boot { @families else Families.new() } else { Families.new() }
+  var followed = if @families is none and @sampled_at is not none {
+    Families.take_over(census, if is_same_boot { @pasts() } else { [] })
+  } else if is_same_boot {
+    @families else Families.new()
+  } else {
+    Families.new()
+  }
+
   sightings = sample.processes.map(process => if is_same_boot {
     @sighting(process, rule_list)
   } else {
@@ -18,6 +25,17 @@ fn Books.reaping(self, sample: Sample, rule_list: [Rule]) -> Reaping {
 
   shares = followed.enter(census, sightings)
   Reaping { families: followed, shares }
+}
+
+// A mark moves even while its process is in no service. Such a process has never been counted
+// unless it has left a service, and that would have been noted.
+fn Books.pasts(self) -> List<Past> {
+  any_has_moved = @gaps.notes.any((gap, _) => gap.reason is :changed_service)
+  @workers.filter_map((id, worker) => {
+    if worker.service is none and not any_has_moved { return none }
+    counted = @ledger.marks[id].without_switches()
+    Past { id, counted, is_guess: worker.service is none and not counted.is_zero() }
+  })
 }
 
 fn Books.sighting(self, process: Process, rule_list: [Rule]) -> Sighting {

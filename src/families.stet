@@ -7,7 +7,11 @@ import ./samples { Census, Relative }
 import ./tallies { Tally }
 
 // Every living process is a member, since any of them may reap one that was counted.
-pub type Families { members: Map<TaskId, Member> = Map() }
+pub type Families {
+  members: Map<TaskId, Member> = Map(),
+  // The numbers of processes whose past is to be left out, and that haven't been readable so far.
+  unread_pasts: Set<Int> = Set(),
+}
 
 pub Families is Bytes
 
@@ -20,7 +24,12 @@ data Member {
   awaited: Counts = Counts {},
   // The `children` of the rule that it last matched.
   children_service: Text? = none,
+  // Some use was left out on a guess. That's noted for the service that would have got it.
+  may_be_short: Bool = false,
 }
+
+// What books that weren't following the families may have counted of a process.
+pub data Past { id: TaskId, counted: Counts, is_guess: Bool }
 
 // What the books made of a process that was read in full.
 pub data Sighting {
@@ -32,9 +41,27 @@ pub data Sighting {
 }
 
 // What one sample gives to the `children` services.
-pub data Shares { credits: Map<Text, Counts> = Map() }
+pub data Shares { credits: Map<Text, Counts> = Map(), unsure: Set<Text> = Set() }
 
 pub fn Families.new() -> Families { Families {} }
+
+// Starts to follow processes that have been counted for a while. Any of what they've reaped so far
+// may have been counted, so all of it is left out.
+pub fn Families.take_over(census: Census, pasts: [Past]) -> Families {
+  var found = Families { unread_pasts: census.unreadable }
+  for past in pasts {
+    if has_gone(census, past.id) { continue }
+    found.members[past.id] = Member { counted: past.counted, may_be_short: past.is_guess }
+  }
+
+  for id, relative in census.relatives {
+    found.members.get_or_insert(id, Member {}).leave_out_past(relative)
+    _ = found.unread_pasts.swap_remove(id.number)
+  }
+
+  found.relink(census, found.living_by_number(census))
+  found
+}
 
 pub fn Families.enter(edit self, census: Census, sightings: [Sighting]) -> Shares {
   // The old links stay until the end, since it's the earlier ancestors that may have reaped.
@@ -55,6 +82,7 @@ pub fn Families.enter(edit self, census: Census, sightings: [Sighting]) -> Share
     if has_gone(census, id) { @pass_up(id, census) }
   }
 
+  @leave_out_unread_pasts(census)
   held = @held_back(census)
   for id, relative in census.relatives {
     if relative.is_leaving { continue }
@@ -99,14 +127,33 @@ fn Member.all_counted(self) -> Counts { @counted.plus(@reaped.counted).plus(@awa
 
 // Leaves the counted use of a process that has gone with its nearest ancestor that hasn't.
 fn Families.pass_up(edit self, id: TaskId, census: Census) {
-  amount = @members[id].all_counted()
+  gone = @members[id]
   nearest = @ancestors(id).first_where(ancestor => not has_gone(census, ancestor)) else return
-  @members[nearest].awaited.add(amount)
+  edit heir = @members[nearest]
+  heir.awaited.add(gone.all_counted())
+  if gone.may_be_short { heir.may_be_short = true }
 }
 
 fn Member.read(edit self, relative: Relative) {
   @reaped.read(relative.reaped)
   @awaited = @awaited.above(@reaped.deduct(@awaited))
+}
+
+fn Member.leave_out_past(edit self, relative: Relative) {
+  @read(relative)
+  @reaped.release(Counts {})
+  _ = @reaped.hand_out()
+}
+
+fn Families.leave_out_unread_pasts(edit self, census: Census) {
+  for id, relative in census.relatives {
+    if not @unread_pasts.swap_remove(id.number) { continue }
+    edit member = @members[id]
+    member.leave_out_past(relative)
+    if not relative.reaped.is_zero() { member.may_be_short = true }
+  }
+
+  @unread_pasts.retain(number => census.unreadable.has(number))
 }
 
 // A process that's leaving or unreadable may be in an ancestor's reading already. Returns how much
@@ -143,4 +190,5 @@ fn Member.share_out(edit self, sighting: Sighting, edit shares: Shares) {
   }
 
   shares.credits.get_or_insert(service, Counts {}).add(@reaped.hand_out())
+  if replace(edit @may_be_short, false) { shares.unsure.add(service) }
 }

@@ -226,3 +226,73 @@ test "the books don't grow as workers come and go" {
     expect watcher.books.families?.members.size == 2 and watcher.books.ledger.marks.size == 2
   }
 }
+
+const rules_without_children: List<Rule> = [
+  Rule { service: "runner", name: "runner" },
+  Rule { service: "jobs", name: "job" },
+]
+
+test "what even an unlisted shell reaped before the key was added stays out" {
+  var (kernel, watcher) = with_runner(each(usual_rules, rules_without_children))
+  watcher.listed = [runner, job]
+  watcher.rules = rules_without_children
+  start_in_shell(edit kernel, edit watcher)
+  expect watcher.books.families is none
+  kernel.finish(job, 40)
+  kernel.run_job(runner, 500)
+
+  watcher.rules = usual_rules
+  is_unreadable = each(false, true)
+  var at_first = copy kernel
+  if is_unreadable { at_first.tasks[shell].thread_count = 0 }
+  for view in [at_first, at_first, kernel] { watcher.see(view) }
+  kernel.run_job(shell, 3)
+  kernel.finish(shell, 10)
+  watcher.see(kernel)
+  expect watcher.ticks("jobs") == 113
+    and watcher.noted(:children_unsure).has("jobs") == is_unreadable
+}
+
+test "a job that's reaped at any point in the first sample with the key isn't counted again" {
+  var (kernel, before) = with_runner(rules_without_children)
+  start_in_shell(edit kernel, edit before)
+  if each(false, true) { kernel.finish(job) }
+  running = kernel.stage()
+  if kernel.tasks.has(job) { kernel.finish(job) }
+  kernel.finish(shell)
+
+  before.rules = usual_rules
+  var undisturbed = copy before
+  for at in 0..=undisturbed.see_stages([running]) {
+    var watcher = copy before, later = copy kernel
+    _ = watcher.see_stages([running, kernel.stage(at)])
+    later.run_job(runner, 7)
+    watcher.see(later)
+    expect watcher.ticks("jobs") == 107
+  }
+}
+
+test "a process that older books may have counted in another service is left out, with a note" {
+  var (kernel, watcher) = with_runner(rules_without_children)
+  kernel.start(job, "job", runner)
+  kernel.work(job, 100)
+  watcher.see(kernel)
+  kernel.tasks[job].name = "cc"
+  kernel.work(job, 20)
+  watcher.see(kernel)
+
+  watcher.rules = usual_rules
+  watcher.see(kernel)
+  kernel.finish(job, 3)
+  watcher.see(kernel)
+  expect watcher.ticks("jobs") == 103 and watcher.noted(:children_unsure) == ["jobs"]
+}
+
+test "older books leave out what was reaped, even if the machine has restarted since" {
+  var kernel = Kernel.new(), watcher = Watcher { rules: usual_rules }
+  watcher.books.enter(Sample { boot: "other", time: Moment.epoch() }, rules_without_children)
+  kernel.start(runner, "runner")
+  kernel.run_job(runner, 30)
+  watcher.see(kernel)
+  expect watcher.ticks("jobs") == 0
+}

@@ -741,3 +741,31 @@ test "whatever fails, what has been reaped is counted once" with scenarios {
     expect report.follows(published(), before) and cpu("jobs") == "2.50"
   })
 }
+
+// The last build without `children` wrote these. They have 3.00 s for jobs, of which 1.00 s is from
+// job 20. Process 30 was in no service, and had used 2.00 s.
+const books_without_children: [u8] = embed "../test/earlier/2/books"
+
+test "with older books, nothing that was reaped before the first sample is added" with scenarios {
+  with_machine(() => {
+    write_file("rules.json", runner_and_jobs)
+    has_older_books = each(true, false)
+    if has_older_books { write_file("data/books", books_without_children) }
+    show(runner(500))
+    show(job(100))
+    show(FakeTask { number: 30, parent: 10, name: "cc", started: 4, ticks: 200 })
+    for _ in 0..2 { sample_once() }
+    expect cpu("jobs") == if has_older_books { "3.00" } else { "6.00" }
+
+    reap(20)
+    show(runner(675))
+    sample_once()
+    expect cpu("jobs") == if has_older_books { "3.75" } else { "6.75" }
+
+    reap(30)
+    show(runner(900))
+    sample_once()
+    expect cpu("jobs") == if has_older_books { "6.00" } else { "9.00" }
+    expect gap_count("children_unsure") is none
+  })
+}
