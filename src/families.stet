@@ -16,16 +16,37 @@ pub type Families {
 pub Families is Bytes
 
 data Member {
-  parent: TaskId? = none,
+  parent: Parent = :nobody,
   // The part of its own time and faults that's in some service's totals, or was left out for good.
   counted: Counts = Counts {},
   reaped: Tally = Tally.new(),
   // Counted use of children that have gone, which is yet to be deducted from `reaped`.
   awaited: Counts = Counts {},
+  // Some of that didn't turn up when it should have, so what's deducted for it may be other use.
+  is_overdue: Bool = false,
+  // Counted use of descendants that have gone, which this process or any ancestor may have reaped.
+  unplaced: Counts = Counts {},
   // The `children` of the rule that it last matched.
   children_service: Text? = none,
   // Some use was left out on a guess. That's noted for the service that would have got it.
   may_be_short: Bool = false,
+}
+
+type Parent =
+  | known(TaskId)
+  // Its parent went while it was unreadable, so it's now under this ancestor or a higher one.
+  | at_or_above(TaskId)
+  | nobody
+
+fn Parent.id(self) -> TaskId? {
+  match self {
+    :known(id) | :at_or_above(id) => id
+    :nobody => none
+  }
+}
+
+fn parent_of(relative: Relative, numbers: Map<Int, TaskId>) -> Parent {
+  :known(numbers.get(relative.parent) else return :nobody)
 }
 
 // What books that weren't following the families may have counted of a process.
@@ -68,7 +89,7 @@ pub fn Families.enter(edit self, census: Census, sightings: [Sighting]) -> Share
   numbers = @living_by_number(census)
   for id, relative in census.relatives {
     if not @members.has(id) {
-      @members[id] = Member { parent: numbers.get(relative.parent) }
+      @members[id] = Member { parent: parent_of(relative, numbers) }
     }
   }
 
@@ -83,13 +104,11 @@ pub fn Families.enter(edit self, census: Census, sightings: [Sighting]) -> Share
   }
 
   @leave_out_unread_pasts(census)
+  steady = census.relatives.keys().filter(id => is_steady(census, id))
+  for id in steady { @members[id].read(census.relatives[id]) }
+  for id in steady { @place(id, census) }
   held = @held_back(census)
-  for id, relative in census.relatives {
-    if relative.is_leaving { continue }
-    edit member = @members[id]
-    member.read(relative)
-    member.reaped.release(held.get(id) else Counts {})
-  }
+  for id in steady { @members[id].reaped.release(held.get(id) else Counts {}) }
 
   @relink(census, numbers)
   var shares = Shares {}
@@ -114,29 +133,97 @@ fn Families.living_by_number(self, census: Census) -> Map<Int, TaskId> {
 // Returns the ancestors, nearest first, with any that have just gone.
 fn Families.ancestors(self, id: TaskId) -> List<TaskId> {
   // A number that's reused during a census could link a process to its own descendant.
-  var line = Set<TaskId>(), above = @members[id].parent
+  var line = Set<TaskId>(), above = @members[id].parent.id()
   while above is some(ancestor) and ancestor != id and line.add(ancestor) {
-    above = @members[ancestor].parent
+    above = @members[ancestor].parent.id()
   }
 
   line.keys()
 }
 
-// All the counted use that will be in the reading of whoever reaps it.
-fn Member.all_counted(self) -> Counts { @counted.plus(@reaped.counted).plus(@awaited) }
+fn Families.living_ancestors(self, id: TaskId, census: Census) -> List<TaskId> {
+  @ancestors(id).filter(ancestor => not has_gone(census, ancestor))
+}
+
+// The counted use that's in the process's own readings, and so in that of whoever reaps it.
+fn Member.carried(self) -> Counts { @counted.plus(@reaped.counted) }
+
+fn Member.all_counted(self) -> Counts { @carried().plus(@awaited).plus(@unplaced) }
 
 // Leaves the counted use of a process that has gone with its nearest ancestor that hasn't.
 fn Families.pass_up(edit self, id: TaskId, census: Census) {
   gone = @members[id]
-  nearest = @ancestors(id).first_where(ancestor => not has_gone(census, ancestor)) else return
+  nearest = @living_ancestors(id, census).first() else return
   edit heir = @members[nearest]
-  heir.awaited.add(gone.all_counted())
+  if gone.parent == :known(nearest) {
+    heir.awaited.add(gone.carried())
+    heir.unplaced.add(gone.awaited.plus(gone.unplaced))
+  } else {
+    heir.unplaced.add(gone.all_counted())
+  }
+
   if gone.may_be_short { heir.may_be_short = true }
 }
 
 fn Member.read(edit self, relative: Relative) {
   @reaped.read(relative.reaped)
-  @awaited = @awaited.above(@reaped.deduct(@awaited))
+
+  // Its children may have outlived it, and been reaped as orphans.
+  if relative.has_exited { @unplaced.add(replace(edit @awaited, Counts {})) }
+
+  found = @reaped.deduct(@awaited)
+  @awaited = @awaited.above(found)
+  was_overdue = replace(edit @is_overdue, not @awaited.is_zero())
+  if not found.is_zero() and (was_overdue or @is_overdue) { @may_be_short = true }
+}
+
+// Deducts the use that any of `nearest` and its ancestors may have reaped from each of them in
+// turn, as far as their increases go. Those that feed the same service needn't be told apart, so
+// once one has held it all, the rest of them are spared.
+fn Families.place(edit self, nearest: TaskId, census: Census) {
+  amount = replace(edit @members[nearest].unplaced, Counts {})
+  if amount.is_zero() { return }
+
+  var settled = List<Text?>(), is_contested = false, at_nearest = Counts {}
+  for (id, service) in @with_services([nearest] + @living_ancestors(nearest, census)) {
+    if settled.has(service) { continue }
+    edit member = @members[id]
+    if not is_steady(census, id) {
+      member.await_on_a_guess(amount)
+      if service is not none { is_contested = true }
+      continue
+    }
+
+    found = member.reaped.deduct(amount)
+    if found == amount { settled.push(service) }
+    if id == nearest {
+      at_nearest = found
+    } else if not found.is_zero() {
+      member.may_be_short = true
+      if service is not none { is_contested = true }
+    }
+  }
+
+  // The ordinary case is a shell that reaped its job, and was then reaped by `nearest`.
+  is_ordinary = at_nearest == amount and not is_contested
+  if not is_ordinary and not at_nearest.is_zero() { @members[nearest].may_be_short = true }
+}
+
+// Pairs each of a line of ancestors with the service that it feeds, which is the first `children`
+// service at or above it.
+fn Families.with_services(self, line: [TaskId]) -> List<(TaskId, Text?)> {
+  var pairs = List<(TaskId, Text?)>(), service: Text? = none
+  for id in line.reversed() {
+    service = @members[id].children_service else service
+    pairs.push((id, service))
+  }
+
+  pairs.reversed()
+}
+
+fn Member.await_on_a_guess(edit self, amount: Counts) {
+  @awaited.add(amount)
+  @is_overdue = true
 }
 
 fn Member.leave_out_past(edit self, relative: Relative) {
@@ -174,11 +261,14 @@ fn Families.held_back(self, census: Census) -> Map<TaskId, Counts> {
 fn Families.relink(edit self, census: Census, numbers: Map<Int, TaskId>) {
   for id in @members.keys() {
     if has_gone(census, id) or census.relatives.has(id) { continue }
-    nearest = @ancestors(id).first_where(ancestor => not has_gone(census, ancestor))
-    @members[id].parent = nearest
+    nearest = @living_ancestors(id, census).first()
+    edit member = @members[id]
+    if member.parent.id() != nearest {
+      member.parent = if nearest is some(ancestor) { :at_or_above(ancestor) } else { :nobody }
+    }
   }
 
-  for id, relative in census.relatives { @members[id].parent = numbers.get(relative.parent) }
+  for id, relative in census.relatives { @members[id].parent = parent_of(relative, numbers) }
   @members.retain((id, _) => not has_gone(census, id))
 }
 

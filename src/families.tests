@@ -86,7 +86,7 @@ test "a shell that reaps its job and is then reaped is exact, whichever of them 
   if each(false, true) { watcher.see(kernel) }
   kernel.finish(shell, 10)
   watcher.see(kernel)
-  expect watcher.ticks("jobs") == 150
+  expect watcher.ticks("jobs") == 150 and watcher.noted(:children_unsure) == []
 }
 
 test "a job that's reaped at any point in a sample is counted once" {
@@ -112,7 +112,7 @@ test "a job that's reaped at any point in a sample is counted once" {
     expect watcher.ticks("jobs") is 100 | 130
     for _ in 0..2 {
       watcher.see(kernel)
-      expect watcher.ticks("jobs") == 130
+      expect watcher.ticks("jobs") == 130 and watcher.noted(:children_unsure) == []
     }
   }
 }
@@ -295,4 +295,118 @@ test "older books leave out what was reaped, even if the machine has restarted s
   kernel.run_job(runner, 30)
   watcher.see(kernel)
   expect watcher.ticks("jobs") == 0
+}
+
+const boss = 5
+
+// A boss above the runner, whose shell has a job that has been sampled at 100.
+fn with_boss(boss_rule: Rule) -> (Kernel, Watcher) {
+  var kernel = Kernel.new(), watcher = Watcher { rules: usual_rules + [boss_rule] }
+  kernel.start(boss, "boss")
+  kernel.start(runner, "runner", boss)
+  start_in_shell(edit kernel, edit watcher)
+  (kernel, watcher)
+}
+
+const strays_rule = Rule { service: "boss", name: "boss", children: "strays" }
+
+test "an orphan that a higher ancestor reaps isn't counted again, and the doubt is noted" {
+  var (kernel, watcher) = with_boss(strays_rule)
+  (other_work, expected) = each((0, 100), (200, 210))
+  kernel.run_job(runner, other_work)
+  kernel.finish(shell, 10, orphans_to: boss)
+  kernel.finish(job, 50)
+  watcher.see(kernel)
+  expect watcher.ticks("jobs") == expected and watcher.ticks("strays") == 50
+  expect watcher.noted(:children_unsure) == ["jobs", "strays"]
+
+  // The doubt costs nothing after that interval.
+  kernel.run_job(runner, 7)
+  watcher.see(kernel)
+  expect watcher.ticks("jobs") == expected + 7
+}
+
+test "an orphan that was sampled under its new parent leaves no doubt" {
+  var (kernel, watcher) = with_boss(strays_rule)
+  kernel.finish(shell, 10, orphans_to: boss)
+  watcher.see(kernel)
+  kernel.finish(job, 50)
+  watcher.see(kernel)
+  expect watcher.ticks("jobs") == 110 and watcher.ticks("strays") == 50
+  expect watcher.noted(:children_unsure) == []
+}
+
+test "a zombie's child may have been reaped as an orphan" {
+  var (kernel, watcher) = with_boss(strays_rule)
+  kernel.exit(shell, orphans_to: boss)
+  kernel.finish(job, 50)
+  watcher.see(kernel)
+  expect watcher.ticks("jobs") == 100 and watcher.ticks("strays") == 50
+}
+
+test "so may a job that was unreadable when its parent went" {
+  var (kernel, watcher) = with_boss(strays_rule)
+  kernel.finish(shell, orphans_to: boss)
+  kernel.tasks[job].thread_count = 0
+  watcher.see(kernel)
+  kernel.finish(job, 50)
+  watcher.see(kernel)
+  expect watcher.ticks("jobs") == 100 and watcher.ticks("strays") == 50
+}
+
+test "an orphan isn't counted again if an ancestor is unreadable when it goes" {
+  var (kernel, watcher) = with_boss(strays_rule)
+  kernel.finish(shell, orphans_to: boss)
+  kernel.finish(job, 50)
+  var garbled = copy kernel
+  garbled.tasks[each(runner, boss)].thread_count = 0
+  for view in [garbled, garbled, kernel] { watcher.see(view) }
+  expect watcher.ticks("jobs") == 100 and watcher.ticks("strays") == 50
+}
+
+test "an orphan that leaves the runner's family costs it one interval at most, with a note" {
+  var (kernel, watcher) = with_runner()
+  start_in_shell(edit kernel, edit watcher)
+  kernel.finish(shell, 10)
+  kernel.finish(job, 50)
+  watcher.see(kernel)
+  kernel.run_job(runner, 7)
+  watcher.see(kernel)
+  expect watcher.ticks("jobs") == 107 and watcher.noted(:children_unsure) == ["jobs"]
+}
+
+test "the ordinary case is exact under a busy ancestor that feeds no other service" {
+  (children, expected) = each<(Text?, Int)>((none, 150), ("jobs", 650))
+  var (kernel, watcher) = with_boss(Rule { ..strays_rule, children })
+  for busy in [1, boss] { kernel.run_job(busy, 500) }
+  kernel.finish(job, 40)
+  kernel.finish(shell, 10)
+  watcher.see(kernel)
+  expect watcher.ticks("jobs") == expected and watcher.noted(:children_unsure) == []
+}
+
+test "the ordinary case is exact behind a wrapper that lives on" {
+  var (kernel, watcher) = with_runner()
+  kernel.start(12, "make", runner)
+  start_in_shell(edit kernel, edit watcher, parent: 12)
+  kernel.run_job(runner, 200)
+  kernel.finish(job, 40)
+  kernel.finish(shell, 10)
+  watcher.see(kernel)
+  expect watcher.ticks("jobs") == 300
+  kernel.finish(12, 3)
+  watcher.see(kernel)
+  expect watcher.ticks("jobs") == 353 and watcher.noted(:children_unsure) == []
+}
+
+test "a runner that's reaped leaves what it hadn't been credited for to its own parent" {
+  var (kernel, watcher) = with_boss(strays_rule)
+  kernel.finish(job, 40)
+  kernel.finish(shell, 10)
+  watcher.see(kernel)
+  kernel.run_job(runner, 7)
+  kernel.finish(runner, 1)
+  watcher.see(kernel)
+  expect watcher.ticks("jobs") == 150 and watcher.ticks("strays") == 8
+  expect watcher.noted(:children_unsure) == []
 }
