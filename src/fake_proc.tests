@@ -23,6 +23,7 @@ pub data FakeTask {
   is_zombie: Bool = false,
   flags: Int = 0,
   stack_address: Int = 4096,
+  ignores_children: Bool = false,
 }
 
 pub const boot_file = "/proc/sys/kernel/random/boot_id"
@@ -33,9 +34,10 @@ pub fn FakeTask.folder(self) -> Text {
 
 pub fn FakeTask.stat(self) -> Text {
   (state, flags) = if @is_zombie { ('Z', 4) } else { (@state, @flags) }
+  ignored = if @ignores_children { 65536 } else { 0 }
   "{@number} ({@name}) {state} {@parent} 1 1 0 -1 {flags} {@faults + @others_faults} "
     + "{@reaped.minor_faults} 0 {@reaped.major_faults} {@ticks} 0 {@reaped.user_ticks} "
-    + "{@reaped.system_ticks} 20 0 {@thread_count} 0 {@started} 0 0 0 0 0 {@stack_address} 0 0\n"
+    + "{@reaped.system_ticks} 20 0 {@thread_count} 0 {@started} 0 0 0 0 0 {@stack_address} 0 0 0 0 {ignored} 0\n"
 }
 
 pub fn FakeTask.status(self) -> Text {

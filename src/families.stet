@@ -22,8 +22,9 @@ data Member {
   reaped: Tally = Tally.new(),
   // Counted use of children that have gone, which is yet to be deducted from `reaped`.
   awaited: Counts = Counts {},
-  // Some of that didn't turn up when it should have, so what's deducted for it may be other use.
-  is_overdue: Bool = false,
+  // It ignores its children, or one didn't turn up in its reading. So what's deducted for them may
+  // be other use.
+  is_erratic: Bool = false,
   // Counted use of descendants that have gone, which this process or any ancestor may have reaped.
   unplaced: Counts = Counts {},
   // The `children` of the rule that it last matched.
@@ -150,10 +151,20 @@ fn Member.carried(self) -> Counts { @counted.plus(@reaped.counted) }
 
 fn Member.all_counted(self) -> Counts { @carried().plus(@awaited).plus(@unplaced) }
 
+fn Member.may_have_discarded(self) -> Bool { @is_erratic and not @awaited.is_zero() }
+
 // Leaves the counted use of a process that has gone with its nearest ancestor that hasn't.
 fn Families.pass_up(edit self, id: TaskId, census: Census) {
   gone = @members[id]
-  nearest = @living_ancestors(id, census).first() else return
+  line = @ancestors(id)
+  nearest_at = line.find_where(ancestor => not has_gone(census, ancestor)) else return
+  nearest = line[nearest_at]
+
+  // Use that may have been discarded on the way would be deducted from other use.
+  may_be_discarded = gone.may_have_discarded()
+    or (not gone.all_counted().is_zero()
+      and line[..nearest_at].any(between => @members[between].is_erratic))
+
   edit heir = @members[nearest]
   if gone.parent == :known(nearest) {
     heir.awaited.add(gone.carried())
@@ -162,19 +173,25 @@ fn Families.pass_up(edit self, id: TaskId, census: Census) {
     heir.unplaced.add(gone.all_counted())
   }
 
-  if gone.may_be_short { heir.may_be_short = true }
+  if gone.may_be_short or may_be_discarded { heir.may_be_short = true }
 }
 
 fn Member.read(edit self, relative: Relative) {
   @reaped.read(relative.reaped)
 
   // Its children may have outlived it, and been reaped as orphans.
-  if relative.has_exited { @unplaced.add(replace(edit @awaited, Counts {})) }
+  if relative.has_exited {
+    if @may_have_discarded() { @may_be_short = true }
+    @unplaced.add(replace(edit @awaited, Counts {}))
+  }
 
   found = @reaped.deduct(@awaited)
   @awaited = @awaited.above(found)
-  was_overdue = replace(edit @is_overdue, not @awaited.is_zero())
-  if not found.is_zero() and (was_overdue or @is_overdue) { @may_be_short = true }
+  was_erratic = replace(edit @is_erratic, relative.ignores_children or not @awaited.is_zero())
+  if not found.is_zero() and (was_erratic or @is_erratic) { @may_be_short = true }
+
+  // Otherwise the rest is still awaited, since a child that's only hidden can be reaped later.
+  if relative.ignores_children { @awaited = Counts {} }
 }
 
 // Deducts the use that any of `nearest` and its ancestors may have reaped from each of them in
@@ -223,7 +240,7 @@ fn Families.with_services(self, line: [TaskId]) -> List<(TaskId, Text?)> {
 
 fn Member.await_on_a_guess(edit self, amount: Counts) {
   @awaited.add(amount)
-  @is_overdue = true
+  @is_erratic = true
 }
 
 fn Member.leave_out_past(edit self, relative: Relative) {

@@ -410,3 +410,44 @@ test "a runner that's reaped leaves what it hadn't been credited for to its own 
   expect watcher.ticks("jobs") == 150 and watcher.ticks("strays") == 8
   expect watcher.noted(:children_unsure) == []
 }
+
+test "a parent that ignores SIGCHLD passes nothing on, and costs later jobs nothing" {
+  var (kernel, watcher) = with_runner()
+  start_in_shell(edit kernel, edit watcher)
+  kernel.tasks[shell].ignores_children = true
+  kernel.remove(job)
+  watcher.see(kernel)
+  kernel.run_job(runner, 200)
+  kernel.finish(shell, 10)
+  watcher.see(kernel)
+  expect watcher.ticks("jobs") == 310 and watcher.noted(:children_unsure) == []
+}
+
+test "use that's left out for a job which may have been discarded is noted" {
+  var (kernel, watcher) = with_runner()
+  start_in_shell(edit kernel, edit watcher)
+
+  // SA_NOCLDWAIT discards children too, and /proc doesn't show it.
+  kernel.tasks[shell].ignores_children = each(false, true)
+  watcher.see(kernel)
+  kernel.remove(job)
+  if not kernel.tasks[shell].ignores_children { watcher.see(kernel) }
+  kernel.run_job(each(runner, shell), 200)
+  if each(false, true) and not kernel.tasks[shell].reaped.is_zero() { watcher.see(kernel) }
+  kernel.finish(shell, 10)
+  watcher.see(kernel)
+  expect watcher.ticks("jobs") == 210 and watcher.noted(:children_unsure) == ["jobs"]
+}
+
+test "a job that drops out of sight before it's reaped isn't counted again" {
+  var (kernel, watcher) = with_runner()
+  kernel.start(job, "job", runner)
+  kernel.work(job, 100)
+  watcher.see(kernel)
+  var hidden = copy kernel
+  hidden.remove(job)
+  for _ in 0..3 { watcher.see(hidden) }
+  kernel.finish(job, 50)
+  watcher.see(kernel)
+  expect watcher.ticks("jobs") == 150
+}

@@ -110,6 +110,7 @@ fn relative_of(stat: Stat) -> Relative {
     parent: stat.parent,
     reaped: stat.reaped,
     has_exited: stat.has_exited(),
+    ignores_children: stat.ignores_children,
     is_leaving: stat.state is :dead,
   }
 }

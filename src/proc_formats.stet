@@ -21,6 +21,8 @@ pub data Stat {
   is_randomized: Bool,
   // Whether this very task has loaded a program since it was made.
   has_loaded: Bool,
+  // It ignores SIGCHLD, so Linux discards its children as they exit, along with their use.
+  ignores_children: Bool,
 }
 
 // A process outlives its main thread, which is a zombie until the others have ended too.
@@ -42,6 +44,9 @@ const exiting_flag: u64 = 0x4
 const not_loaded_flag: u64 = 0x40
 const kernel_thread_flag: u64 = 0x20_0000
 const randomized_flag: u64 = 0x40_0000
+
+// SIGCHLD is signal 17.
+const child_signal_bit: u64 = 1 << 16
 
 pub fn parse_stat(contents: [u8]) -> Stat? {
   // The name isn't escaped, so it may have spaces, newlines and parentheses of its own.
@@ -73,6 +78,8 @@ pub fn parse_stat(contents: [u8]) -> Stat? {
     stack_address: try (try field(fields, 28)).to_u64(),
     is_randomized: (flags & randomized_flag) != 0,
     has_loaded: (flags & not_loaded_flag) == 0,
+    ignores_children: field(fields, 33)?.to_u64() is some(ignored)
+      and (ignored & child_signal_bit) != 0,
   }
 }
 

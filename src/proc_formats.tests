@@ -20,6 +20,7 @@ test "a stat file gives the process's own counts apart from its children's" {
     stack_address: 140723840140272,
     is_randomized: true,
     has_loaded: true,
+    ignores_children: false,
   }
 }
 
@@ -28,6 +29,12 @@ test "zombies and kernel threads are recognized" {
   expect parse_stat("9 (a) {zombie}") is some(stat) and stat.state is :zombie and stat.is_exiting
   kernel = fields.replace("4194304", "2129984")
   expect parse_stat("2 (kthreadd) {kernel}") is some(other) and other.is_kernel_thread
+}
+
+test "only the mask of ignored signals says that SIGCHLD is ignored" {
+  (masks, expected) = each(("0 0 65536 0", true), ("65536 65536 2147418111 65536", false))
+  changed = fields.replace("140723840140272 0 0 0 0 0 0", "140723840140272 0 0 {masks}")
+  expect parse_stat("9 (a) {changed}")?.ignores_children == expected
 }
 
 test "a name can't disturb the fields" (noise: List<u8>) {

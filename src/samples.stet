@@ -44,6 +44,7 @@ pub data Relative {
   parent: Int,
   reaped: Counts,
   has_exited: Bool = false,
+  ignores_children: Bool = false,
   // It was being reaped as the census was taken, and may have reaped more than this says.
   is_leaving: Bool = false,
 }
