@@ -16,7 +16,7 @@ pub type Families {
 pub Families is Bytes
 
 data Member {
-  parent: Parent = :nobody,
+  parent: Parent = :hidden,
   // The part of its own time and faults that's in some service's totals, or was left out for good.
   counted: Counts = Counts {},
   reaped: Tally = Tally.new(),
@@ -37,17 +37,27 @@ type Parent =
   | known(TaskId)
   // Its parent went while it was unreadable, so it's now under this ancestor or a higher one.
   | at_or_above(TaskId)
+  // Its parent is outside this /proc, as after `docker exec`, so its orphans go to process 1.
+  | outside(first_process: TaskId)
+  // Its parent can't be read, and could be under any older process.
+  | hidden
   | nobody
 
 fn Parent.id(self) -> TaskId? {
   match self {
-    :known(id) | :at_or_above(id) => id
-    :nobody => none
+    :known(id) | :at_or_above(id) | :outside(id) => id
+    :hidden | :nobody => none
   }
 }
 
-fn parent_of(relative: Relative, numbers: Map<Int, TaskId>) -> Parent {
-  :known(numbers.get(relative.parent) else return :nobody)
+fn parent_of(id: TaskId, relative: Relative, numbers: Map<Int, TaskId>) -> Parent {
+  if numbers.get(relative.parent) is some(parent) { return :known(parent) }
+  if relative.parent == 0 and numbers.get(1) is some(first) and first != id {
+    return :outside(first)
+  }
+
+  // Process 1 is never reaped, so it needn't be seen.
+  if relative.parent > 1 { :hidden } else { :nobody }
 }
 
 // What books that weren't following the families may have counted of a process.
@@ -90,7 +100,7 @@ pub fn Families.enter(edit self, census: Census, sightings: [Sighting]) -> Share
   numbers = @living_by_number(census)
   for id, relative in census.relatives {
     if not @members.has(id) {
-      @members[id] = Member { parent: parent_of(relative, numbers) }
+      @members[id] = Member { parent: parent_of(id, relative, numbers) }
     }
   }
 
@@ -157,23 +167,41 @@ fn Member.may_have_discarded(self) -> Bool { @is_erratic and not @awaited.is_zer
 fn Families.pass_up(edit self, id: TaskId, census: Census) {
   gone = @members[id]
   line = @ancestors(id)
-  nearest_at = line.find_where(ancestor => not has_gone(census, ancestor)) else return
-  nearest = line[nearest_at]
-
-  // Use that may have been discarded on the way would be deducted from other use.
-  may_be_discarded = gone.may_have_discarded()
-    or (not gone.all_counted().is_zero()
-      and line[..nearest_at].any(between => @members[between].is_erratic))
-
-  edit heir = @members[nearest]
-  if gone.parent == :known(nearest) {
-    heir.awaited.add(gone.carried())
-    heir.unplaced.add(gone.awaited.plus(gone.unplaced))
-  } else {
-    heir.unplaced.add(gone.all_counted())
+  nearest_at = line.find_where(ancestor => not has_gone(census, ancestor)) else {
+    if @members[line.last() else id].parent is :hidden { @await_anywhere(id, gone.all_counted()) }
+    return
   }
 
-  if gone.may_be_short or may_be_discarded { heir.may_be_short = true }
+  nearest = line[nearest_at]
+  orphaned = match gone.parent {
+    :known(parent) if parent == nearest => {
+      @members[nearest].awaited.add(gone.carried())
+      gone.awaited.plus(gone.unplaced)
+    }
+    :outside(_) => gone.awaited.plus(gone.unplaced)
+    else => gone.all_counted()
+  }
+
+  // If this use never reaches `nearest`, it's deducted from other use.
+  may_miss = gone.may_have_discarded()
+    or gone.parent is :outside(_)
+    or line[..nearest_at].any(between => {
+      @members[between].is_erratic or @members[between].parent is :outside(_)
+    })
+
+  edit heir = @members[nearest]
+  heir.unplaced.add(orphaned)
+  if may_miss and not orphaned.is_zero() { heir.may_be_short = true }
+  if gone.may_be_short and gone.parent is not :outside(_) { heir.may_be_short = true }
+}
+
+fn Families.await_anywhere(edit self, gone: TaskId, amount: Counts) {
+  if amount.is_zero() { return }
+  for id, edit member in @members {
+    if member.children_service is not none and id.started <= gone.started and id != gone {
+      member.await_on_a_guess(amount)
+    }
+  }
 }
 
 fn Member.read(edit self, relative: Relative) {
@@ -281,11 +309,11 @@ fn Families.relink(edit self, census: Census, numbers: Map<Int, TaskId>) {
     nearest = @living_ancestors(id, census).first()
     edit member = @members[id]
     if member.parent.id() != nearest {
-      member.parent = if nearest is some(ancestor) { :at_or_above(ancestor) } else { :nobody }
+      member.parent = if nearest is some(ancestor) { :at_or_above(ancestor) } else { :hidden }
     }
   }
 
-  for id, relative in census.relatives { @members[id].parent = parent_of(relative, numbers) }
+  for id, relative in census.relatives { @members[id].parent = parent_of(id, relative, numbers) }
   @members.retain((id, _) => not has_gone(census, id))
 }
 

@@ -451,3 +451,62 @@ test "a job that drops out of sight before it's reaped isn't counted again" {
   watcher.see(kernel)
   expect watcher.ticks("jobs") == 150
 }
+
+test "a job under a shell that's never readable isn't counted again" {
+  var (kernel, watcher) = with_runner()
+  kernel.start(shell, "sh", runner)
+  kernel.start(job, "job", shell)
+  kernel.work(job, 100)
+  kernel.tasks[shell].thread_count = 0
+  is_invisible = each(false, true)
+  for _ in 0..2 {
+    var view = copy kernel
+    if is_invisible { view.remove(shell) }
+    watcher.see(view)
+    if kernel.tasks.has(job) { kernel.finish(job, 40) }
+  }
+
+  kernel.finish(shell, 10)
+  watcher.see(kernel)
+  expect watcher.ticks("jobs") == 150
+}
+
+test "a job that's unreadable from when the key is added isn't counted again" {
+  var (kernel, watcher) = with_runner(rules_without_children)
+  kernel.start(job, "job", runner)
+  kernel.work(job, 100)
+  watcher.see(kernel)
+  kernel.tasks[job].thread_count = 0
+  watcher.rules = usual_rules
+  watcher.see(kernel)
+  kernel.finish(job, 75)
+  watcher.see(kernel)
+  expect watcher.ticks("jobs") == 175
+}
+
+test "a shell that came into a container from outside leaves its orphans to process 1" {
+  var kernel = Kernel.new(), watcher = Watcher { rules: usual_rules }
+  kernel.tasks[1].name = "runner"
+  start_in_shell(edit kernel, edit watcher, parent: 0)
+  is_orphaned = each(true, false)
+  if is_orphaned { kernel.exit(shell) }
+  kernel.finish(job, 50)
+  kernel.remove(shell)
+  kernel.run_job(1, 200)
+  watcher.see(kernel)
+  expect watcher.ticks("jobs") == if is_orphaned { 350 } else { 200 }
+  expect watcher.noted(:children_unsure) == ["jobs"]
+}
+
+test "a job that came in from outside, or is under an unseen process 1, costs the runner nothing" {
+  var (kernel, watcher) = with_runner()
+  parent = each(0, 1)
+  if parent == 0 { kernel.tasks[1].name = "runner" } else { kernel.remove(1) }
+  kernel.start(job, "job", parent)
+  kernel.work(job, 100)
+  watcher.see(kernel)
+  kernel.remove(job)
+  kernel.run_job(if parent == 0 { 1 } else { runner }, 200)
+  watcher.see(kernel)
+  expect watcher.ticks("jobs") == 300 and watcher.noted(:children_unsure) == []
+}
