@@ -370,7 +370,7 @@ fn Books.enter_process(
   }
 
   // A zombie that has been read before has no more use to put in the wrong service.
-  if earlier?.has_exited != true and rules.is_guess(rule_list, process.description) {
+  if earlier?.has_exited != true and is_guess(rule_list, process) {
     findings.gaps.push(Gap { service: none, reason: :service_unsure })
   }
 

@@ -45,9 +45,23 @@ fn Books.sighting(self, process: Process, rule_list: [Rule]) -> Sighting {
   Sighting {
     id: process.id,
     counted: if is_in_service { increase.without_switches() } else { Counts {} },
-    children_service: rules.children_service_for(rule_list, process.description, previous),
+    children_service: rules.children_service_for(
+      rule_list,
+      process.description,
+      previous,
+      @families?.children_service(process.id),
+    ),
+    last_reaped: if process.has_exited { process.reaped } else { none },
     is_past_left_out: is_in_service and @ledger.may_have_closed(process.id),
   }
+}
+
+// A guess at the `children` service only matters for a process that has reaped something.
+fn is_guess(rule_list: [Rule], process: Process) -> Bool {
+  rules.is_guess(rule_list, process.description)
+    or (rules.need_census(rule_list)
+      and not process.reaped.is_zero()
+      and rules.is_children_guess(rule_list, process.description))
 }
 
 fn Books.credit_children(edit self, credits: Map<Text, Counts>) {

@@ -31,6 +31,8 @@ data Member {
   children_service: Text? = none,
   // Some use was left out on a guess. That's noted for the service that would have got it.
   may_be_short: Bool = false,
+  // It was read as a zombie, so it will go with no note, but not all that it reaped was handed out.
+  is_unfinished: Bool = false,
 }
 
 type Parent =
@@ -69,6 +71,8 @@ pub data Sighting {
   // The time and faults that this sample adds to its own service, or leaves out for good.
   counted: Counts,
   children_service: Text?,
+  // All that it has reaped, if it has exited.
+  last_reaped: Counts?,
   is_past_left_out: Bool,
 }
 
@@ -95,6 +99,10 @@ pub fn Families.take_over(census: Census, pasts: [Past]) -> Families {
   found
 }
 
+pub fn Families.children_service(self, id: TaskId) -> Text? {
+  try @members.get(id)?.children_service
+}
+
 pub fn Families.enter(edit self, census: Census, sightings: [Sighting]) -> Shares {
   // The old links stay until the end, since it's the earlier ancestors that may have reaped.
   numbers = @living_by_number(census)
@@ -110,8 +118,14 @@ pub fn Families.enter(edit self, census: Census, sightings: [Sighting]) -> Share
     member.children_service = sighting.children_service
   }
 
+  var shares = Shares {}
   for id in @members.keys() {
-    if has_gone(census, id) { @pass_up(id, census) }
+    if not has_gone(census, id) { continue }
+    if @members[id].is_unfinished and @members[id].children_service is some(service) {
+      shares.unsure.add(service)
+    }
+
+    @pass_up(id, census)
   }
 
   @leave_out_unread_pasts(census)
@@ -122,7 +136,6 @@ pub fn Families.enter(edit self, census: Census, sightings: [Sighting]) -> Share
   for id in steady { @members[id].reaped.release(held.get(id) else Counts {}) }
 
   @relink(census, numbers)
-  var shares = Shares {}
   for sighting in sightings { @members[sighting.id].share_out(sighting, edit shares) }
   shares
 }
@@ -318,6 +331,7 @@ fn Families.relink(edit self, census: Census, numbers: Map<Int, TaskId>) {
 }
 
 fn Member.share_out(edit self, sighting: Sighting, edit shares: Shares) {
+  @is_unfinished = sighting.last_reaped is some(last) and last != @reaped.mark.above(@reaped.fresh)
   if sighting.is_past_left_out { _ = @reaped.hand_out() }
   service = sighting.children_service else {
     @reaped.pass_over()

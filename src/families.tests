@@ -510,3 +510,40 @@ test "a job that came in from outside, or is under an unseen process 1, costs th
   watcher.see(kernel)
   expect watcher.ticks("jobs") == 300 and watcher.noted(:children_unsure) == []
 }
+
+test "what a runner reaps just before it exits is counted or noted, at whatever point that is" {
+  var (kernel, before) = with_runner()
+  running = kernel.stage()
+  kernel.run_job(runner, 7)
+  kernel.exit(runner)
+  zombie = kernel.stage()
+  kernel.finish(runner)
+
+  var undisturbed = copy before
+  for at in 0..=undisturbed.see_stages([running]) {
+    var watcher = copy before
+    _ = watcher.see_stages([running, Stage { ..zombie, from_call: at }])
+    watcher.see(kernel)
+    notes = watcher.noted(:children_unsure) + watcher.noted(:worker_departed)
+    expect watcher.ticks("jobs") == 7 or not notes.is_empty()
+    if at == 0 { expect watcher.ticks("jobs") == 7 and notes.is_empty() }
+  }
+}
+
+test "a zombie keeps its children's service, which is noted as a guess" {
+  rule_list =
+    ["a", "b"].map(pool => Rule { service: "runner", command: "run {pool}", children: "{pool}" })
+  var kernel = Kernel.new(), watcher = Watcher { rules: rule_list + [Rule { service: "runner" }] }
+  kernel.start(runner, "runner")
+  pool = each("a", "b", "c")
+  kernel.tasks[runner].command = "run\0{pool}\0"
+  watcher.see(kernel)
+  kernel.run_job(runner, 7)
+  kernel.exit(runner)
+  watcher.see(kernel)
+  for service in ["a", "b"] {
+    expect watcher.ticks(service) == if service == pool { 7 } else { 0 }
+  }
+
+  expect watcher.noted(:service_unsure) == ["any"]
+}

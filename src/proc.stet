@@ -190,6 +190,7 @@ fn read_process(number: Int, with_details: Bool, known_threads: [Int]) -> Proces
     load_stamp: load_stamp(after),
     main_faults,
     has_exited: before.has_exited(),
+    reaped: after.reaped,
   }
 }
 

@@ -42,9 +42,46 @@ pub fn service_for(rules: [Rule], process: Description, previous: Text?) -> Text
   rules[first].service
 }
 
-// Returns the `children` of the first rule that matches. Later rules aren't tried.
-pub fn children_service_for(rules: [Rule], process: Description, previous: Text?) -> Text? {
-  try rules.first_where(rule => rule.matches(process, previous))?.children
+// Returns the `children` of the first rule that matches. Later rules aren't tried. Where hidden
+// details leave several rules for the process's service, it keeps `previous_children` if it can.
+pub fn children_service_for(
+  rules: [Rule],
+  process: Description,
+  previous: Text?,
+  previous_children: Text?,
+) -> Text? {
+  claim if fills_in(process, process) {
+    every first, rule in rules {
+      if conditions_hold(rule, process)
+          and every earlier in 0..first { not conditions_hold(rules[earlier], process) } {
+        result == rule.children
+      }
+    }
+  }
+
+  claim if fills_in(process, process) and result is not none {
+    any rule in rules { conditions_hold(rule, process) }
+  }
+
+  first = rules[try rules.find_where(rule => rule.matches(process, previous))]
+  if first.verdict(process) is :yes { return first.children }
+  is_possible = candidates(rules, process).any(rule => {
+    rule.service == first.service and rule.children == previous_children
+  })
+
+  if is_possible { previous_children } else { first.children }
+}
+
+// Whether the `children` service depends on details that are hidden.
+pub fn is_children_guess(rules: [Rule], process: Description) -> Bool {
+  certain = rules.first_where(rule => rule.verdict(process) is :yes)
+  candidates(rules, process).any(rule => rule.children != certain?.children)
+}
+
+// Returns the rules that could be the first to match.
+fn candidates(rules: [Rule], process: Description) -> List<Rule> {
+  last = rules.find_where(rule => rule.verdict(process) is :yes) else (rules.size - 1)
+  rules[..last + 1].filter(rule => rule.verdict(process) is not :no)
 }
 
 pub fn need_census(rules: [Rule]) -> Bool { rules.any(rule => rule.children is not none) }

@@ -29,6 +29,9 @@ pub data Process {
   main_faults: Count? = none,
   // It has exited and is waiting for its parent, so this reading is its last.
   has_exited: Bool = false,
+  // What it has reaped. This is later than the census, so it may include processes that are in
+  // that.
+  reaped: Counts = Counts {},
 }
 
 pub data Thread { id: TaskId, switches: Counts }
