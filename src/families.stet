@@ -121,10 +121,7 @@ pub fn Families.enter(edit self, census: Census, sightings: [Sighting]) -> Share
   var shares = Shares {}
   for id in @members.keys() {
     if not has_gone(census, id) { continue }
-    if @members[id].is_unfinished and @members[id].children_service is some(service) {
-      shares.unsure.add(service)
-    }
-
+    if @left_short(id, census) is some(service) { shares.unsure.add(service) }
     @pass_up(id, census)
   }
 
@@ -167,6 +164,13 @@ fn Families.ancestors(self, id: TaskId) -> List<TaskId> {
 
 fn Families.living_ancestors(self, id: TaskId, census: Census) -> List<TaskId> {
   @ancestors(id).filter(ancestor => not has_gone(census, ancestor))
+}
+
+// Returns the `children` service of a zombie that has gone with use that nobody else will be given.
+fn Families.left_short(self, id: TaskId, census: Census) -> Text? {
+  if not @members[id].is_unfinished { return none }
+  has_heir = @living_ancestors(id, census).any(ancestor => @children_service(ancestor) is not none)
+  if has_heir { none } else { @children_service(id) }
 }
 
 // The counted use that's in the process's own readings, and so in that of whoever reaps it.

@@ -530,6 +530,25 @@ test "what a runner reaps just before it exits is counted or noted, at whatever 
   }
 }
 
+test "what such a runner leaves to another needs no note" {
+  var (kernel, before) = with_runner()
+  kernel.start(shell, "runner", runner)
+  before.see(kernel)
+  running = kernel.stage()
+  kernel.run_job(shell, 7)
+  kernel.exit(shell)
+  zombie = kernel.stage()
+  kernel.finish(shell)
+
+  var undisturbed = copy before
+  for at in 0..=undisturbed.see_stages([running]) {
+    var watcher = copy before
+    _ = watcher.see_stages([running, Stage { ..zombie, from_call: at }])
+    watcher.see(kernel)
+    expect watcher.ticks("jobs") == 7 and watcher.noted(:children_unsure) == []
+  }
+}
+
 test "a zombie keeps its children's service, which is noted as a guess" {
   rule_list =
     ["a", "b"].map(pool => Rule { service: "runner", command: "run {pool}", children: "{pool}" })

@@ -1,0 +1,211 @@
+// Runs the books against a pretend kernel that knows who has really reaped what.
+import system { FakeDisk }
+import ./fake_kernel { Kernel, Watcher }
+import ./fake_proc { Stage }
+import ./ledger { TaskId }
+import ./rules { Rule }
+
+with Fs, Disk, FileInfo, FileControl = FakeDisk.new()
+
+table Program | service: Str? | children: Str? {
+  runner      | "runner"      | "jobs"
+  job         | "jobs"        | none
+  db          | "db"          | none
+  sh          | none          | none
+  boss        | "boss"        | "strays"
+}
+
+const rule_list: List<Rule> = [
+  Rule { service: "runner", name: "runner", children: "jobs" },
+  Rule { service: "jobs", name: "job" },
+  Rule { service: "db", name: "db" },
+  Rule { service: "boss", name: "boss", children: "strays" },
+]
+
+const services = ["runner", "jobs", "db", "boss", "strays"]
+
+// All the processes are under this runner, which is a subreaper. Their numbers are on both sides.
+const top = 5
+
+// A u8 picks one of the processes that the step can apply to.
+type Step =
+  | start(parent: u8, number: u8, Program)
+  | work(u8, ticks: u8)
+  | load(u8, Program)
+  | exit(u8, subreaper: u8)
+  | finish(u8)
+  | finish_with_parent(u8)
+
+type Steps = List<(Step, u8)> where it.size <= 6
+
+// Each bit of `unlisted` can leave a process off the list.
+data Round { steps: Steps, unlisted: u16? }
+
+type Rounds = List<Round> where it.size <= 8
+
+// The ticks in a process that no service has been given.
+data Uncounted { own: Int = 0, reaped: Int = 0, passed_over: Int = 0 }
+
+type World {
+  kernel: Kernel = Kernel.new(),
+  allows_orphans: Bool,
+  allows_bosses: Bool,
+  uncounted: Map<Int, Uncounted> = Map(),
+  totals: Map<Text, Int> = Map(),
+  used: Int = 0,
+}
+
+fn World.start(edit self, number: Int, program: Program, parent: Int) {
+  @kernel.start(number, "sh", parent)
+  @uncounted[number] = Uncounted {}
+  @load(number, program)
+  @work(number, 1 + number)
+}
+
+fn World.load(edit self, number: Int, program: Program) {
+  if @allows_bosses or program is not :boss { @kernel.tasks[number].name = program.name }
+}
+
+fn World.work(edit self, number: Int, ticks: Int) {
+  @kernel.work(number, ticks)
+  @uncounted[number].own += ticks
+  @used += ticks
+}
+
+fn World.children_of(self, parent: Int) -> List<Int> {
+  @uncounted.keys().filter(number => @kernel.tasks[number].parent == parent)
+}
+
+// Ends a process, after all its descendants, and has each reaped by its parent.
+fn World.finish(edit self, number: Int) {
+  for child in @children_of(number) { @finish(child) }
+  if not @kernel.tasks[number].is_zombie { @work(number, 3) }
+  left = @uncounted.swap_remove(number) else panic("it's running")
+  @uncounted[@kernel.tasks[number].parent].reaped += left.own + left.reaped + left.passed_over
+  @kernel.finish(number)
+}
+
+fn World.exit(edit self, number: Int, subreaper: u8) {
+  if not @allows_orphans {
+    for child in @children_of(number) { @finish(child) }
+  }
+
+  var ancestors: List<Int> = [@kernel.tasks[number].parent]
+  while ancestors[0] != top { ancestors.insert(0, @kernel.tasks[ancestors[0]].parent) }
+  @kernel.exit(number, ancestors[subreaper % ancestors.size])
+}
+
+fn pick(numbers: [Int], choice: u8) -> Int? {
+  if numbers.is_empty() { none } else { numbers[numbers.size - 1 - choice % numbers.size] }
+}
+
+fn World.take_step(edit self, step: Step) {
+  others = @uncounted.keys().filter(number => number != top)
+  running = others.filter(number => not @kernel.tasks[number].is_zombie)
+  free = [2, 3, 4, 6, 7, 8, 9].filter(number => not others.has(number))
+  match step {
+    :start(parent, choice, program) => if pick(free, choice) is some(number) {
+      @start(number, program, pick([top] + running, parent) else top)
+    }
+    :work(choice, ticks) => if pick(running, choice) is some(number) { @work(number, ticks) }
+    :load(choice, program) => if pick(running, choice) is some(number) { @load(number, program) }
+    :exit(choice, subreaper) => if pick(running, choice) is some(number) {
+      @exit(number, subreaper)
+    }
+    :finish(choice) => if pick(others, choice) is some(number) { @finish(number) }
+    :finish_with_parent(choice) => if pick(others, choice) is some(number) {
+      parent = @kernel.tasks[number].parent
+      @finish(if parent == top { number } else { parent })
+    }
+  }
+}
+
+// The ticket's rules, for a process that's read. It asks the books only whether that joined late.
+fn World.read(edit self, number: Int, watcher: Watcher) {
+  task = @kernel.tasks[number]
+  program = Program.from_name(task.name) else panic("it's one of them")
+  edit left = @uncounted[number]
+  if program.service is some(service) {
+    if watcher.books.ledger.may_have_closed(TaskId { number, started: task.started }) {
+      left = Uncounted {}
+    }
+
+    @totals.get_or_insert(service, 0) += replace(edit left.own, 0)
+  } else {
+    left.passed_over += replace(edit left.own, 0)
+  }
+
+  reaped = replace(edit left.reaped, 0)
+  if program.children is some(service) {
+    @totals.get_or_insert(service, 0) += reaped
+  } else {
+    left.passed_over += reaped
+  }
+}
+
+fn World.sample(edit self, edit watcher: Watcher, unlisted: u16? = none) {
+  listed = @uncounted.keys().filter(number => ((unlisted else 0) >> number) % 2 == 0)
+  for number in listed { @read(number, watcher) }
+  watcher.listed = if unlisted is none { none } else { listed }
+  watcher.see(@kernel)
+}
+
+// A line of three processes under the runner, which has been sampled.
+fn new_world(allows_orphans: Bool, allows_bosses: Bool, line: [Program; 3]) -> (World, Watcher) {
+  var world = World { allows_orphans, allows_bosses }, watcher = Watcher { rules: rule_list }
+  world.start(top, :runner, 1)
+  for at, (number, parent) in [(7, top), (3, 7), (8, 3)] { world.start(number, line[at], parent) }
+  world.sample(edit watcher)
+  (world, watcher)
+}
+
+test "if parents reap their own children, each total is exact, or is short and says so" (
+  line: [Program; 3],
+  rounds: Rounds,
+  allows_bosses: Bool,
+) {
+  set_time_limit(120s)
+  var (world, watcher) = new_world(false, allows_bosses, line)
+  for round in rounds {
+    for (step, _) in round.steps { world.take_step(step) }
+    world.sample(edit watcher, round.unlisted)
+
+    unsure = watcher.noted(:children_unsure)
+    expect allows_bosses or unsure.is_empty()
+    for service in services {
+      (found, expected) = (watcher.ticks(service), world.totals.get(service) else 0)
+      expect found == expected or (found < expected and unsure.has(service))
+      expect watcher.books.ledger.total(service).minor_faults == 50 * found
+    }
+  }
+}
+
+fn all_ticks(watcher: Watcher) -> Int { services.sum(service => watcher.ticks(service)) }
+
+test "whoever reaps, and whenever in a sample, no use is counted twice or lost without a note" (
+  line: [Program; 3],
+  rounds: Rounds,
+  allows_orphans: Bool,
+  allows_bosses: Bool,
+) {
+  set_time_limit(120s)
+  var (world, watcher) = new_world(allows_orphans, allows_bosses, line)
+  for round in rounds {
+    var stages: List<Stage> = [world.kernel.stage()], at = 0
+    for (step, delay) in round.steps {
+      world.take_step(step)
+      at += delay % 12
+      stages.push(world.kernel.stage(at))
+    }
+
+    _ = watcher.see_stages(stages)
+    expect all_ticks(watcher) <= world.used
+  }
+
+  for child in world.children_of(top) { world.finish(child) }
+  watcher.see(world.kernel)
+  expect all_ticks(watcher) <= world.used
+  notes = watcher.noted(:children_unsure) + watcher.noted(:joined_late)
+  expect all_ticks(watcher) == world.used or not notes.is_empty()
+  expect allows_orphans or allows_bosses or watcher.noted(:children_unsure).is_empty()
+}
