@@ -1,0 +1,168 @@
+#!/usr/bin/env python3
+"""Runs the built program, $PROGRAM, on a real runner and its jobs. It starts in an empty folder.
+
+The totals are compared with what getrusage reports for the runner's children.
+"""
+import json
+import os
+import random
+import subprocess
+import sys
+import time
+
+PROGRAM = os.environ["PROGRAM"]
+TAG = os.getpid()
+
+# A runner evaluates each line that it's sent, and answers with the result.
+RUNNER = """
+import ctypes, json, os, random, resource, signal, sys, time
+def rename(name): ctypes.CDLL(None).prctl(15, f"{name}{sys.argv[1]}".encode())
+def adopt_orphans(): ctypes.CDLL(None).prctl(36, 1)
+def start(name, work):
+    pid = os.fork()
+    if pid == 0:
+        rename(name)
+        work()
+        os._exit(0)
+    return pid
+def burn(seconds):
+    end = time.process_time() + seconds
+    while time.process_time() < end: bytearray(1 << 20)
+def in_shells(depth, work):
+    if depth == 0: return start("job", work)
+    return start("sh", lambda: os.waitpid(in_shells(depth - 1, work), 0))
+def churn(seconds):
+    end, running = time.monotonic() + seconds, 0
+    while time.monotonic() < end:
+        in_shells(random.randrange(3), lambda: burn(random.choice([0.002, 0.02, 0.1])))
+        running += 1
+        if running == 3:
+            os.wait()
+            running -= 1
+    reap_all()
+def reap_all():
+    try:
+        while True: os.wait()
+    except ChildProcessError: pass
+def reaped():
+    usage = resource.getrusage(resource.RUSAGE_CHILDREN)
+    return usage.ru_utime + usage.ru_stime, usage.ru_minflt + usage.ru_majflt
+gate, opener = os.pipe()
+def wait_at_gate(): os.read(gate, 1)
+def open_gate(count): os.write(opener, b"x" * count)
+rename("run")
+for line in sys.stdin: print(json.dumps(eval(line)), flush=True)
+"""
+
+
+class Runner:
+    def __enter__(self):
+        command = [sys.executable, "-c", RUNNER, str(TAG)]
+        self.process = subprocess.Popen(
+            command, stdin=subprocess.PIPE, stdout=subprocess.PIPE, text=True
+        )
+        self.ask("0")
+        return self
+
+    def __exit__(self, *_):
+        self.process.kill()
+        self.process.wait()
+
+    def tell(self, line):
+        print(line, file=self.process.stdin, flush=True)
+
+    def answer(self):
+        return json.loads(self.process.stdout.readline())
+
+    def ask(self, line):
+        self.tell(line)
+        return self.answer()
+
+
+def sample(folder, *options):
+    subprocess.run([PROGRAM, "rules.json", folder, "--once", *options], check=True)
+    with open(f"{folder}/totals.prom") as report:
+        lines = [line.rsplit(" ", 1) for line in report if "_total{" in line]
+    return {series: float(amount) for series, amount in lines}
+
+
+def total(totals, metric):
+    prefix = f'service_{metric}_total{{service="jobs"'
+    return sum(amount for series, amount in totals.items() if series.startswith(prefix))
+
+
+def check_exact(runner, folder):
+    seconds, faults = runner.ask("reaped()")
+    sample(folder)
+    totals = sample(folder)
+    # User and system time are each rounded down to a hundredth.
+    assert -0.001 < seconds - total(totals, "cpu_seconds") < 0.021, (seconds, totals)
+    assert total(totals, "page_faults") == faults, (faults, totals)
+    assert not any("children_unsure" in series for series in totals), totals
+
+
+def test_churn_and_kills():
+    """Jobs in up to two shells come and go, while the collector is killed again and again."""
+    with Runner() as runner:
+        sample("churn")
+        runner.tell("churn(4)")
+        command = [PROGRAM, "rules.json", "churn", "--interval", "15ms", "--save-every", "50ms"]
+        for _ in range(10):
+            collector = subprocess.Popen(command)
+            time.sleep(random.uniform(0.2, 0.5))
+            collector.kill()
+            assert collector.wait() == -9
+        runner.answer()
+        check_exact(runner, "churn")
+
+
+def test_an_orphan_comes_back_to_the_runner():
+    with Runner() as runner:
+        runner.ask("adopt_orphans()")
+        job = "lambda: (burn(0.1), wait_at_gate(), burn(0.05))"
+        shell = runner.ask(f"start('sh', lambda: (start('job', {job}), time.sleep(60)))")
+        time.sleep(0.3)
+        sample("orphan")
+        runner.ask(f"os.kill({shell}, 9), os.waitpid({shell}, 0), open_gate(1), reap_all()")
+        check_exact(runner, "orphan")
+
+
+def test_a_runner_that_ignores_its_children_for_a_while():
+    with Runner() as runner:
+        runner.ask("int(signal.signal(signal.SIGCHLD, signal.SIG_IGN))")
+        runner.ask("start('job', lambda: (burn(0.1), wait_at_gate()))")
+        time.sleep(0.3)
+        counted = total(sample("ignored"), "page_faults")
+        runner.ask("open_gate(1), reap_all()")
+        sample("ignored")
+        runner.ask("int(signal.signal(signal.SIGCHLD, signal.SIG_DFL))")
+        runner.ask("start('job', lambda: burn(0.1)), reap_all()")
+        assert total(sample("ignored"), "page_faults") == counted + runner.ask("reaped()")[1]
+
+
+def test_many_jobs_leave_nothing_in_the_books():
+    with Runner() as runner:
+        runner.ask("[in_shells(1, wait_at_gate) for _ in range(500)]")
+        sample("many")
+
+        # The list keeps other tests' threads out of these books.
+        with open("pids", "w") as pids:
+            print(runner.process.pid, file=pids)
+        sample("listed", "--pids", "pids")
+        busy = os.path.getsize("listed/books")
+
+        runner.ask("open_gate(500), reap_all()")
+        check_exact(runner, "many")
+        totals = sample("listed", "--pids", "pids")
+        assert total(totals, "page_faults") == runner.ask("reaped()")[1]
+        assert os.path.getsize("listed/books") < busy - 500 * 100
+
+
+with open("rules.json", "w") as rules:
+    runner_rule = {"service": "runner", "name": f"run{TAG}", "children": "jobs"}
+    json.dump([runner_rule, {"service": "jobs", "name": f"job{TAG}"}], rules)
+
+test_churn_and_kills()
+test_an_orphan_comes_back_to_the_runner()
+test_a_runner_that_ignores_its_children_for_a_while()
+test_many_jobs_leave_nothing_in_the_books()
