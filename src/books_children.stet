@@ -72,7 +72,14 @@ fn Books.credit_children(edit self, credits: Map<Text, Counts>) {
   claim identical(@ledger.marks, (old @ledger).marks)
     and @ledger.latest_closed == (old @ledger).latest_closed
 
-  for service, amount in credits { @ledger.credit(service, amount) }
+  for service, amount in credits {
+    invariant every name: Text, counter: Counter {
+      gain(old @ledger, @ledger, name, counter)
+        == if _rest.has(name) { 0 } else { share_of(credits, name, counter) }
+    }
+
+    @ledger.credit(service, amount)
+  }
 }
 
 spec fn share_of(credits: Map<Text, Counts>, service: Text, counter: Counter) -> Int {
