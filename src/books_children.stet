@@ -33,7 +33,7 @@ fn Books.pasts(self) -> List<Past> {
   any_has_moved = @gaps.notes.any((gap, _) => gap.reason is :changed_service)
   @workers.filter_map((id, worker) => {
     if worker.service is none and not any_has_moved { return none }
-    counted = @ledger.marks[id].without_switches()
+    counted = (try @ledger.marks.get(id)).without_switches()
     Past { id, counted, is_guess: worker.service is none and not counted.is_zero() }
   })
 }

@@ -19,6 +19,8 @@ data Member {
   parent: Parent = :hidden,
   // The part of its own time and faults that's in some service's totals, or was left out for good.
   counted: Counts = Counts {},
+  // Older books may not really have counted all of that.
+  is_counted_a_guess: Bool = false,
   reaped: Tally = Tally.new(),
   // Counted use of children that have gone, which is yet to be deducted from `reaped`.
   awaited: Counts = Counts {},
@@ -87,7 +89,7 @@ pub fn Families.take_over(census: Census, pasts: [Past]) -> Families {
   var found = Families { unread_pasts: census.unreadable }
   for past in pasts {
     if has_gone(census, past.id) { continue }
-    found.members[past.id] = Member { counted: past.counted, may_be_short: past.is_guess }
+    found.members[past.id] = Member { counted: past.counted, is_counted_a_guess: past.is_guess }
   }
 
   for id, relative in census.relatives {
@@ -209,7 +211,9 @@ fn Families.pass_up(edit self, id: TaskId, census: Census) {
   edit heir = @members[nearest]
   heir.unplaced.add(orphaned)
   if may_miss and not orphaned.is_zero() { heir.may_be_short = true }
-  if gone.may_be_short and gone.parent is not :outside(_) { heir.may_be_short = true }
+  if (gone.may_be_short or gone.is_counted_a_guess) and gone.parent is not :outside(_) {
+    heir.may_be_short = true
+  }
 }
 
 fn Families.await_anywhere(edit self, gone: TaskId, amount: Counts) {

@@ -288,6 +288,21 @@ test "a process that older books may have counted in another service is left out
   expect watcher.ticks("jobs") == 103 and watcher.noted(:children_unsure) == ["jobs"]
 }
 
+test "a runner that older books had in no service casts no doubt on its children" {
+  var (kernel, watcher) = with_runner([Rule { service: "jobs", name: "job" }])
+  kernel.work(runner, 5)
+  kernel.start(job, "sh", runner)
+  watcher.see(kernel)
+  kernel.tasks[job].name = "job"
+  watcher.see(kernel)
+
+  watcher.rules = usual_rules
+  watcher.see(kernel)
+  kernel.finish(job, 3)
+  watcher.see(kernel)
+  expect watcher.ticks("jobs") == 3 and watcher.noted(:children_unsure) == []
+}
+
 test "older books leave out what was reaped, even if the machine has restarted since" {
   var kernel = Kernel.new(), watcher = Watcher { rules: usual_rules }
   watcher.books.enter(Sample { boot: "other", time: Moment.epoch() }, rules_without_children)
