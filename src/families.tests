@@ -10,7 +10,7 @@ with Fs, Disk, FileInfo, FileControl = FakeDisk.new()
 const runner_rule = Rule { service: "runner", name: "runner", children: "jobs" }
 const usual_rules: List<Rule> = [runner_rule, Rule { service: "jobs", name: "job" }]
 
-const runner = 10
+const runner = 13
 const shell = 15
 const job = 20
 
@@ -90,7 +90,7 @@ test "a shell that reaps its job and is then reaped is exact, whichever of them 
 }
 
 test "a job that's reaped at any point in a sample is counted once" {
-  (number, in_shell) = (each(5, 20), each(false, true))
+  (number, in_shell) = (each(11, 20), each(false, true))
   var (kernel, before) = with_runner()
   if in_shell { kernel.start(shell, "sh", runner) }
   kernel.start(number, "job", if in_shell { shell } else { runner })
