@@ -52,6 +52,7 @@ fn Books.sighting(self, process: Process, rule_list: [Rule]) -> Sighting {
       @families?.children_service(process.id),
     ),
     last_reaped: if process.has_exited { process.reaped } else { none },
+    leads_container: process.leads_container,
     is_past_left_out: is_in_service and @ledger.may_have_closed(process.id),
   }
 }

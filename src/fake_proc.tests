@@ -24,6 +24,7 @@ pub data FakeTask {
   flags: Int = 0,
   stack_address: Int = 4096,
   ignores_children: Bool = false,
+  leads_container: Bool = false,
 }
 
 pub const boot_file = "/proc/sys/kernel/random/boot_id"
@@ -42,6 +43,7 @@ pub fn FakeTask.stat(self) -> Text {
 
 pub fn FakeTask.status(self) -> Text {
   "Name:\t{@name}\nTgid:\t{@thread_of else @number}\nUid:\t1\t{@user}\t2\t3\n"
+    + (if @leads_container { "NStgid:\t{@number}\t1\n" } else { "" })
     + "voluntary_ctxt_switches:\t{@switches}\nnonvoluntary_ctxt_switches:\t0\n"
 }
 

@@ -31,6 +31,8 @@ data Member {
   unplaced: Counts = Counts {},
   // The `children` of the rule that it last matched.
   children_service: Text? = none,
+  // It gets the orphans of processes that came into its container, and aren't its descendants.
+  leads_container: Bool = false,
   // Some use was left out on a guess. That's noted for the service that would have got it.
   may_be_short: Bool = false,
   // It was read as a zombie, so it will go with no note, but not all that it reaped was handed out.
@@ -75,6 +77,7 @@ pub data Sighting {
   children_service: Text?,
   // All that it has reaped, if it has exited.
   last_reaped: Counts?,
+  leads_container: Bool,
   is_past_left_out: Bool,
 }
 
@@ -118,6 +121,7 @@ pub fn Families.enter(edit self, census: Census, sightings: [Sighting]) -> Share
     edit member = @members[sighting.id]
     member.counted.add(sighting.counted)
     member.children_service = sighting.children_service
+    member.leads_container = sighting.leads_container
   }
 
   var shares = Shares {}
@@ -251,7 +255,8 @@ fn Families.place(edit self, nearest: TaskId, census: Census) {
   if amount.is_zero() { return }
 
   var settled = List<Text?>(), is_contested = false, at_nearest = Counts {}
-  for (id, service) in @with_services([nearest] + @living_ancestors(nearest, census)) {
+  line = [nearest] + @living_ancestors(nearest, census)
+  for (id, service) in @with_services(line) {
     if settled.has(service) { continue }
     edit member = @members[id]
     if not is_steady(census, id) {
@@ -270,9 +275,23 @@ fn Families.place(edit self, nearest: TaskId, census: Census) {
     }
   }
 
+  if settled.is_empty() { @place_in_containers(amount, line, census) }
+
   // The ordinary case is a shell that reaped its job, and was then reaped by `nearest`.
   is_ordinary = at_nearest == amount and not is_contested
   if not is_ordinary and not at_nearest.is_zero() { @members[nearest].may_be_short = true }
+}
+
+// Use that no ancestor holds may have gone to the first process of a container.
+fn Families.place_in_containers(edit self, amount: Counts, tried: [TaskId], census: Census) {
+  for id, edit member in @members {
+    if not member.leads_container or member.children_service is none or tried.has(id) { continue }
+    if not is_steady(census, id) {
+      member.await_on_a_guess(amount)
+    } else if not member.reaped.deduct(amount).is_zero() {
+      member.may_be_short = true
+    }
+  }
 }
 
 // Pairs each of a line of ancestors with the service that it feeds, which is the first `children`

@@ -513,6 +513,20 @@ test "a shell that came into a container from outside leaves its orphans to proc
   expect watcher.noted(:children_unsure) == ["jobs"]
 }
 
+test "seen from outside the container, such an orphan isn't counted again either" {
+  var (kernel, watcher) = with_runner()
+  kernel.tasks[runner].leads_container = true
+  start_in_shell(edit kernel, edit watcher, parent: 1)
+  is_orphaned = each(true, false)
+  if is_orphaned { kernel.exit(shell, orphans_to: runner) }
+  kernel.finish(job, 50)
+  kernel.finish(shell)
+  kernel.run_job(runner, 200)
+  watcher.see(kernel)
+  expect watcher.ticks("jobs") == if is_orphaned { 350 } else { 300 }
+  expect watcher.noted(:children_unsure).has("jobs") == is_orphaned
+}
+
 test "a job that came in from outside, or is under an unseen process 1, costs the runner nothing" {
   var (kernel, watcher) = with_runner()
   parent = each(0, 1)

@@ -191,6 +191,7 @@ fn read_process(number: Int, with_details: Bool, known_threads: [Int]) -> Proces
     main_faults,
     has_exited: before.has_exited(),
     reaped: after.reaped,
+    leads_container: status.leads_container,
   }
 }
 

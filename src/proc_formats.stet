@@ -37,7 +37,13 @@ table state_of(letter: u8) -> State {
 }
 
 // What's used of a `status` file. The switches are those of one thread, even for a process.
-pub data Status { process_number: Int, user: Int, switches: Counts }
+pub data Status {
+  process_number: Int,
+  user: Int,
+  switches: Counts,
+  // It's process 1 in a container that's below this /proc.
+  leads_container: Bool = false,
+}
 
 // PF_EXITING, PF_FORKNOEXEC, PF_KTHREAD and PF_RANDOMIZE, from the kernel's sched.h.
 const exiting_flag: u64 = 0x4
@@ -96,7 +102,14 @@ pub fn parse_status(contents: [u8]) -> Status? {
       voluntary_switches: try count(value(contents, "\nvoluntary_ctxt_switches:", 0)),
       involuntary_switches: try count(value(contents, "\nnonvoluntary_ctxt_switches:", 0)),
     },
+    leads_container: leads_container(contents),
   }
+}
+
+// The line has the process's number in each namespace, from that of this /proc down to its own.
+fn leads_container(status: [u8]) -> Bool {
+  rest = status.cut_bytes("\nNStgid:\t").1 else return false
+  rest.cut('\n').0.ends_with("\t1")
 }
 
 // Returns one of the words that follow a label. A label begins with a newline, which the kernel

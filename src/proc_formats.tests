@@ -50,6 +50,12 @@ test "a status file gives the effective user and the switches" {
   expect parse_status(status) == Status { process_number: 2237, user: 33, switches }
 }
 
+test "a container's first process is number 1 in its own namespace" {
+  (numbers, expected) =
+    each(("2237\t1", true), ("1", false), ("2237\t11", false), ("9\t1\t5", false))
+  expect parse_status(status + "NStgid:\t{numbers}\n")?.leads_container == expected
+}
+
 test "a file that's cut short or has a wrong number isn't read as zeros" {
   expect parse_stat(each("", "7 (a", "7 (a) S 1 2 3")) is none
   expect parse_stat("7 (a) " + fields.replace("105", each("-1", "x", "9223372036854775808")))

@@ -32,6 +32,7 @@ pub data Process {
   // What it has reaped. This is later than the census, so it may include processes that are in
   // that.
   reaped: Counts = Counts {},
+  leads_container: Bool = false,
 }
 
 pub data Thread { id: TaskId, switches: Counts }
