@@ -50,17 +50,17 @@ pub fn children_service_for(
   previous: Text?,
   previous_children: Text?,
 ) -> Text? {
-  claim if fills_in(process, process) {
-    every first, rule in rules {
-      if conditions_hold(rule, process)
-          and every earlier in 0..first { not conditions_hold(rules[earlier], process) } {
-        result == rule.children
-      }
+  // Unless a rule depends on what's hidden, it's from the first rule whose conditions hold.
+  claim every whole: Description {
+    if fills_in(whole, process) and every rule in rules { rule.verdict(process) is not :unknown } {
+      (result is none or any rule in rules { conditions_hold(rule, whole) })
+        and every first, rule in rules {
+          if conditions_hold(rule, whole)
+              and every earlier in 0..first { not conditions_hold(rules[earlier], whole) } {
+            result == rule.children
+          }
+        }
     }
-  }
-
-  claim if fills_in(process, process) and result is not none {
-    any rule in rules { conditions_hold(rule, process) }
   }
 
   first = rules[try rules.find_where(rule => rule.matches(process, previous))]

@@ -35,6 +35,10 @@ pub spec fn passed_over(tally: Tally, counter: Counter) -> Int {
 pub fn Tally.new() -> Tally { Tally {} }
 
 pub fn Tally.read(edit self, reading: Counts) {
+  claim every counter: Counter {
+    @mark.get(counter) == max((old @mark).get(counter), reading.get(counter))
+  }
+
   increase = reading.above(@mark)
   @mark = @mark.plus(increase)
   @fresh = @fresh.plus(increase)
