@@ -3,10 +3,10 @@
 ## Open questions
 - Should a shell and its job that go together get a `children_unsure` note when some other ancestor
   has reaped as much in the same interval? Linux shows the same numbers whether the shell reaped the
-  job, or that ancestor reaped it as an orphan while the shell's parent reaped other work. The ticket
-  wants the first to be exact, with no note, so under one `children` service both are taken to be the
-  first. In the second, that service is then short or early by what the job had been counted for,
-  though the totals never pass what was really used.
+  job, or that ancestor reaped it as an orphan while the shell's parent reaped other work. The
+  ticket wants the first to be exact, with no note, so under one `children` service both are taken
+  to be the first. In the second, that service is then short or early by what the job had been
+  counted for, though the totals never pass what was really used.
 
 ## Rules that must always hold
 1. A published total never goes down, even after a crash or a restart. The one exception is a power
@@ -60,15 +60,20 @@
   service, there's a `service_unsure` note.
 - A reading that's below an earlier one adds nothing until it passes that one.
 - A process's own totals leave out its children, which are matched on their own.
-- What a process was seen to reap while its rule had no `children` isn't added if it later gets a rule
-  that has. It can still be counted when that process is reaped.
+- What a process was seen to reap while its rule had no `children` isn't added if it later gets a
+  rule that has. It can still be counted when that process is reaped.
 - A past that's left out as `joined_late` includes what the process had reaped. A process that's in
   no service gets no such note, so none of its past is left out when it's reaped.
 - The rule on older books holds even if the machine has restarted since they were saved.
 - Older books don't say whether a process that's in no service was once in one. If they have no
-  `changed_service` note, it wasn't. Otherwise what they had read of it is left out when it's reaped,
-  with a `children_unsure` note.
-- What a parent with `children` reaps after its last sample is covered by its `worker_departed` note.
+  `changed_service` note, it wasn't. Otherwise what they had read of it is left out when it's
+  reaped, with a `children_unsure` note.
+- What a parent with `children` reaps after its last sample is covered by its `worker_departed`
+  note. If it was read as a zombie, and so has none, there's a `children_unsure` note.
+- A counted child that doesn't turn up in its living parent's total is deducted from what that
+  parent reaps later, since it may only be hidden. That isn't done if the parent ignores SIGCHLD.
+- If what's hidden could decide the `children` service of a process that has reaped something, it
+  keeps the one that it had where it can, with a `service_unsure` note.
 - `children_unsure` is noted when the service would have got the use, so behind a wrapper it waits
   until the wrapper is reaped.
 - A service whose rules are removed stays in the published file, with its last totals.
