@@ -184,6 +184,7 @@ proof fn other_accounts_are_ignored(a: Ledger, b: Ledger, earlier: Worker?, proc
   claim every counter: Counter {
     new_use(a, earlier, process, counter) == new_use(b, earlier, process, counter)
   } by {
+    // A takeover only looks at the marks of the threads that the process had.
     if earlier is some(worker) {
       other_marks_are_ignored(
         a.marks,
