@@ -1,16 +1,8 @@
 # Notes
 
-## Open questions
-- Should a shell and its job that go together get a `children_unsure` note when some other ancestor
-  has reaped as much in the same interval? Linux shows the same numbers whether the shell reaped the
-  job, or that ancestor reaped it as an orphan while the shell's parent reaped other work. The
-  ticket wants the first to be exact, with no note, so under one `children` service both are taken
-  to be the first. In the second, that service is then short or early by what the job had been
-  counted for, though the totals never pass what was really used.
-
 ## Rules that must always hold
 1. A published total never goes down, even after a crash or a restart. The one exception is a power
-   cut after a new `totals.prom` has been renamed into place and before its folder has been synced.
+   cut after a new published file has been renamed into place and before its folder has been synced.
    That can bring back the file from one save earlier, until the collector starts (README.md, "After
    a power cut").
 2. No use is counted twice, whether it's read from a worker, from its ancestors or from both, even
@@ -26,11 +18,22 @@
 8. A worker that's left off the `--pids` list and then listed again loses none of its processor time
    or page faults, even across restarts.
 9. All the time and page faults that a parent with `children` reaps are in some service's totals by
-   the second sample after that, unless a note or the rule on older books says otherwise.
+   the second sample after that, unless a note or the rule on older books says otherwise. The one
+   exception is an orphan that shows the same numbers as a shell that reaped its job. That gets no
+   note (README.md, "Short-lived workers").
 10. The books don't grow with the number of workers that have come and gone.
+11. A reader never finds the published file half written, whether it's `totals.prom` or the
+    `--publish` file.
+12. In the folder of the `--publish` file, other files are left alone, and nothing else that the
+    collector puts there has a name that ends in `.prom`, even for a moment. A file that was
+    published at an earlier place is left as it is.
 
 ## Other rules
-- `totals.prom` is replaced atomically, so once it's there a reader never finds it missing.
+- The published file is replaced atomically, so once it's there a reader never finds it missing.
+- A `--publish` file that's already there keeps its own permissions. A new one gets those of any new
+  file, and not those of a file at an earlier place.
+- If the `--publish` file is a symbolic link, the link stays, and what it leads to is replaced.
+- `--publish -` is a wrong option. A name that begins with a dash is written as `./-name`.
 - The given processes are every process in /proc, or, with `--pids`, those that the file lists.
 - An unlisted process counts as gone once it has been reaped, or its number has a new owner. So a
   zombie keeps its account, and so does a process that can't be read, with no note.
