@@ -341,6 +341,23 @@ test "an orphan that a higher ancestor reaps isn't counted again, and the doubt 
   expect watcher.ticks("jobs") == expected + 7
 }
 
+test "an orphan that shows the same numbers as a shell that reaped its job gets no note" {
+  var (kernel, watcher) = with_boss(Rule { service: "boss", name: "boss", children: "jobs" })
+  if each(true, false) {
+    kernel.finish(shell, 10, orphans_to: boss)
+    kernel.finish(job, 50)
+    kernel.run_job(runner, 200)
+  } else {
+    kernel.finish(job, 50)
+    kernel.finish(shell, 10)
+    kernel.run_job(runner, 50)
+    kernel.run_job(boss, 150)
+  }
+
+  watcher.see(kernel)
+  expect watcher.ticks("jobs") == 360 and watcher.noted(:children_unsure) == []
+}
+
 test "an orphan that was sampled under its new parent leaves no doubt" {
   var (kernel, watcher) = with_boss(strays_rule)
   kernel.finish(shell, 10, orphans_to: boss)
