@@ -39,8 +39,8 @@ pub spec fn follows_all_so_far(kept: Books) -> Bool {
 
 // Runs until a signal comes. A failure in the first round or in the last save ends the run, and so
 // does losing the folder to another collector.
-pub fn run(folder: Path, plan: Plan, signals: sockets.SignalQueue) {
-  opened = store.open(folder)
+pub fn run(folder: Path, publish_file: Path?, plan: Plan, signals: sockets.SignalQueue) {
+  opened = store.open(folder, publish_file)
   start = Clock.monotonic()
   var collector = Collector {
     plan,

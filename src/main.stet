@@ -1,6 +1,8 @@
-// counters RULES FOLDER [--pids FILE] [--interval DURATION] [--save-every DURATION] [--once]
+// counters RULES FOLDER [--publish FILE] [--pids FILE] [--interval DURATION]
+//   [--save-every DURATION] [--once]
 //
-// Samples the machine's processes, and publishes each service's totals in FOLDER/totals.prom.
+// Samples the machine's processes, and publishes each service's totals in FOLDER/totals.prom, or in
+// the --publish file.
 import cli
 import io
 import sockets
@@ -29,6 +31,7 @@ claim never uses files except [
 data Options {
   rules: cli.File,           // a JSON list of rules, such as [{"service": "web", "name": "nginx"}]
   folder: cli.File,          // where to keep the books and publish totals.prom
+  publish: cli.File?,        // publish at this file, in place of totals.prom in FOLDER
   pids: cli.File?,           // follow only the processes that this file lists at each sample
   interval: Period = 1s,     // how long to wait between samples
   save_every: Period = 10s,  // how often to save the books and publish
@@ -38,6 +41,7 @@ data Options {
 Options is cli.Cli {
   rules as "RULES"
   folder as "FOLDER"
+  publish as "--publish FILE"
   pids as "--pids FILE"
   interval as "--interval DURATION"
   save_every as "--save-every DURATION"
@@ -57,10 +61,11 @@ fn main() -> u8 {
   }
 
   sockets.receive_signals([:int, :term, :hup], signals => {
-    collector.run(options.folder.path(), plan, signals)
+    collector.run(options.folder.path(), options.publish?.path(), plan, signals)
   }) catch e {
     return match e {
       store.Refusal(refusal) => io.report(1, "counters: {options.folder}: {refusal.message}")
+      store.RefusedFile(refused) => io.report(1, "counters: {refused}")
       collector.BadPidsFile(bad) => io.report(1, "counters: {bad}")
       io.Error(failure) => io.report(1, "counters: {failure}")
     }

@@ -1,4 +1,4 @@
-// The collector's folder, which has its books and the published totals.
+// The collector's folder, which has its books, and the published totals, which may be elsewhere.
 import bytes
 import crc
 import file_details
@@ -15,19 +15,30 @@ pub table Refusal | message: LogLine {
   overtaken       | "this collector's lock was removed, and another collector has published since"
 }
 
+// Why the collector won't replace the --publish file.
+pub data RefusedFile { file: Text, problem: FileProblem }
+
+pub table FileProblem | message: LogLine {
+  ahead               | "it's ahead of the books, or isn't this collector's. If it is, restore the books, or remove it to let totals drop"
+}
+
+pub RefusedFile is Shown {
+  fn text(self) -> LogLine { "{@file}: {@problem.message}" }
+}
+
 // The kernel releases the locks however the collector ends, so they're never stale. The one on the
 // folder itself holds whatever is removed from it. Earlier builds only know the one on `lock`.
-pub type Store { folder: Path, locked: LockedFolder, file_lock: io.Lock }
+pub type Store { folder: Path, publish_file: Path?, locked: LockedFolder, file_lock: io.Lock }
 
 // Saves go through `handle`, so one that's held up can't land in a folder that has replaced this.
 type LockedFolder { handle: io.Folder, lock: io.Lock }
 
 // The folder's lock always comes first, so that a collector which is refused can't get a new `lock`
 // file ahead of the one that's running.
-pub fn open(folder: Path) -> Store {
+pub fn open(folder: Path, publish_file: Path? = none) -> Store {
   io.make_folders(folder)
   locked = lock_folder(folder)
-  Store { folder, locked, file_lock: lock_file(folder) }
+  Store { folder, publish_file, locked, file_lock: lock_file(folder) }
 }
 
 fn lock_folder(folder: Path) -> LockedFolder {
@@ -68,20 +79,34 @@ pub fn Store.load(self) -> Books {
   }
 
   if not @is_covered_by(kept) { fail Refusal.books_behind }
+  if @publish_file is some(file) and not covers(kept, read_publish_file(file)) {
+    fail RefusedFile { file: file.display(), problem: :ahead }
+  }
+
   kept
 }
 
-// Whether publishing these books would lower nothing that's in totals.prom.
+// Whether these books have all that's in totals.prom. That's asked with --publish too, since what
+// was published there before the option was added mustn't drop either.
 fn Store.is_covered_by(self, kept: Books) -> Bool {
-  published = read_if_there("{@folder}/totals.prom") else []
-  report.follows(report.render(kept), published.utf8_lossy())
+  covers(kept, read_if_there("{@folder}/totals.prom"))
 }
 
-// Publishes books that a crash left ahead of totals.prom, without waiting for a sample, which may
-// fail or hang. They're saved again first, since a killed run may not have synced them.
+// Whether publishing these books would lower nothing that's in `published`.
+fn covers(kept: Books, published: List<u8>?) -> Bool {
+  published is not some(text) or report.follows(report.render(kept), text.utf8_lossy())
+}
+
+// Publishes books that are ahead of the published file, as after a crash, without waiting for a
+// sample, which may fail or hang. They're saved again first, since a killed run may not have synced
+// them.
 pub fn Store.catch_up(self, kept: Books) {
-  published = read_if_there("{@folder}/totals.prom") else return
-  if published != report.render(kept).bytes { @save_and_publish(kept) }
+  published = match @publish_file {
+    some(file) => read_publish_file(file)
+    none => read_if_there("{@folder}/totals.prom")
+  }
+
+  if published is some(text) and text != report.render(kept).bytes { @save_and_publish(kept) }
 }
 
 // The books reach the disk first, so whatever a reader has seen is still in them after a crash.
@@ -112,8 +137,10 @@ fn Store.publish(self, kept: Books) {
 
   claim before io.save(_, text, durable) { durable and text == report.render(kept).bytes }
 
-  // A handle can't follow a link.
-  if @locked.handle.stat("totals.prom")?.kind is some(:link) {
+  if @publish_file is some(file) {
+    io.save(file, report.render(kept))
+  } else if @locked.handle.stat("totals.prom")?.kind is some(:link) {
+    // A handle can't follow a link.
     io.save("{@folder}/totals.prom", report.render(kept))
   } else {
     @locked.handle.save("totals.prom", report.render(kept))
@@ -122,6 +149,15 @@ fn Store.publish(self, kept: Books) {
 
 fn read_if_there(path: Path) -> List<u8>? {
   io.read(path) catch io.Error { reason: :missing, .. } { return none }
+}
+
+// A pipe or a device is refused, since it can't be replaced, and reading it might never end.
+fn read_publish_file(file: Path) -> List<u8>? {
+  opened = file_details.open_regular_file(file) catch io.Error { reason: :missing, .. } {
+    return none
+  }
+
+  opened.read_all()
 }
 
 // A checksum comes first, since a damaged mark would have some use credited again.
