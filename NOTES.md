@@ -33,6 +33,9 @@
 - A `--publish` file that's already there keeps its own permissions. A new one gets those of any new
   file, and not those of a file at an earlier place.
 - If the `--publish` file is a symbolic link, the link stays, and what it leads to is replaced.
+- The `--publish` file is never replaced while it has a total that's above the books' or isn't in
+  them, or any other line but a comment. That counts as a failure to write it, at any save.
+- With `--publish`, books that are behind a `totals.prom` from an earlier run are still refused.
 - `--publish -` is a wrong option. A name that begins with a dash is written as `./-name`.
 - The given processes are every process in /proc, or, with `--pids`, those that the file lists.
 - An unlisted process counts as gone once it has been reaped, or its number has a new owner. So a

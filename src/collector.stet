@@ -63,14 +63,22 @@ pub fn run(folder: Path, publish_file: Path?, plan: Plan, signals: sockets.Signa
 
     collector.sample_or_note()
     if Clock.monotonic() - collector.saved_at >= plan.save_every {
-      collector.save() catch io.Error(e) {
-        Log.line("couldn't save and publish, and will try again: {e}")
+      collector.save() catch e {
+        match e {
+          io.Error(failure) => note_failed_save("{failure}")
+          store.RefusedFile(refused) => note_failed_save("{refused}")
+          store.Refusal(refusal) => fail refusal
+        }
       }
     }
   }
 
   collector.sample_or_note()
   collector.save()
+}
+
+fn note_failed_save(why: LogLine) {
+  Log.line("couldn't save and publish, and will try again: {why}")
 }
 
 fn Collector.sample(edit self) {

@@ -972,3 +972,97 @@ test "whatever fails, no total in the --publish file goes down" with scenarios {
     expect web_cpu_in("out/web.prom") is "11.00" | "11.01"
   })
 }
+
+test "a link that's planted at the --publish file doesn't get another file overwritten"
+    with scenarios {
+  with_scraper(() => {
+    write_file("out/disk.prom", "disk_free_bytes 12\n")
+    collecting = start_collector(to_out)
+    remove_file("out/web.prom")
+    main_host().run_function(() => file_details.make_symlink("disk.prom", "out/web.prom"))
+    wait(11s)
+    expect read_file("out/disk.prom") == "disk_free_bytes 12\n"
+    expect collecting.stderr().contains("will try again: \"out/web.prom\": it's ahead of the books")
+
+    main_host().run_function(() => io.remove("out/web.prom"))
+    wait(10s)
+    expect web_cpu_in("out/web.prom") == "1.00"
+  })
+}
+
+test "a link at the --publish file stays, and what it leads to is replaced" with scenarios {
+  with_scraper(() => {
+    main_host().run_function(() => file_details.make_symlink("real", "out/web.prom"))
+    publish_once()
+    show(web(7, 150))
+    publish_once()
+    expect web_cpu_in("out/real") == "1.50"
+  })
+}
+
+// More file operations than one sample and one save take with --publish.
+const publish_round_operations = 60
+
+// As `freeze_at`, at each point of a round with --publish.
+fn freeze_at_each_point<T: Owned>(meanwhile: fn() -> T) -> T? {
+  operation = each(1..=publish_round_operations)
+  (_, outcome) = sim.pause_at_file_operation(operation, 1m, () => wait(90s), _ => meanwhile())
+  if operation == publish_round_operations { expect outcome is none }
+  outcome
+}
+
+test "a --publish file that's removed at any point in a save makes no save fail" with scenarios {
+  with_scraper(() => {
+    collecting = start_collector("{to_out} --interval 1m")
+    _ = freeze_at_each_point(() => remove_file("out/web.prom"))
+    wait(1m)
+    expect web_cpu_in("out/web.prom") == "1.00" and collecting.stderr() == ""
+  })
+}
+
+test "a frozen collector doesn't lower what another has published at the same file" with scenarios {
+  with_scraper(() => {
+    _ = start_collector("{to_out} --interval 1m")
+    second = freeze_at_each_point(() => {
+      replace_folder()
+      show(web(8, 500, started: 200))
+      started = start_command("{once} {to_out}")
+      wait(1s)  // It has finished by now, unless the first has its turn at the file.
+      started
+    }) else return
+
+    expect second.exit_code() == 0 and web_cpu_in("out/web.prom") == "6.00"
+    reap(8)
+    wait(2m)
+    expect web_cpu_in("out/web.prom") == "6.00"
+  })
+}
+
+test "a collector with new books can't take over another's --publish file" with scenarios {
+  with_scraper(() => {
+    _ = start_collector(to_out)
+    before = read_file("out/web.prom")
+    refused = run_command("rules.json other --once {to_out}")
+    expect refused.exit_code == 1 and refused.stderr.contains("isn't this collector's")
+    expect read_file("out/web.prom") == before
+  })
+}
+
+test "collectors share the scraper's folder, wherever one of them is held up" with scenarios {
+  with_scraper(() => {
+    write_file("out/disk.prom", "disk_free_bytes 12\n")
+    first = start_collector("--publish out/a.prom --interval 1m")
+    second = start_command("rules.json data2 --publish out/b.prom --interval 1h")
+    wait(1s)
+    _ = freeze_at_each_point(() => {
+      expect run_command("rules.json data3 --once --publish out/c.prom") == CommandResult {}
+      expect names_in("out").filter(name => name.ends_with(".prom"))
+        == ["a.prom", "b.prom", "c.prom", "disk.prom"]
+      expect web_cpu_in("out/a.prom") == "1.00"
+    })
+
+    expect [first, second].all(one => one.exit_code() is none and one.stderr() == "")
+    expect web_cpu_in("out/a.prom") == "1.00" and web_cpu_in("out/b.prom") == "1.00"
+    expect read_file("out/disk.prom") == "disk_free_bytes 12\n"
+  })
+}

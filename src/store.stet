@@ -1,6 +1,7 @@
 // The collector's folder, which has its books, and the published totals, which may be elsewhere.
 import bytes
 import crc
+import file_changes { Snapshot }
 import file_details
 import io
 import ./books { Books }
@@ -79,10 +80,7 @@ pub fn Store.load(self) -> Books {
   }
 
   if not @is_covered_by(kept) { fail Refusal.books_behind }
-  if @publish_file is some(file) and not covers(kept, read_publish_file(file)) {
-    fail RefusedFile { file: file.display(), problem: :ahead }
-  }
-
+  if @publish_file is some(file) { _ = read_if_covered(file, kept) }
   kept
 }
 
@@ -130,21 +128,51 @@ fn Store.save(self, kept: Books) {
 }
 
 fn Store.publish(self, kept: Books) {
-  claim if succeeds { io.Folder.save returned _ or io.save returned _ }
+  claim if succeeds {
+    io.Folder.save returned _ or io.save returned _ or Snapshot.replace_if_unchanged returned _
+  }
+
   claim before io.Folder.save(_, _, text, _, durable) {
     durable and text == report.render(kept).bytes
   }
 
   claim before io.save(_, text, durable) { durable and text == report.render(kept).bytes }
+  claim before Snapshot.replace_if_unchanged(seen, _, text, _) {
+    text == report.render(kept).bytes and covers(kept, seen.bytes)
+  }
+
+  // With --publish, totals.prom is left as it is.
+  claim if @publish_file is not none { io.Folder.save never called and io.save never called }
 
   if @publish_file is some(file) {
-    io.save(file, report.render(kept))
+    publish_at(file, kept)
   } else if @locked.handle.stat("totals.prom")?.kind is some(:link) {
     // A handle can't follow a link.
     io.save("{@folder}/totals.prom", report.render(kept))
   } else {
     @locked.handle.save("totals.prom", report.render(kept))
   }
+}
+
+// The folder's lock doesn't cover this file, so it may have another collector's higher totals, or
+// be a link that someone has planted. So it's only replaced while it still has what was checked.
+fn publish_at(file: Path, kept: Books) {
+  loop {
+    seen = Snapshot { bytes: read_if_covered(file, kept) }
+    seen.replace_if_unchanged(file, report.render(kept)) catch io.Error { reason: :changed, .. } {
+      continue
+    }
+
+    return
+  }
+}
+
+fn read_if_covered(file: Path, kept: Books) -> List<u8>? {
+  claim if succeeds { covers(kept, result) }
+
+  published = read_publish_file(file)
+  if not covers(kept, published) { fail RefusedFile { file: file.display(), problem: :ahead } }
+  published
 }
 
 fn read_if_there(path: Path) -> List<u8>? {
