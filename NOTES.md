@@ -36,6 +36,7 @@
 - The `--publish` file is never replaced while it has a total that's above the books' or isn't in
   them, or any other line but a comment. That counts as a failure to write it, at any save.
 - With `--publish`, books that are behind a `totals.prom` from an earlier run are still refused.
+- A `--publish` file that's the folder's `books` or `lock` is refused, with exit 1.
 - `--publish -` is a wrong option. A name that begins with a dash is written as `./-name`.
 - The given processes are every process in /proc, or, with `--pids`, those that the file lists.
 - An unlisted process counts as gone once it has been reaped, or its number has a new owner. So a

@@ -1066,3 +1066,29 @@ test "collectors share the scraper's folder, wherever one of them is held up" wi
     expect read_file("out/disk.prom") == "disk_free_bytes 12\n"
   })
 }
+
+test "the --publish file can't be the books or the lock, however it's spelled" with scenarios {
+  with_scraper(() => {
+    has_books = each(false, true)
+    if has_books { sample_once() }
+    before = saved_files()
+    name = each("books", "lock")
+    main_host().run_function(() => {
+      file_details.make_symlink("../data/books", "out/books")
+      file_details.make_symlink("../data/lock", "out/lock")
+      file_details.make_symlink("data", "alias")
+    })
+
+    file = each("data/{name}", "./out/../data/{name}", "alias/{name}", "out/{name}")
+    refused = run_command("{once} --publish {file}")
+    expect refused.exit_code == 1
+    if file == "out/books" and not has_books {
+      // The link leads nowhere until the first save, and then to something that isn't a report.
+      expect refused.stderr.contains("isn't this collector's")
+      sample_once()
+    } else {
+      expect refused.stderr.contains("the collector's books or its lock")
+        and saved_files() == before
+    }
+  })
+}

@@ -21,6 +21,7 @@ pub data RefusedFile { file: Text, problem: FileProblem }
 
 pub table FileProblem | message: LogLine {
   ahead               | "it's ahead of the books, or isn't this collector's. If it is, restore the books, or remove it to let totals drop"
+  own                 | "it's the collector's books or its lock"
 }
 
 pub RefusedFile is Shown {
@@ -39,7 +40,13 @@ type LockedFolder { handle: io.Folder, lock: io.Lock }
 pub fn open(folder: Path, publish_file: Path? = none) -> Store {
   io.make_folders(folder)
   locked = lock_folder(folder)
-  Store { folder, publish_file, locked, file_lock: lock_file(folder) }
+  file_lock = lock_file(folder)  // A link is only seen to lead to `lock` once that's there.
+  if publish_file is some(file)
+      and (io.is_within(file, "{folder}/books") or io.is_within(file, "{folder}/lock")) {
+    fail RefusedFile { file: file.display(), problem: :own }
+  }
+
+  Store { folder, publish_file, locked, file_lock }
 }
 
 fn lock_folder(folder: Path) -> LockedFolder {
