@@ -37,6 +37,8 @@
   them, or any other line but a comment. That counts as a failure to write it, at any save.
 - With `--publish`, books that are behind a `totals.prom` from an earlier run are still refused.
 - A `--publish` file that's the folder's `books` or `lock` is refused, with exit 1.
+- A collector whose lock or folder was replaced exits if the books there are ahead of its own, since
+  they may have been published at another place.
 - `--publish -` is a wrong option. A name that begins with a dash is written as `./-name`.
 - The given processes are every process in /proc, or, with `--pids`, those that the file lists.
 - An unlisted process counts as gone once it has been reaped, or its number has a new owner. So a

@@ -1092,3 +1092,40 @@ test "the --publish file can't be the books or the lock, however it's spelled" w
     }
   })
 }
+
+test "a collector whose folder was replaced gives way to one that published elsewhere"
+    with scenarios {
+  with_scraper(() => {
+    first = start_collector(each("", "--publish out/first.prom"))
+    saved = read_file_bytes("data/books") else panic("the books were saved")
+    main_host().run_function(() => io.rename("data", "old"))
+    write_file("data/books", saved)
+    show(web(8, 500, started: 200))
+    publish_once()
+    reap(8)
+    wait(1m)
+    expect first.exit_code() == 1 and first.stderr().contains("another collector")
+
+    publish_once()
+    expect web_cpu_in("out/web.prom") == "6.00"
+  })
+}
+
+test "with --publish, a collector takes a new lock or folder, and carries on" with scenarios {
+  with_scraper(() => {
+    collecting = start_collector(to_out)
+    match each(0..3) {
+      0 => remove_lock()
+      1 => replace_folder()
+      else => {
+        remove_lock()
+        write_file("data/books", "damaged")
+      }
+    }
+
+    show(web(7, 150))
+    wait(11s)
+    expect web_cpu_in("out/web.prom") == "1.50" and collecting.stderr() == ""
+    expect run_command("{once} {to_out}") == refused_as_second
+  })
+}

@@ -66,9 +66,15 @@ pub fn Store.renew_locks(edit self, kept: Books) {
   new_file_lock = if is_on(@file_lock, "{@folder}/lock") { none } else { lock_file(@folder) }
   if new_folder is none and new_file_lock is none { return }
 
-  if not @is_covered_by(kept) { fail Refusal.overtaken }
+  if not @is_covered_by(kept) or @has_books_ahead_of(kept) { fail Refusal.overtaken }
   if take new_folder is some(locked) { @locked = locked }
   if take new_file_lock is some(lock) { @file_lock = lock }
+}
+
+// Another collector may have published at a file of its own, and then only its books show that.
+fn Store.has_books_ahead_of(self, kept: Books) -> Bool {
+  contents = read_if_there("{@folder}/books") else return false
+  decode(contents) is some(other) and not report.follows(report.render(kept), report.render(other))
 }
 
 fn is_on(lock: io.Lock, path: Path) -> Bool {
