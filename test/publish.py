@@ -1,0 +1,137 @@
+#!/usr/bin/env python3
+"""Runs the built program, $PROGRAM, with --publish on real disks. It starts in an empty folder."""
+import contextlib
+import ctypes
+import json
+import os
+import struct
+import subprocess
+import tempfile
+import time
+
+PROGRAM = os.environ["PROGRAM"]
+OFTEN = ["--interval", "10ms", "--save-every", "10ms"]
+IN_MOVED_TO, IN_CREATE = 0x80, 0x100
+
+
+def command(folder, file, rules="rules.json"):
+    return [PROGRAM, rules, folder, "--pids", "pids", "--publish", file]
+
+
+def run_once(folder, file, rules="rules.json", umask=0o022):
+    arguments = command(folder, file, rules) + ["--once"]
+    return subprocess.run(arguments, stderr=subprocess.PIPE, text=True, umask=umask, timeout=60)
+
+
+@contextlib.contextmanager
+def collecting(folder, file):
+    collector = subprocess.Popen(command(folder, file) + OFTEN, stderr=subprocess.PIPE, text=True)
+    try:
+        wait_for(file)
+        yield
+        assert collector.poll() is None
+        collector.terminate()
+        assert collector.communicate(timeout=60)[1] == "" and collector.returncode == 0
+    finally:
+        collector.kill()
+
+
+def wait_for(file):
+    end = time.monotonic() + 60
+    while not os.path.exists(file):
+        assert time.monotonic() < end, file
+        time.sleep(0.005)
+
+
+def read_whole_report(file):
+    with open(file) as report:
+        lines = report.readlines()
+    assert lines[0].startswith("# HELP service_cpu_seconds_total"), lines
+    assert lines[-1].startswith("service_last_sample_timestamp") and lines[-1].endswith("\n"), lines
+    return lines
+
+
+def watch_names(folder):
+    """Gives each name that appears in the folder from now on, however briefly."""
+    libc = ctypes.CDLL(None)
+    watch = libc.inotify_init()
+    assert libc.inotify_add_watch(watch, folder.encode(), IN_CREATE | IN_MOVED_TO) >= 0
+
+    def names():
+        while True:
+            events = os.read(watch, 1 << 16)
+            while events:
+                size = struct.unpack_from("iIII", events)[3]
+                yield events[16 : 16 + size].rstrip(b"\0").decode()
+                events = events[16 + size :]
+
+    return names()
+
+
+def test_a_shared_folder():
+    os.mkdir("shared")
+    with open("shared/disk.prom", "w") as other:
+        other.write("disk_free_bytes 12\n")
+    names = watch_names("shared")
+    with collecting("data1", "shared/a.prom"), collecting("data2", "shared/b.prom"):
+        saves = {"a.prom": 0, "b.prom": 0}
+        while min(saves.values()) < 20:
+            name = next(names)
+            if name.endswith(".prom"):
+                assert name in saves, name
+                saves[name] += 1
+                read_whole_report(f"shared/{name}")
+    assert sorted(os.listdir("shared")) == ["a.prom", "b.prom", "disk.prom"]
+    assert open("shared/disk.prom").read() == "disk_free_bytes 12\n"
+
+
+def test_another_file_system():
+    with tempfile.TemporaryDirectory(dir="/dev/shm") as out:
+        assert os.stat(out).st_dev != os.stat(".").st_dev
+        file = f"{out}/web.prom"
+        with collecting("data3", file):
+            for _ in range(1000):
+                read_whole_report(file)
+                time.sleep(0.0005)
+            os.remove(file)
+            wait_for(file)
+            read_whole_report(file)
+
+
+def test_names_and_permissions():
+    os.mkdir("out")
+    for umask, name in [(0o022, "a b"), (0o027, "x" * 250 + ".prom"), (0o002, "\udcff.prom")]:
+        assert run_once("data4", f"out/{name}", umask=umask).returncode == 0
+        read_whole_report(f"out/{name}")
+        assert os.stat(f"out/{name}").st_mode & 0o777 == 0o666 & ~umask
+    assert sorted(os.listdir("data4")) == ["books", "lock"]
+
+
+def test_refusals():
+    os.mkfifo("fifo")
+    for file in ["nowhere/web.prom", "fifo"]:
+        refused = run_once("data5", file)
+        assert refused.returncode == 1 and file in refused.stderr, refused
+    assert not os.path.exists("nowhere")
+    assert run_once("data5", "").returncode == 2
+
+
+def test_many_services():
+    with open("many.json", "w") as rules:
+        json.dump([{"service": f"s{n}", "name": f"s{n}"} for n in range(5000)], rules)
+    for _ in range(2):
+        assert run_once("data6", "many.prom", "many.json").returncode == 0
+    assert len(read_whole_report("many.prom")) > 6 * 5000
+
+
+with open("rules.json", "w") as rules:
+    json.dump([{"service": "web"}], rules)
+with open("pids", "w") as pids:
+    print(os.getpid(), file=pids)
+
+assert "--publish FILE" in subprocess.check_output([PROGRAM, "--help"], text=True)
+test_a_shared_folder()
+test_another_file_system()
+test_names_and_permissions()
+test_refusals()
+test_many_services()
