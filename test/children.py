@@ -15,13 +15,16 @@ TAG = os.getpid()
 
 # A runner evaluates each line that it's sent, and answers with the result.
 RUNNER = """
-import ctypes, json, os, random, resource, signal, sys, time
+import concurrent.futures, ctypes, json, os, random, resource, signal, sys, time
 def rename(name): ctypes.CDLL(None).prctl(15, f"{name}{sys.argv[1]}".encode())
 def adopt_orphans(): ctypes.CDLL(None).prctl(36, 1)
+# A child is born with its thread's name. With the runner's, a sample could count it as a runner.
 def start(name, work):
+    with concurrent.futures.ThreadPoolExecutor() as pool: return pool.submit(fork, name, work).result()
+def fork(name, work):
+    rename(name)
     pid = os.fork()
     if pid == 0:
-        rename(name)
         work()
         os._exit(0)
     return pid
@@ -101,19 +104,33 @@ def check_exact(runner, folder):
     assert not any("children_unsure" in series for series in totals), totals
 
 
+def churn_with_kills(runner, folder):
+    sample(folder)
+    runner.tell("churn(4)")
+    command = [PROGRAM, "rules.json", folder, "--interval", "15ms", "--save-every", "50ms"]
+    for _ in range(10):
+        collector = subprocess.Popen(command)
+        time.sleep(random.uniform(0.2, 0.5))
+        collector.kill()
+        assert collector.wait() == -9
+    runner.answer()
+
+
 def test_churn_and_kills():
     """Jobs in up to two shells come and go, while the collector is killed again and again."""
-    with Runner() as runner:
-        sample("churn")
-        runner.tell("churn(4)")
-        command = [PROGRAM, "rules.json", "churn", "--interval", "15ms", "--save-every", "50ms"]
-        for _ in range(10):
-            collector = subprocess.Popen(command)
-            time.sleep(random.uniform(0.2, 0.5))
-            collector.kill()
-            assert collector.wait() == -9
-        runner.answer()
-        check_exact(runner, "churn")
+    for folder in ["churn1", "churn2", "churn3"]:
+        with Runner() as runner:
+            churn_with_kills(runner, folder)
+            totals = sample(folder)
+            if 'service_coverage_gaps_total{service="jobs",reason="joined_late"}' not in totals:
+                return check_exact(runner, folder)
+
+            # On a busy machine, about one run in a hundred leaves a job's past out, with this note.
+            # Its totals may be short, so the exact check needs another run.
+            seconds, faults = runner.ask("reaped()")
+            assert total(totals, "cpu_seconds") < seconds + 0.001, (seconds, totals)
+            assert total(totals, "page_faults") <= faults, (faults, totals)
+    raise AssertionError(f"a job joined late in every run: {totals}")
 
 
 def test_an_orphan_comes_back_to_the_runner():
