@@ -26,8 +26,37 @@ pub fn Kernel.work(edit self, number: Int, ticks: Int) {
   task.switches += ticks
 }
 
-pub fn Kernel.exit(edit self, number: Int, orphans_to: Int = 1) {
-  @tasks[number].is_zombie = true
+// What /proc shows of a process that has begun to exit, and whose children have become orphans.
+pub type Ending = zombie | held_by_debugger | main_thread_frees_memory | other_thread_frees_memory
+
+const exiting_flag = 4
+
+pub fn Kernel.is_running(self, number: Int) -> Bool {
+  not @tasks[number].is_zombie and @tasks[number].flags != exiting_flag
+}
+
+// Ends the main thread, and leaves another.
+fn Kernel.leave_thread(edit self, number: Int, flags: Int, is_zombie: Bool = false) {
+  @tasks[number] = FakeTask { ..@tasks[number], is_zombie: true, thread_count: 2 }
+  @tasks[100 + number] = FakeTask {
+    number: 100 + number,
+    thread_of: number,
+    started: @tasks[number].started,
+    flags,
+    is_zombie,
+  }
+}
+
+pub fn Kernel.exit(edit self, number: Int, orphans_to: Int = 1, ending: Ending = :zombie) {
+  @tasks.retain((_, task) => task.thread_of != number)
+  @tasks[number].thread_count = 1
+  match ending {
+    :zombie => @tasks[number].is_zombie = true
+    :held_by_debugger => @leave_thread(number, exiting_flag, is_zombie: true)
+    :main_thread_frees_memory => @tasks[number].flags = exiting_flag
+    :other_thread_frees_memory => @leave_thread(number, exiting_flag)
+  }
+
   for _, edit task in @tasks {
     if task.parent == number { task.parent = orphans_to }
   }

@@ -1,6 +1,6 @@
 // These tests sample a pretend /proc. Times are in ticks, of 0.01 s each.
 import system { FakeDisk }
-import ./fake_kernel { Kernel, Watcher }
+import ./fake_kernel { Ending, Kernel, Watcher }
 import ./fake_proc { FakeTask, Stage }
 import ./rules { Rule }
 import ./samples { Sample }
@@ -374,6 +374,18 @@ test "a zombie's child may have been reaped as an orphan" {
   kernel.finish(job, 50)
   watcher.see(kernel)
   expect watcher.ticks("jobs") == 100 and watcher.ticks("strays") == 50
+}
+
+test "so may the child of a parent that's still ending, however long that takes" {
+  var (kernel, watcher) = with_runner([runner_rule, Rule { service: "workers", name: "job" }])
+  start_in_shell(edit kernel, edit watcher)
+  kernel.exit(shell, orphans_to: runner, ending: each(Ending.all))
+  kernel.finish(job)
+  for sample in 0..4 {
+    if sample == 2 { kernel.finish(shell) }
+    watcher.see(kernel)
+    expect watcher.books.ledger.total("jobs").is_zero() and watcher.ticks("workers") == 100
+  }
 }
 
 test "so may a job that was unreadable when its parent went" {

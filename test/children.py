@@ -3,6 +3,7 @@
 
 The totals are compared with what getrusage reports for the runner's children.
 """
+import ctypes
 import json
 import os
 import random
@@ -12,10 +13,11 @@ import time
 
 PROGRAM = os.environ["PROGRAM"]
 TAG = os.getpid()
+PTRACE_SEIZE, WAIT_FOR_THREADS = 0x4206, 0x40000000
 
 # A runner evaluates each line that it's sent, and answers with the result.
 RUNNER = """
-import concurrent.futures, ctypes, json, os, random, resource, signal, sys, time
+import concurrent.futures, ctypes, json, os, random, resource, signal, sys, threading, time
 def rename(name): ctypes.CDLL(None).prctl(15, f"{name}{sys.argv[1]}".encode())
 def adopt_orphans(): ctypes.CDLL(None).prctl(36, 1)
 # A child is born with its thread's name. With the runner's, a sample could count it as a runner.
@@ -53,6 +55,9 @@ def reaped():
 gate, opener = os.pipe()
 def wait_at_gate(): os.read(gate, 1)
 def open_gate(count): os.write(opener, b"x" * count)
+done, reporter = os.pipe()
+def report_pid(): os.write(reporter, b"%d" % os.getpid())
+def reported_pid(): return int(os.read(done, 20))
 rename("run")
 for line in sys.stdin: print(json.dumps(eval(line)), flush=True)
 """
@@ -89,8 +94,8 @@ def sample(folder, *options):
     return {series: float(amount) for series, amount in lines}
 
 
-def total(totals, metric):
-    prefix = f'service_{metric}_total{{service="jobs"'
+def total(totals, metric, service="jobs"):
+    prefix = f'service_{metric}_total{{service="{service}"'
     return sum(amount for series, amount in totals.items() if series.startswith(prefix))
 
 
@@ -144,6 +149,35 @@ def test_an_orphan_comes_back_to_the_runner():
         check_exact(runner, "orphan")
 
 
+def test_an_orphan_is_reaped_while_a_debugger_holds_its_parent():
+    with Runner() as runner:
+        runner.ask("adopt_orphans()")
+        work = "lambda: (burn(1), report_pid(), time.sleep(60))"
+        idle = "threading.Thread(target=time.sleep, args=[60]).start(), report_pid(), time.sleep(60)"
+        master = runner.ask(f"start('master', lambda: (start('work', {work}), wait_at_gate(), {idle}))")
+        worker = runner.ask("reported_pid()")
+        runner.ask("open_gate(1), reported_pid()")
+        threads = [int(name) for name in os.listdir(f"/proc/{master}/task") if int(name) != master]
+        for thread in threads:
+            assert ctypes.CDLL(None).ptrace(PTRACE_SEIZE, thread, None, None) == 0
+        sample("held")
+
+        os.kill(master, 9)
+        while open(f"/proc/{worker}/stat").read().split()[3] == str(master):
+            time.sleep(0.01)
+        runner.ask(f"os.kill({worker}, 9), os.waitpid({worker}, 0)")
+        for number in range(4):
+            if number == 2:
+                for thread in threads:
+                    os.waitpid(thread, WAIT_FOR_THREADS)
+                runner.ask("reap_all()")
+            totals = sample("held")
+            faults = runner.ask("reaped()")[1]
+            assert total(totals, "cpu_seconds", "workers") > 0.97, totals
+            assert total(totals, "cpu_seconds") < 0.1, totals
+            assert total(totals, "page_faults") + total(totals, "page_faults", "workers") == faults
+
+
 def test_a_runner_that_ignores_its_children_for_a_while():
     with Runner() as runner:
         runner.ask("int(signal.signal(signal.SIGCHLD, signal.SIG_IGN))")
@@ -177,9 +211,11 @@ def test_many_jobs_leave_nothing_in_the_books():
 
 with open("rules.json", "w") as rules:
     runner_rule = {"service": "runner", "name": f"run{TAG}", "children": "jobs"}
-    json.dump([runner_rule, {"service": "jobs", "name": f"job{TAG}"}], rules)
+    worker_rule = {"service": "workers", "name": f"work{TAG}"}
+    json.dump([runner_rule, {"service": "jobs", "name": f"job{TAG}"}, worker_rule], rules)
 
 test_churn_and_kills()
 test_an_orphan_comes_back_to_the_runner()
+test_an_orphan_is_reaped_while_a_debugger_holds_its_parent()
 test_a_runner_that_ignores_its_children_for_a_while()
 test_many_jobs_leave_nothing_in_the_books()
