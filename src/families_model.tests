@@ -1,6 +1,6 @@
 // Runs the books against a pretend kernel that knows who has really reaped what.
 import system { FakeDisk }
-import ./fake_kernel { Kernel, Watcher }
+import ./fake_kernel { Ending, Kernel, Watcher }
 import ./fake_proc { Stage }
 import ./ledger { TaskId }
 import ./rules { Rule }
@@ -32,7 +32,7 @@ type Step =
   | start(parent: u8, number: u8, Program)
   | work(u8, ticks: u8)
   | load(u8, Program)
-  | exit(u8, subreaper: u8)
+  | exit(u8, subreaper: u8, Ending)
   | finish(u8)
   | finish_with_parent(u8)
 
@@ -79,20 +79,20 @@ fn World.children_of(self, parent: Int) -> List<Int> {
 // Ends a process, after all its descendants, and has each reaped by its parent.
 fn World.finish(edit self, number: Int) {
   for child in @children_of(number) { @finish(child) }
-  if not @kernel.tasks[number].is_zombie { @work(number, 3) }
+  if @kernel.is_running(number) { @work(number, 3) }
   left = @uncounted.swap_remove(number) else panic("it's running")
   @uncounted[@kernel.tasks[number].parent].reaped += left.own + left.reaped + left.passed_over
   @kernel.finish(number)
 }
 
-fn World.exit(edit self, number: Int, subreaper: u8) {
+fn World.exit(edit self, number: Int, subreaper: u8, ending: Ending) {
   if not @allows_orphans {
     for child in @children_of(number) { @finish(child) }
   }
 
   var ancestors: List<Int> = [@kernel.tasks[number].parent]
   while ancestors[0] != top { ancestors.insert(0, @kernel.tasks[ancestors[0]].parent) }
-  @kernel.exit(number, ancestors[subreaper % ancestors.size])
+  @kernel.exit(number, ancestors[subreaper % ancestors.size], ending)
 }
 
 fn pick(numbers: [Int], choice: u8) -> Int? {
@@ -101,7 +101,7 @@ fn pick(numbers: [Int], choice: u8) -> Int? {
 
 fn World.take_step(edit self, step: Step) {
   others = @uncounted.keys().filter(number => number != top)
-  running = others.filter(number => not @kernel.tasks[number].is_zombie)
+  running = others.filter(number => @kernel.is_running(number))
   free = [2, 3, 4, 6, 7, 8, 9].filter(number => not others.has(number))
   match step {
     :start(parent, choice, program) => if pick(free, choice) is some(number) {
@@ -109,8 +109,8 @@ fn World.take_step(edit self, step: Step) {
     }
     :work(choice, ticks) => if pick(running, choice) is some(number) { @work(number, ticks) }
     :load(choice, program) => if pick(running, choice) is some(number) { @load(number, program) }
-    :exit(choice, subreaper) => if pick(running, choice) is some(number) {
-      @exit(number, subreaper)
+    :exit(choice, subreaper, ending) => if pick(running, choice) is some(number) {
+      @exit(number, subreaper, ending)
     }
     :finish(choice) => if pick(others, choice) is some(number) { @finish(number) }
     :finish_with_parent(choice) => if pick(others, choice) is some(number) {
@@ -159,6 +159,14 @@ fn new_world(allows_orphans: Bool, allows_bosses: Bool, line: [Program; 3]) -> (
   (world, watcher)
 }
 
+fn World.expect_exact_or_noted(self, watcher: Watcher) {
+  for service in services {
+    (found, expected) = (watcher.ticks(service), @totals.get(service) else 0)
+    expect found == expected or (found < expected and watcher.noted(:children_unsure).has(service))
+    expect watcher.books.ledger.total(service).minor_faults == 50 * found
+  }
+}
+
 test "if parents reap their own children, each total is exact, or is short and says so" (
   line: [Program; 3],
   rounds: Rounds,
@@ -169,13 +177,24 @@ test "if parents reap their own children, each total is exact, or is short and s
   for round in rounds {
     for (step, _) in round.steps { world.take_step(step) }
     world.sample(edit watcher, round.unlisted)
+    expect allows_bosses or watcher.noted(:children_unsure).is_empty()
+    world.expect_exact_or_noted(watcher)
+  }
+}
 
-    unsure = watcher.noted(:children_unsure)
-    expect allows_bosses or unsure.is_empty()
-    for service in services {
-      (found, expected) = (watcher.ticks(service), world.totals.get(service) else 0)
-      expect found == expected or (found < expected and unsure.has(service))
-      expect watcher.books.ledger.total(service).minor_faults == 50 * found
+test "however a parent ends, and whoever reaps its orphan, no service gets more than its due" (
+  line: [Program; 3],
+) {
+  set_time_limit(120s)
+  var (world, watcher) = new_world(true, true, line)
+  (parent, orphan, subreaper) = each((7, 3, 0), (3, 8, 0), (3, 8, 1))
+  world.exit(parent, u8(subreaper), each(Ending.all))
+  if each(false, true) { world.sample(edit watcher) }
+  for number in [orphan, parent] {
+    world.finish(number)
+    for _ in 0..2 {
+      world.sample(edit watcher)
+      world.expect_exact_or_noted(watcher)
     }
   }
 }
