@@ -6,7 +6,8 @@
    That can bring back the file from one save earlier, until the collector starts (README.md, "After
    a power cut").
 2. No use is counted twice, whether it's read from a worker, from its ancestors or from both, even
-   across kills and restarts. No increase that's known to be new is left out.
+   across kills and restarts, and however long a parent takes to end. No increase that's known to be
+   new is left out.
 3. An increase goes to the first service whose rule matches, and to no other. What a process has
    reaped goes only to the `children` service of its first matching rule.
 4. What a worker has used stays with its service when it leaves or loads another program.

@@ -36,7 +36,7 @@ pub fn Kernel.is_running(self, number: Int) -> Bool {
 }
 
 // Ends the main thread, and leaves another.
-fn Kernel.leave_thread(edit self, number: Int, flags: Int, is_zombie: Bool = false) {
+pub fn Kernel.leave_thread(edit self, number: Int, flags: Int = 0, is_zombie: Bool = false) {
   @tasks[number] = FakeTask { ..@tasks[number], is_zombie: true, thread_count: 2 }
   @tasks[100 + number] = FakeTask {
     number: 100 + number,

@@ -233,7 +233,7 @@ fn Member.read(edit self, relative: Relative) {
   @reaped.read(relative.reaped)
 
   // Its children may have outlived it, and been reaped as orphans.
-  if relative.has_exited {
+  if relative.is_ending {
     if @may_have_discarded() { @may_be_short = true }
     @unplaced.add(replace(edit @awaited, Counts {}))
   }

@@ -398,6 +398,18 @@ test "so may a job that was unreadable when its parent went" {
   expect watcher.ticks("jobs") == 100 and watcher.ticks("strays") == 50
 }
 
+test "a parent that outlives its main thread leaves no doubt about who reaped its child" {
+  var (kernel, watcher) = with_boss(strays_rule)
+  kernel.leave_thread(runner)
+  kernel.finish(job)
+  watcher.see(kernel)
+  kernel.finish(shell, 10)
+  kernel.run_job(boss, 500)
+  watcher.see(kernel)
+  expect watcher.ticks("jobs") == 110 and watcher.ticks("strays") == 500
+  expect watcher.noted(:children_unsure) == []
+}
+
 test "an orphan isn't counted again if an ancestor is unreadable when it goes" {
   var (kernel, watcher) = with_boss(strays_rule)
   kernel.finish(shell, orphans_to: boss)

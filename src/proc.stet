@@ -96,7 +96,7 @@ fn look_at(numbers: [Int]) -> Census {
       if begun.add(stat.parent) {
         waiting.extend([number, stat.parent])
       } else {
-        census.relatives[TaskId { number, started: stat.started }] = relative_of(stat)
+        census.relatives[TaskId { number, started: stat.started }] = relative_of(number, stat)
       }
     }
   }
@@ -105,14 +105,24 @@ fn look_at(numbers: [Int]) -> Census {
 }
 
 // Linux marks a process as dead, then adds its use to its parent's, and then takes it out of /proc.
-fn relative_of(stat: Stat) -> Relative {
+fn relative_of(number: Int, stat: Stat) -> Relative {
   Relative {
     parent: stat.parent,
     reaped: stat.reaped,
-    has_exited: stat.has_exited(),
+    is_ending: stat.is_exiting and (stat.thread_count == 1 or not has_running_thread(number)),
     ignores_children: stat.ignores_children,
     is_leaving: stat.state is :dead,
   }
+}
+
+// Linux passes an exiting thread's children to one that isn't exiting, if there is one. Otherwise
+// they're orphans at once, however long the other threads take to end.
+fn has_running_thread(process: Int) -> Bool {
+  threads = numbers_in("/proc/{process}/task") catch _ { return false }
+  threads.any(thread => {
+    stat = read_stat("/proc/{process}/task/{thread}") catch _ { return false }
+    not stat.is_exiting
+  })
 }
 
 fn read_stat_steadily(number: Int) -> Stat? {

@@ -144,7 +144,7 @@ test "a census has every process, listed or not, and is only taken if it's asked
   expect census_of(sample(Moment.epoch(), false, Set.of([7]), with_census: true)) == Census {
     relatives: Map.of_pairs([
       (id(7), Relative { parent: 0, reaped: Counts { user_ticks: 5 } }),
-      (id(8), Relative { parent: 7, reaped: Counts {}, has_exited: true }),
+      (id(8), Relative { parent: 7, reaped: Counts {}, is_ending: true }),
       (id(9), Relative { parent: 7, reaped: Counts {}, is_leaving: true }),
     ]),
   }

@@ -47,7 +47,8 @@ pub data Census { relatives: Map<TaskId, Relative> = Map(), unreadable: Set<Int>
 pub data Relative {
   parent: Int,
   reaped: Counts,
-  has_exited: Bool = false,
+  // All its threads have begun to exit, so its children may have become orphans.
+  is_ending: Bool = false,
   ignores_children: Bool = false,
   // It was being reaped as the census was taken, and may have reaped more than this says.
   is_leaving: Bool = false,
