@@ -2,6 +2,7 @@
 import system { FakeDisk }
 import ./fake_kernel { Ending, Kernel, Watcher }
 import ./fake_proc { FakeTask, Stage }
+import ./gaps { Gap }
 import ./rules { Rule }
 import ./samples { Sample }
 
@@ -166,6 +167,50 @@ test "what's reaped under a rule with no children waits until the parent is reap
   kernel.finish(shell)
   watcher.see(kernel)
   expect watcher.ticks("ci") == 20 and watcher.ticks("jobs") == 103
+}
+
+const setup_rule = Rule { service: "web", name: "setup", children: "prep" }
+const server_rule = Rule { service: "web", name: "server" }
+
+// A start script that was sampled, and has reaped a job of 50 since.
+fn with_start_script(rule_list: [Rule]) -> (Kernel, Watcher) {
+  var kernel = Kernel.new(), watcher = Watcher { rules: rule_list }
+  kernel.start(shell, "setup")
+  watcher.see(kernel)
+  kernel.run_job(shell, 50)
+  (kernel, watcher)
+}
+
+fn doubts(watcher: Watcher, service: Text) -> Int {
+  watcher.books.gaps.count(Gap { service, reason: :children_unsure })
+}
+
+test "what a script reaps just before it loads another program is noted on both sides" {
+  (later_rules, requests) = each<(List<Rule>, Int)>(
+    ([server_rule], 0),
+    ([Rule { ..server_rule, service: "db" }], 0),
+    ([], 0),
+    ([Rule { ..server_rule, children: "requests" }], 50),
+  )
+
+  var (kernel, watcher) = with_start_script([setup_rule] + later_rules)
+  kernel.tasks[shell].name = "server"
+  for _ in 0..2 { watcher.see(kernel) }
+  expect watcher.ticks("prep") == 0 and doubts(watcher, "prep") == 1
+  expect watcher.ticks("requests") == requests
+    and doubts(watcher, "requests") == if requests > 0 { 1 } else { 0 }
+}
+
+test "the same children on both rules, or a sample before the load, leaves no doubt" {
+  children = each<Text?>("prep", none)
+  var (kernel, watcher) = with_start_script([setup_rule, Rule { ..server_rule, children }])
+  if children is none {
+    for _ in 0..2 { watcher.see(kernel) }
+  }
+
+  kernel.tasks[shell].name = "server"
+  for _ in 0..2 { watcher.see(kernel) }
+  expect watcher.ticks("prep") == 50 and watcher.noted(:children_unsure) == []
 }
 
 test "a past that's left out as joined_late stays out, with what was reaped in it" {
