@@ -228,3 +228,46 @@ test "whoever reaps, and whenever in a sample, no use is counted twice or lost w
   expect all_ticks(watcher) == world.used or not notes.is_empty()
   expect allows_orphans or allows_bosses or watcher.noted(:children_unsure).is_empty()
 }
+
+// This goes by the rule that really matched at the reaping, which no sample can see.
+test "whenever a process reaps and loads a program, each children service is right or has a note" (
+  before: Program,
+  after: Program,
+  reaps_first: Bool,
+  delay: u8,
+  has_unreadable_child: Bool,
+  gains_a_rule: Bool,
+) {
+  set_time_limit(120s)
+  var kernel = Kernel.new(), at_first = Watcher { rules: rule_list }
+  kernel.start(top, before.name)
+  kernel.start(7, "db", top)
+  kernel.work(7, 1000)
+  at_first.see(kernel)
+
+  if gains_a_rule { at_first.rules.push(Rule { service: "web", name: "web" }) }
+  if has_unreadable_child { kernel.tasks[7].thread_count = 0 }
+  var stages: List<Stage> = [kernel.stage()]
+  for reaps in [reaps_first, not reaps_first] {
+    if reaps { kernel.run_job(top, 50) } else { kernel.tasks[top].name = after.name }
+    stages.push(kernel.stage())
+  }
+
+  kernel.tasks[7].thread_count = 1
+  owner = if reaps_first { before.children } else { after.children }
+  var undisturbed = copy at_first
+  for at in 0..=undisturbed.see_stages(stages[..1]) {
+    var watcher = copy at_first
+    (stages[1].from_call, stages[2].from_call) = (at, at + delay)
+    _ = watcher.see_stages(stages)
+    for _ in 0..2 { watcher.see(kernel) }
+
+    unsure = watcher.noted(:children_unsure)
+    for service in ["jobs", "strays"] {
+      due = if owner == service { 50 } else { 0 }
+      expect watcher.ticks(service) == due or unsure.has(service)
+    }
+
+    expect before.children != after.children or unsure.is_empty()
+  }
+}
