@@ -84,6 +84,12 @@
   parent reaps later, since it may only be hidden. That isn't done if the parent ignores SIGCHLD.
 - If what's hidden could decide the `children` service of a process that has reaped something, it
   keeps the one that it had where it can, with a `service_unsure` note.
+- If a process's `children` service changes only because the rules have, the new ones decide, with
+  no note. It's noted as usual if the process has changed too, or if that can't be told, as after an
+  upgrade or when the rules begin or cease to use `command` and `cgroup`.
+- A change of `children` service is also noted if what the process has reaped can't be sorted out
+  yet, as when a child is unreadable. Only the services on its two sides get that note, and not one
+  that's given the use when the process is itself reaped.
 - `children_unsure` is noted when the service would have got the use, so behind a wrapper it waits
   until the wrapper is reaped.
 - A service whose rules are removed stays in the published file, with its last totals.

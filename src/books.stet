@@ -52,6 +52,7 @@ data Worker {
   load_stamp: u64?,
   has_exited: Bool,
   main_faults: Count? = none,
+  description_checksum: u32? = none,
 }
 
 // What has turned up so far in one sample.
@@ -367,6 +368,7 @@ fn Books.enter_process(
     load_stamp: process.load_stamp,
     has_exited: process.has_exited,
     main_faults: process.main_faults,
+    description_checksum: process.description.checksum(),
   }
 
   // A zombie that has been read before has no more use to put in the wrong service.

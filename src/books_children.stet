@@ -42,16 +42,26 @@ fn Books.sighting(self, process: Process, rule_list: [Rule]) -> Sighting {
   previous = @workers.get(process.id)?.service
   is_in_service = rules.service_for(rule_list, process.description, previous) is not none
   increase = process.reading.above(@ledger.marks.get(process.id) else Counts {})
+  earlier_children = @families?.children_service(process.id)
+  children_service =
+    rules.children_service_for(rule_list, process.description, previous, earlier_children)
+
+  // If the process is as it was, then it's the rules that have changed, and the new ones decide.
+  has_moved = earlier_children != children_service
+    and @workers.get(process.id) is some(worker)
+    and worker.description_checksum != process.description.checksum()
+
   Sighting {
     id: process.id,
     counted: if is_in_service { increase.without_switches() } else { Counts {} },
-    children_service: rules.children_service_for(
-      rule_list,
-      process.description,
-      previous,
-      @families?.children_service(process.id),
-    ),
-    last_reaped: if process.has_exited { process.reaped } else { none },
+    children_service,
+    rival_services: if has_moved {
+      [earlier_children, children_service].filter_map(service => service)
+    } else {
+      []
+    },
+    reaped: process.reaped,
+    has_exited: process.has_exited,
     leads_container: process.leads_container,
     is_past_left_out: is_in_service and @ledger.may_have_closed(process.id),
   }

@@ -75,8 +75,12 @@ pub data Sighting {
   // The time and faults that this sample adds to its own service, or leaves out for good.
   counted: Counts,
   children_service: Text?,
-  // All that it has reaped, if it has exited.
-  last_reaped: Counts?,
+  // If it has changed its `children` service since it was last read, these are the ones on each
+  // side. Nothing says which of them it had when it reaped.
+  rival_services: List<Text>,
+  // All that it has reaped. This is later than the census.
+  reaped: Counts,
+  has_exited: Bool,
   leads_container: Bool,
   is_past_left_out: Bool,
 }
@@ -358,8 +362,14 @@ fn Families.relink(edit self, census: Census, numbers: Map<Int, TaskId>) {
 }
 
 fn Member.share_out(edit self, sighting: Sighting, edit shares: Shares) {
-  @is_unfinished = sighting.last_reaped is some(last) and last != @reaped.mark.above(@reaped.fresh)
+  // What's held back, or was reaped after the census, is left for a later sample.
+  has_more = sighting.reaped != @reaped.mark.above(@reaped.fresh)
+  @is_unfinished = sighting.has_exited and has_more
   if sighting.is_past_left_out { _ = @reaped.hand_out() }
+  if not @reaped.unclaimed.is_zero() or has_more or @may_be_short {
+    shares.unsure.extend(sighting.rival_services)
+  }
+
   service = sighting.children_service else {
     @reaped.pass_over()
     return

@@ -3,7 +3,7 @@ import system { FakeDisk }
 import ./fake_kernel { Ending, Kernel, Watcher }
 import ./fake_proc { FakeTask, Stage }
 import ./gaps { Gap }
-import ./rules { Rule }
+import ./rules { Rule, ServiceName }
 import ./samples { Sample }
 
 with Fs, Disk, FileInfo, FileControl = FakeDisk.new()
@@ -211,6 +211,42 @@ test "the same children on both rules, or a sample before the load, leaves no do
   kernel.tasks[shell].name = "server"
   for _ in 0..2 { watcher.see(kernel) }
   expect watcher.ticks("prep") == 50 and watcher.noted(:children_unsure) == []
+}
+
+test "a script that has reaped nothing uncounted leaves no doubt when it loads a program" {
+  var kernel = Kernel.new(), watcher = Watcher { rules: usual_rules + [setup_rule] }
+  kernel.start(shell, "setup")
+  kernel.start(job, "job", shell)
+  kernel.work(job, 50)
+  watcher.see(kernel)
+  if each(false, true) { kernel.finish(job) }
+  kernel.tasks[shell].name = "runner"
+  watcher.see(kernel)
+  expect watcher.ticks("jobs") == 50 and watcher.noted(:children_unsure) == []
+}
+
+test "new rules decide who gets what was reaped since the last sample, with no note" {
+  var (kernel, watcher) = with_start_script([
+    runner_rule,
+    Rule { ..setup_rule, children: each<ServiceName?>("prep", none) },
+  ])
+  watcher.rules = [Rule { ..setup_rule, children: "requests" }]
+  watcher.see(kernel)
+  expect watcher.ticks("requests") == 50 and watcher.noted(:children_unsure) == []
+}
+
+test "a change of user, command line or cgroup leaves the same doubt as one of name" {
+  var (kernel, watcher) =
+    with_start_script([Rule { ..setup_rule, user: 33, command: "worker *", cgroup: "/work" }])
+  edit script = kernel.tasks[shell]
+  match each(0..3) {
+    0 => script.user = 34
+    1 => script.command = "server\0"
+    else => script.cgroups = "0::/other\n"
+  }
+
+  watcher.see(kernel)
+  expect watcher.ticks("prep") == 0 and watcher.noted(:children_unsure) == ["prep"]
 }
 
 test "a past that's left out as joined_late stays out, with what was reaped in it" {

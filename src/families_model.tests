@@ -53,17 +53,26 @@ type World {
   uncounted: Map<Int, Uncounted> = Map(),
   totals: Map<Text, Int> = Map(),
   used: Int = 0,
+  last_read_as: Map<Int, Program> = Map(),
+  // The services on each side of a change, where uncounted use was reaped in the same interval.
+  doubted: Set<Text> = Set(),
+  has_changed_children: Bool = false,
 }
 
 fn World.start(edit self, number: Int, program: Program, parent: Int) {
   @kernel.start(number, "sh", parent)
   @uncounted[number] = Uncounted {}
+  _ = @last_read_as.swap_remove(number)
   @load(number, program)
   @work(number, 1 + number)
 }
 
 fn World.load(edit self, number: Int, program: Program) {
   if @allows_bosses or program is not :boss { @kernel.tasks[number].name = program.name }
+}
+
+fn World.program_of(self, number: Int) -> Program {
+  Program.from_name(@kernel.tasks[number].name) else panic("it's one of them")
 }
 
 fn World.work(edit self, number: Int, ticks: Int) {
@@ -108,7 +117,11 @@ fn World.take_step(edit self, step: Step) {
       @start(number, program, pick([top] + running, parent) else top)
     }
     :work(choice, ticks) => if pick(running, choice) is some(number) { @work(number, ticks) }
-    :load(choice, program) => if pick(running, choice) is some(number) { @load(number, program) }
+    :load(choice, program) => if pick(running, choice) is some(number) {
+      before = @program_of(number)
+      @load(number, program)
+      if @program_of(number).children != before.children { @has_changed_children = true }
+    }
     :exit(choice, subreaper, ending) => if pick(running, choice) is some(number) {
       @exit(number, subreaper, ending)
     }
@@ -123,7 +136,7 @@ fn World.take_step(edit self, step: Step) {
 // The ticket's rules, for a process that's read. It asks the books only whether that joined late.
 fn World.read(edit self, number: Int, watcher: Watcher) {
   task = @kernel.tasks[number]
-  program = Program.from_name(task.name) else panic("it's one of them")
+  program = @program_of(number)
   edit left = @uncounted[number]
   if program.service is some(service) {
     if watcher.books.ledger.may_have_closed(TaskId { number, started: task.started }) {
@@ -136,6 +149,13 @@ fn World.read(edit self, number: Int, watcher: Watcher) {
   }
 
   reaped = replace(edit left.reaped, 0)
+  if reaped > 0 and @last_read_as.get(number) is some(last) and last.children != program.children {
+    for side in [last, program] {
+      if side.children is some(service) { @doubted.add(service) }
+    }
+  }
+
+  @last_read_as[number] = program
   if program.children is some(service) {
     @totals.get_or_insert(service, 0) += reaped
   } else {
@@ -177,7 +197,8 @@ test "if parents reap their own children, each total is exact, or is short and s
   for round in rounds {
     for (step, _) in round.steps { world.take_step(step) }
     world.sample(edit watcher, round.unlisted)
-    expect allows_bosses or watcher.noted(:children_unsure).is_empty()
+    unsure = Set.of(watcher.noted(:children_unsure))
+    expect unsure.has_all(world.doubted) and (allows_bosses or unsure == world.doubted)
     world.expect_exact_or_noted(watcher)
   }
 }
@@ -226,7 +247,10 @@ test "whoever reaps, and whenever in a sample, no use is counted twice or lost w
   expect all_ticks(watcher) <= world.used
   notes = watcher.noted(:children_unsure) + watcher.noted(:joined_late)
   expect all_ticks(watcher) == world.used or not notes.is_empty()
-  expect allows_orphans or allows_bosses or watcher.noted(:children_unsure).is_empty()
+  expect allows_orphans
+    or allows_bosses
+    or world.has_changed_children
+    or watcher.noted(:children_unsure).is_empty()
 }
 
 // This goes by the rule that really matched at the reaping, which no sample can see.

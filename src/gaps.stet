@@ -14,7 +14,7 @@ pub table Reason     | explanation: Str {
   main_thread_unsure | "a main thread may have been replaced, so some switches were left out"
   reading_fell       | "a reading was below an earlier one, and isn't counted until it passes that"
   service_unsure     | "a process's command line or cgroup was hidden, so its service was guessed"
-  children_unsure    | "some use that was reaped may have been counted before, so it was left out"
+  children_unsure    | "some use that was reaped may have been left out, or given to the wrong service"
 }
 
 // A gap with no service may affect any of them.

@@ -1,4 +1,5 @@
 // The ordered rules that say which service a process belongs to.
+import crc
 import glob
 import json { Json }
 
@@ -7,6 +8,18 @@ pub data Description { name: List<u8>, user: Int, details: Details? }
 
 // Each is none if the kernel doesn't show it, as for a process that's exiting.
 pub data Details { command: List<u8>?, cgroups: List<List<u8>?> }
+
+// Tells a later sample whether the process has changed in a way that the rules could see.
+pub fn Description.checksum(self) -> u32 {
+  var sum = crc.crc32(crc.crc32(0, "{@user} "), @name)
+  details = @details else return sum
+  if details.command is some(command) { sum = crc.crc32(sum, command) }
+  for cgroup in details.cgroups {
+    if cgroup is some(path) { sum = crc.crc32(sum, path) }
+  }
+
+  sum
+}
 
 pub type ServiceName = Text where not it.is_empty(), "can't be empty"
 
