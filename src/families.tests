@@ -369,6 +369,26 @@ test "a process that older books may have counted in another service is left out
   expect watcher.ticks("jobs") == 103 and watcher.noted(:children_unsure) == ["jobs"]
 }
 
+test "so is what a process used before it joined its service, unless the key was there all along" {
+  has_key = each(false, true)
+  rule_list = [runner_rule, server_rule]
+  var (kernel, watcher) = with_runner(rule_list)
+  if not has_key { watcher.rules[0].children = none }
+  kernel.start(job, "sh", runner)
+  for (name, ticks) in [("sh", 70), ("server", 0), ("server", 30)] {
+    kernel.tasks[job].name = name
+    kernel.work(job, ticks)
+    watcher.see(kernel)
+  }
+
+  watcher.rules = rule_list
+  watcher.see(kernel)
+  kernel.finish(job)
+  for _ in 0..2 { watcher.see(kernel) }
+  expect watcher.ticks("web") == 30
+  expect (watcher.ticks("jobs"), doubts(watcher, "jobs")) == if has_key { (70, 0) } else { (0, 1) }
+}
+
 test "a runner that older books had in no service casts no doubt on its children" {
   var (kernel, watcher) = with_runner([Rule { service: "jobs", name: "job" }])
   kernel.work(runner, 5)
