@@ -44,7 +44,12 @@ data Round { steps: Steps, unlisted: u16? }
 type Rounds = List<Round> where it.size <= 8
 
 // The ticks in a process that no service has been given.
-data Uncounted { own: Int = 0, reaped: Int = 0, passed_over: Int = 0 }
+data Uncounted {
+  own: Int = 0,
+  reaped: Int = 0,
+  own_passed_over: Int = 0,
+  reaped_passed_over: Int = 0,
+}
 
 type World {
   kernel: Kernel = Kernel.new(),
@@ -57,6 +62,7 @@ type World {
   // The services on each side of a change, where uncounted use was reaped in the same interval.
   doubted: Set<Text> = Set(),
   has_changed_children: Bool = false,
+  had_children: Bool = true,
 }
 
 fn World.start(edit self, number: Int, program: Program, parent: Int) {
@@ -90,7 +96,10 @@ fn World.finish(edit self, number: Int) {
   for child in @children_of(number) { @finish(child) }
   if @kernel.is_running(number) { @work(number, 3) }
   left = @uncounted.swap_remove(number) else panic("it's running")
-  @uncounted[@kernel.tasks[number].parent].reaped += left.own + left.reaped + left.passed_over
+  @uncounted[@kernel.tasks[number].parent].reaped += left.own
+    + left.reaped
+    + left.own_passed_over
+    + left.reaped_passed_over
   @kernel.finish(number)
 }
 
@@ -145,7 +154,7 @@ fn World.read(edit self, number: Int, watcher: Watcher) {
 
     @totals.get_or_insert(service, 0) += replace(edit left.own, 0)
   } else {
-    left.passed_over += replace(edit left.own, 0)
+    left.own_passed_over += replace(edit left.own, 0)
   }
 
   reaped = replace(edit left.reaped, 0)
@@ -159,11 +168,17 @@ fn World.read(edit self, number: Int, watcher: Watcher) {
   if program.children is some(service) {
     @totals.get_or_insert(service, 0) += reaped
   } else {
-    left.passed_over += reaped
+    left.reaped_passed_over += reaped
   }
 }
 
 fn World.sample(edit self, edit watcher: Watcher, unlisted: u16? = none) {
+  // Nothing that was reaped up to the first sample with `children` is ever added.
+  has_children = rules.need_census(watcher.rules)
+  if not replace(edit @had_children, has_children) or not has_children {
+    for _, edit left in @uncounted { (left.reaped, left.reaped_passed_over) = (0, 0) }
+  }
+
   listed = @uncounted.keys().filter(number => ((unlisted else 0) >> number) % 2 == 0)
   for number in listed { @read(number, watcher) }
   watcher.listed = if unlisted is none { none } else { listed }
@@ -201,6 +216,29 @@ test "if parents reap their own children, each total is exact, or is short and s
     expect unsure.has_all(world.doubted) and (allows_bosses or unsure == world.doubted)
     world.expect_exact_or_noted(watcher)
   }
+}
+
+test "whatever happened before children was added, each total is exact, or is short and says so" (
+  line: [Program; 3],
+  earlier: Rounds,
+  later: Rounds,
+) {
+  set_time_limit(120s)
+  var (world, watcher) = new_world(false, false, line)
+  without_children = rule_list.map(rule => Rule { ..rule, children: none })
+  for (rounds, rules_now) in [(earlier, without_children), (later, rule_list)] {
+    watcher.rules = rules_now
+    world.sample(edit watcher)
+    for round in rounds {
+      for (step, _) in round.steps { world.take_step(step) }
+      world.sample(edit watcher, round.unlisted)
+      world.expect_exact_or_noted(watcher)
+    }
+  }
+
+  for child in world.children_of(top) { world.finish(child) }
+  world.sample(edit watcher)
+  world.expect_exact_or_noted(watcher)
 }
 
 test "however a parent ends, and whoever reaps its orphan, no service gets more than its due" (
