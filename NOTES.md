@@ -75,9 +75,9 @@
 - A past that's left out as `joined_late` includes what the process had reaped. A process that's in
   no service gets no such note, so none of its past is left out when it's reaped.
 - The rule on older books holds even if the machine has restarted since they were saved.
-- Older books don't say whether a process that's in no service was once in one. If they have no
-  `changed_service` note, it wasn't. Otherwise what they had read of it is left out when it's
-  reaped, with a `children_unsure` note.
+- Older books don't say how much of a process's use was outside any service. It has stayed where it
+  is if its service has no `changed_service` note or, for one that's in no service, if none has.
+  Otherwise all that they had read of it is left out when it's reaped, with a `children_unsure` note.
 - What a parent with `children` reaps after its last sample is covered by its `worker_departed`
   note. If it was read as a zombie, and so has none, there's a `children_unsure` note.
 - A counted child that doesn't turn up in its living parent's total is deducted from what that

@@ -27,14 +27,20 @@ fn Books.reaping(self, sample: Sample, rule_list: [Rule]) -> Reaping {
   Reaping { families: followed, shares }
 }
 
-// A mark moves even while its process is in no service. Such a process has never been counted
-// unless it has left a service, and that would have been noted.
+// A mark moves even while its process is in no service. So it only says what was counted if the
+// process has never joined or left one, and either would have been noted for that service.
 fn Books.pasts(self) -> List<Past> {
   any_has_moved = @gaps.notes.any((gap, _) => gap.reason is :changed_service)
   @workers.filter_map((id, worker) => {
-    if worker.service is none and not any_has_moved { return none }
+    may_have_moved = if worker.service is none {
+      any_has_moved
+    } else {
+      @gaps.count(Gap { service: worker.service, reason: :changed_service }) > 0
+    }
+
+    if worker.service is none and not may_have_moved { return none }
     counted = (try @ledger.marks.get(id)).without_switches()
-    Past { id, counted, is_guess: worker.service is none and not counted.is_zero() }
+    Past { id, counted, is_guess: may_have_moved and not counted.is_zero() }
   })
 }
 

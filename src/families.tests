@@ -389,6 +389,20 @@ test "so is what a process used before it joined its service, unless the key was
   expect (watcher.ticks("jobs"), doubts(watcher, "jobs")) == if has_key { (70, 0) } else { (0, 1) }
 }
 
+test "a move between other services casts no doubt on what older books counted" {
+  var (kernel, watcher) = with_runner(rules_without_children + [server_rule])
+  start_in_shell(edit kernel, edit watcher)
+  kernel.tasks[shell].name = "server"
+  watcher.see(kernel)
+
+  watcher.rules = usual_rules + [server_rule]
+  watcher.see(kernel)
+  kernel.finish(job, 3)
+  kernel.finish(shell)
+  watcher.see(kernel)
+  expect watcher.ticks("jobs") == 103 and watcher.noted(:children_unsure) == []
+}
+
 test "a runner that older books had in no service casts no doubt on its children" {
   var (kernel, watcher) = with_runner([Rule { service: "jobs", name: "job" }])
   kernel.work(runner, 5)
