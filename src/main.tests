@@ -990,13 +990,53 @@ test "a link that's planted at the --publish file doesn't get another file overw
   })
 }
 
-test "a link at the --publish file stays, and what it leads to is replaced" with scenarios {
+fn plant_link(target: Path) {
+  main_host().run_function(() => {
+    io.remove("out/web.prom")
+    file_details.make_symlink(target, "out/web.prom")
+  })
+}
+
+fn planted_link() -> Text? {
+  target =
+    main_host().run_function(() => file_details.link_target("out/web.prom") catch _ { List<u8>() })
+  if target.is_empty() { none } else { target.utf8_lossy() }
+}
+
+test "a link at the --publish file is refused, and it and its target are left alone"
+    with scenarios {
   with_scraper(() => {
-    main_host().run_function(() => file_details.make_symlink("real", "out/web.prom"))
-    publish_once()
-    show(web(7, 150))
-    publish_once()
-    expect web_cpu_in("out/real") == "1.50"
+    main_host().run_function(() => io.make_folders("etc"))
+    if each(true, false) { write_file("etc/conf", "# settings\n") }
+    before = read_file("etc/conf")
+    plant_link("../etc/conf")
+    refused = run_command("{once} {to_out}")
+    expect refused.exit_code == 1 and refused.stderr.contains("out/web.prom")
+    expect read_file("etc/conf") == before and planted_link() == "../etc/conf"
+    expect names_in("out") == ["web.prom"]
+  })
+}
+
+test "a link among the folders above the --publish file is followed" with scenarios {
+  with_scraper(() => {
+    main_host().run_function(() => file_details.make_symlink("out", "via"))
+    publish_once("via/other.prom")
+    expect web_cpu_in("out/other.prom") == "1.00"
+  })
+}
+
+test "a link that's planted between saves fails each of them, until it's removed" with scenarios {
+  with_scraper(() => {
+    collecting = start_collector("{to_out} --interval 50ms --save-every 50ms")
+    wait(25ms)
+    plant_link("../data/lock")
+    wait(1s)
+    expect read_file("data/lock") == "" and planted_link() == "../data/lock"
+    expect collecting.stderr().contains("will try again: \"out/web.prom\"")
+
+    main_host().run_function(() => io.remove("out/web.prom"))
+    wait(100ms)
+    expect planted_link() is none and web_cpu_in("out/web.prom") == "1.00"
   })
 }
 
