@@ -1060,6 +1060,25 @@ test "a --publish file that's removed at any point in a save makes no save fail"
   })
 }
 
+test "whenever a link is planted, and wherever it leads, no file elsewhere is written"
+    with scenarios {
+  set_time_limit(120s)
+  with_scraper(() => {
+    _ = start_collector("{to_out} --interval 1m")
+    main_host().run_function(() => io.make_folders("etc"))
+    match each(0..3) {
+      0 => remove_file("out/web.prom")
+      1 => write_file("etc/conf", "# settings\n")
+      else => write_file("etc/conf", read_file("out/web.prom") else "")
+    }
+
+    before = (names_in("etc"), read_file("etc/conf"))
+    _ = freeze_at_each_point(() => plant_link("../etc/conf"))
+    wait(1m)
+    expect (names_in("etc"), read_file("etc/conf")) == before and names_in("out") == ["web.prom"]
+  })
+}
+
 test "a frozen collector doesn't lower what another has published at the same file" with scenarios {
   with_scraper(() => {
     _ = start_collector("{to_out} --interval 1m")
