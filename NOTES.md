@@ -28,12 +28,12 @@
 12. In the folder of the `--publish` file, other files are left alone, and nothing else that the
     collector puts there has a name that ends in `.prom`, even for a moment. A file that was
     published at an earlier place is left as it is.
+13. A symbolic link at the `--publish` file is never followed, whenever it's planted.
 
 ## Other rules
 - The published file is replaced atomically, so once it's there a reader never finds it missing.
 - A `--publish` file that's already there keeps its own permissions. A new one gets those of any new
   file, and not those of a file at an earlier place.
-- If the `--publish` file is a symbolic link, the link stays, and what it leads to is replaced.
 - The `--publish` file is never replaced while it has a total that's above the books' or isn't in
   them, or any other line but a comment. That counts as a failure to write it, at any save.
 - With `--publish`, books that are behind a `totals.prom` from an earlier run are still refused.

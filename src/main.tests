@@ -880,7 +880,7 @@ test "a --publish file that can't be written stops a start, and its folder isn't
 
     expect not names_in(".").has("nowhere")
     expect run_command("{once} --publish out")
-      == CommandResult { exit_code: 1, stderr: "counters: \"./out\": it's a folder\n" }
+      == CommandResult { exit_code: 1, stderr: "counters: \"out\": it's a folder\n" }
     expect run_command("{once} --publish=").exit_code == 2
   })
 }
@@ -982,7 +982,7 @@ test "a link that's planted at the --publish file doesn't get another file overw
     main_host().run_function(() => file_details.make_symlink("disk.prom", "out/web.prom"))
     wait(11s)
     expect read_file("out/disk.prom") == "disk_free_bytes 12\n"
-    expect collecting.stderr().contains("will try again: \"out/web.prom\": it's ahead of the books")
+    expect collecting.stderr().contains("will try again: \"out/web.prom\": it's a symbolic link")
 
     main_host().run_function(() => io.remove("out/web.prom"))
     wait(10s)
@@ -1142,13 +1142,12 @@ test "the --publish file can't be the books or the lock, however it's spelled" w
     refused = run_command("{once} --publish {file}")
     expect refused.exit_code == 1
     if file == "out/books" and not has_books {
-      // The link leads nowhere until the first save, and then to something that isn't a report.
-      expect refused.stderr.contains("isn't this collector's")
-      sample_once()
+      expect refused.stderr.contains("it's a symbolic link")  // It leads nowhere so far.
     } else {
       expect refused.stderr.contains("the collector's books or its lock")
-        and saved_files() == before
     }
+
+    expect saved_files() == before
   })
 }
 

@@ -1,11 +1,11 @@
 // The collector's folder, which has its books, and the published totals, which may be elsewhere.
 import bytes
 import crc
-import file_changes { Snapshot }
 import file_details
 import io
 import ./books { Books }
 import ./report
+import ./shared_file { SharedFile }
 
 const private_mode = 0o600
 
@@ -93,7 +93,7 @@ pub fn Store.load(self) -> Books {
   }
 
   if not @is_covered_by(kept) { fail Refusal.books_behind }
-  if @publish_file is some(file) { _ = read_if_covered(file, kept) }
+  if @publish_file is some(file) { check_covered(SharedFile.locate(file), kept) }
   kept
 }
 
@@ -113,7 +113,7 @@ fn covers(kept: Books, published: List<u8>?) -> Bool {
 // them.
 pub fn Store.catch_up(self, kept: Books) {
   published = match @publish_file {
-    some(file) => read_publish_file(file)
+    some(file) => SharedFile.locate(file).read()
     none => read_if_there("{@folder}/totals.prom")
   }
 
@@ -142,7 +142,7 @@ fn Store.save(self, kept: Books) {
 
 fn Store.publish(self, kept: Books) {
   claim if succeeds {
-    io.Folder.save returned _ or io.save returned _ or Snapshot.replace_if_unchanged returned _
+    io.Folder.save returned _ or io.save returned _ or SharedFile.replace returned _
   }
 
   claim before io.Folder.save(_, _, text, _, durable) {
@@ -150,8 +150,9 @@ fn Store.publish(self, kept: Books) {
   }
 
   claim before io.save(_, text, durable) { durable and text == report.render(kept).bytes }
-  claim before Snapshot.replace_if_unchanged(seen, _, text, _) {
-    text == report.render(kept).bytes and covers(kept, seen.bytes)
+  claim before SharedFile.replace(_, text, _) { text == report.render(kept).bytes }
+  claim before SharedFile.put_in_place(_, _) {
+    last SharedFile.read returned found and covers(kept, found)
   }
 
   // With --publish, totals.prom is left as it is.
@@ -167,38 +168,20 @@ fn Store.publish(self, kept: Books) {
   }
 }
 
-// The folder's lock doesn't cover this file, so it may have another collector's higher totals, or
-// be a link that someone has planted. So it's only replaced while it still has what was checked.
-fn publish_at(file: Path, kept: Books) {
-  loop {
-    seen = Snapshot { bytes: read_if_covered(file, kept) }
-    seen.replace_if_unchanged(file, report.render(kept)) catch io.Error { reason: :changed, .. } {
-      continue
-    }
-
-    return
-  }
+// The folder's lock doesn't cover this file, so it may have another collector's higher totals.
+fn publish_at(path: Path, kept: Books) {
+  file = SharedFile.locate(path)
+  file.replace(report.render(kept), () => check_covered(file, kept))
 }
 
-fn read_if_covered(file: Path, kept: Books) -> List<u8>? {
-  claim if succeeds { covers(kept, result) }
-
-  published = read_publish_file(file)
-  if not covers(kept, published) { fail RefusedFile { file: file.display(), problem: :ahead } }
-  published
+fn check_covered(file: SharedFile, kept: Books) {
+  if not covers(kept, file.read()) {
+    fail RefusedFile { file: file.path.display(), problem: :ahead }
+  }
 }
 
 fn read_if_there(path: Path) -> List<u8>? {
   io.read(path) catch io.Error { reason: :missing, .. } { return none }
-}
-
-// A pipe or a device is refused, since it can't be replaced, and reading it might never end.
-fn read_publish_file(file: Path) -> List<u8>? {
-  opened = file_details.open_regular_file(file) catch io.Error { reason: :missing, .. } {
-    return none
-  }
-
-  opened.read_all()
 }
 
 // A checksum comes first, since a damaged mark would have some use credited again.

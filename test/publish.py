@@ -109,7 +109,8 @@ def test_names_and_permissions():
 
 def test_refusals():
     os.mkfifo("fifo")
-    for file in ["nowhere/web.prom", "fifo"]:
+    os.symlink("nowhere", "link")
+    for file in ["nowhere/web.prom", "nowhere/", "fifo", "link"]:
         refused = run_once("data5", file)
         assert refused.returncode == 1 and file in refused.stderr, refused
     assert not os.path.exists("nowhere")

@@ -1,0 +1,69 @@
+// A file in a folder that others can write to. The saves of std/io follow a link at the file's
+// name, so this works on that one name in its open folder, where no link is ever followed.
+import io
+import system { FsError, OpenFile }
+import tasks
+import unix { FileInfo }
+
+pub type SharedFile { pub readonly path: Path, folder: OpenFile, name: List<u8> }
+
+// Links among the folders above it are followed.
+pub fn SharedFile.locate(path: Path) -> SharedFile {
+  if path.display().ends_with("/") { fail io.error(path, :is_folder) }
+  name = path.name() else fail io.error(path, :is_folder)
+  match FileInfo.open_parent(path, :manage) {
+    :ok(folder) => SharedFile { path, folder, name: name.bytes }
+    :failed(reason) => fail io.error(path, reason)
+  }
+}
+
+// Returns none if it's missing. Anything but a regular file is refused.
+pub fn SharedFile.read(self) -> List<u8>? {
+  match Disk.open(@folder.entry(@name), :read, :default) {
+    :ok(opened) => io.File.of(opened, @path.display()).read_all()
+    :failed(:missing) => none
+    :failed(reason) => fail @error(reason)
+  }
+}
+
+// Replaces the file atomically and durably, unless `check` fails. That's called just before the
+// rename, while no other collector can replace it.
+pub fn SharedFile.replace<E>(self, contents: [u8], check: fn() fails E | io.Error) {
+  draft = @take_turn()
+  {
+    draft.add(contents)
+    draft.sync()
+    check()
+    @put_in_place(draft)
+  } catch e {
+    _ = Disk.unlink(draft.handle)
+    fail e
+  }
+
+  io.sync_parent(@path)
+}
+
+// Returns an empty draft with the file's permissions. Only one can be open at a time.
+fn SharedFile.take_turn(self) -> io.File {
+  loop {
+    match Disk.draft_in_turn(@folder, @name, :writable, none) {
+      :ok(draft) => return io.File.of(draft, @path.display())
+      :failed(:busy) if tasks.sleep(10ms) is :woke => {}
+      :failed(reason) => fail @error(reason)
+    }
+  }
+}
+
+fn SharedFile.put_in_place(self, draft: io.File) {
+  match Disk.publish(draft.handle, false, false) {
+    :done => {}
+    :failed(reason) => fail @error(reason)
+    else => fail @error(:other)
+  }
+}
+
+// The ports only say that a link is denied.
+fn SharedFile.error(self, reason: FsError) -> io.Error {
+  is_link = FileInfo.stat(@folder.entry(@name), false) is :ok(found) and found.kind is :link
+  io.error(@path, if is_link { :link } else { reason })
+}
