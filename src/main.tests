@@ -2,7 +2,9 @@
 import file_details
 import io
 import sim
+import system { OpenFile }
 import tasks
+import unix { FileInfo }
 import server/scenarios {
   CommandResult, HostProcess, start_command, wait, set_disk_fault, main_host, power_loss, read_file,
   read_file_bytes, remove_file, run_command, write_file,
@@ -1037,6 +1039,57 @@ test "a link that's planted between saves fails each of them, until it's removed
     main_host().run_function(() => io.remove("out/web.prom"))
     wait(100ms)
     expect planted_link() is none and web_cpu_in("out/web.prom") == "1.00"
+  })
+}
+
+// Creates the draft of the --publish file, and holds a lock on it until the result is dropped.
+fn lock_draft() -> (OpenFile, OpenFile) {
+  main_host().run_function(() => {
+    :ok(folder) = FileInfo.open_parent("out/web.prom", :manage) else panic("it's there")
+    :ok(draft) = Disk.draft_in_turn(folder, "web.prom", :writable, none) else panic("it's free")
+    (draft, folder)
+  })
+}
+
+// A second web process uses 1.00 s, idles for 5 s and exits.
+fn pass_a_worker() {
+  wait(1s)
+  show(web(8, 100, started: 200))
+  wait(5s)
+  reap(8)
+}
+
+const busy_options = "--publish out/web.prom --interval 100ms --save-every 1s"
+
+test "while the draft is locked, the collector goes on sampling" with scenarios {
+  with_scraper(() => {
+    collecting = start_collector(busy_options)
+    lock = lock_draft()
+    pass_a_worker()
+    wait(3s)
+    expect web_cpu_in("out/web.prom") == "1.00"
+    _ = take lock
+    wait(1200ms)
+    expect web_cpu_in("out/web.prom") == "2.00"
+    expect collecting.stderr().contains("will try again: \"out/web.prom\"")
+  })
+}
+
+test "while the draft is locked, the collector saves its books and stops when it's told to"
+    with scenarios {
+  with_scraper(() => {
+    collecting = start_collector(busy_options)
+    lock = lock_draft()
+    pass_a_worker()
+    collecting.signal(:term)
+    expect collecting.wait_for_exit(2500ms) == 1
+    expect collecting.stderr().contains("counters: \"out/web.prom\"")
+
+    refused = start_command("{once} {to_out}")
+    expect refused.wait_for_exit(1200ms) == 1 and refused.stderr().contains("out/web.prom")
+    _ = take lock
+    publish_once()
+    expect web_cpu_in("out/web.prom") == "2.00"
   })
 }
 
