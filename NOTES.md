@@ -29,13 +29,18 @@
     collector puts there has a name that ends in `.prom`, even for a moment. A file that was
     published at an earlier place is left as it is.
 13. A symbolic link at the `--publish` file is never followed, whenever it's planted.
+14. Whatever others leave at the `--publish` file or its draft, the collector goes on sampling and
+    saving its books, stops when it's told to, and writes no file elsewhere.
 
 ## Other rules
 - The published file is replaced atomically, so once it's there a reader never finds it missing.
 - A `--publish` file that's already there keeps its own permissions. A new one gets those of any new
   file, and not those of a file at an earlier place.
 - The `--publish` file is never replaced while it has a total that's above the books' or isn't in
-  them, or any other line but a comment. That counts as a failure to write it, at any save.
+  them, or any other line but a comment. That counts as a failure to write it, at any save. So does
+  a file that's over 16 MiB longer than the new text, or that keeps changing while it's read.
+- No sample is taken during a save's wait for another program, so there may be a `samples_delayed`
+  note. That second doesn't limit how long the disk may take.
 - With `--publish`, books that are behind a `totals.prom` from an earlier run are still refused.
 - A `--publish` file that's the folder's `books` or `lock` is refused, with exit 1.
 - A collector whose lock or folder was replaced exits if the books there are ahead of its own, since

@@ -1150,6 +1150,25 @@ test "a frozen collector doesn't lower what another has published at the same fi
   })
 }
 
+test "a frozen collector holds another up for a second at most, and then finishes its own save"
+    with scenarios {
+  with_scraper(() => {
+    first = start_collector("{to_out} --interval 1m")
+    main_host().run_function(() => io.make_folders("other"))
+    write_file("other/books", read_file_bytes("data/books") else [])
+    _ = freeze_at_each_point(() => {
+      if names_in("out") != ["web.prom"] {  // The first has its draft.
+        second = start_command("rules.json other --once {to_out}")
+        expect second.wait_for_exit(1200ms) == 1 and second.stderr().contains("out/web.prom")
+      }
+
+      wait(5s)
+    })
+
+    expect first.stderr() == ""
+  })
+}
+
 test "a collector with new books can't take over another's --publish file" with scenarios {
   with_scraper(() => {
     _ = start_collector(to_out)

@@ -5,22 +5,36 @@ import system { FsError, OpenFile }
 import tasks
 import unix { FileInfo }
 
-pub type SharedFile { pub readonly path: Path, folder: OpenFile, name: List<u8> }
+// How long other programs' locks and leases can hold up one save, in all.
+const longest_wait = 1s
 
-// Links among the folders above it are followed.
+pub type SharedFile {
+  pub readonly path: Path,
+  folder: OpenFile,
+  name: List<u8>,
+  deadline: MonotonicTime,
+}
+
+// Links among the folders above it are followed. Each save needs a new call, which starts its
+// clock.
 pub fn SharedFile.locate(path: Path) -> SharedFile {
   if path.display().ends_with("/") { fail io.error(path, :is_folder) }
   name = path.name() else fail io.error(path, :is_folder)
   match FileInfo.open_parent(path, :manage) {
-    :ok(folder) => SharedFile { path, folder, name: name.bytes }
+    :ok(folder) => SharedFile {
+      path,
+      folder,
+      name: name.bytes,
+      deadline: Clock.monotonic() + longest_wait,
+    }
     :failed(reason) => fail io.error(path, reason)
   }
 }
 
 // Returns none if it's missing. Anything but a regular file is refused.
-pub fn SharedFile.read(self) -> List<u8>? {
-  match Disk.open(@folder.entry(@name), :read, :default) {
-    :ok(opened) => io.File.of(opened, @path.display()).read_all()
+pub fn SharedFile.read(self, max_bytes: Int) -> List<u8>? {
+  match tasks.limit_waits(@time_left(), () => Disk.open(@folder.entry(@name), :read, :default)) {
+    :ok(opened) => io.File.of(opened, @path.display()).read_all(max_bytes)
     :failed(:missing) => none
     :failed(reason) => fail @error(reason)
   }
@@ -29,7 +43,8 @@ pub fn SharedFile.read(self) -> List<u8>? {
 // Replaces the file atomically and durably, unless `check` fails. That's called just before the
 // rename, while no other collector can replace it.
 pub fn SharedFile.replace<E>(self, contents: [u8], check: fn() fails E | io.Error) {
-  draft = @take_turn()
+  // The deadline is only for other programs, so a slow disk doesn't fail the save.
+  draft = tasks.limit_waits(@time_left(), () => @take_turn())
   {
     draft.add(contents)
     draft.sync()
@@ -42,6 +57,8 @@ pub fn SharedFile.replace<E>(self, contents: [u8], check: fn() fails E | io.Erro
 
   io.sync_parent(@path)
 }
+
+fn SharedFile.time_left(self) -> Duration { max(@deadline - Clock.monotonic(), 0s) }
 
 // Returns an empty draft with the file's permissions. Only one can be open at a time.
 fn SharedFile.take_turn(self) -> io.File {

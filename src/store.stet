@@ -9,6 +9,10 @@ import ./shared_file { SharedFile }
 
 const private_mode = 0o600
 
+// Only comments can make a --publish file that's covered longer than the new report. Anyone can
+// leave a sparse file there that wouldn't fit in memory, so this is all that's allowed for them.
+const max_extra_bytes = 16 << 20
+
 pub table Refusal | message: LogLine {
   in_use          | "another collector is using it"
   damaged_books   | "the books are damaged, or are from a newer version"
@@ -93,7 +97,7 @@ pub fn Store.load(self) -> Books {
   }
 
   if not @is_covered_by(kept) { fail Refusal.books_behind }
-  if @publish_file is some(file) { check_covered(SharedFile.locate(file), kept) }
+  if @publish_file is some(file) { _ = read_if_covered(SharedFile.locate(file), kept) }
   kept
 }
 
@@ -113,7 +117,7 @@ fn covers(kept: Books, published: List<u8>?) -> Bool {
 // them.
 pub fn Store.catch_up(self, kept: Books) {
   published = match @publish_file {
-    some(file) => SharedFile.locate(file).read()
+    some(file) => read_if_covered(SharedFile.locate(file), kept)
     none => read_if_there("{@folder}/totals.prom")
   }
 
@@ -171,13 +175,16 @@ fn Store.publish(self, kept: Books) {
 // The folder's lock doesn't cover this file, so it may have another collector's higher totals.
 fn publish_at(path: Path, kept: Books) {
   file = SharedFile.locate(path)
-  file.replace(report.render(kept), () => check_covered(file, kept))
+  file.replace(report.render(kept), () => _ = read_if_covered(file, kept))
 }
 
-fn check_covered(file: SharedFile, kept: Books) {
-  if not covers(kept, file.read()) {
+fn read_if_covered(file: SharedFile, kept: Books) -> List<u8>? {
+  published = file.read(report.render(kept).size + max_extra_bytes)
+  if not covers(kept, published) {
     fail RefusedFile { file: file.path.display(), problem: :ahead }
   }
+
+  published
 }
 
 fn read_if_there(path: Path) -> List<u8>? {
