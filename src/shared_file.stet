@@ -43,6 +43,12 @@ pub fn SharedFile.read(self, max_bytes: Int) -> List<u8>? {
 // Replaces the file atomically and durably, unless `check` fails. That's called just before the
 // rename, while no other collector can replace it.
 pub fn SharedFile.replace<E>(self, contents: [u8], check: fn() fails E | io.Error) {
+  claim before io.File.add(_, written) { written == contents }
+  claim before io.File.sync(_) { io.File.add returned _ }
+  claim before Disk.publish(_, _, _) { io.File.sync returned _ }
+  claim before io.sync_parent(_) { Disk.publish returned :done }
+  claim if succeeds { io.sync_parent returned _ }
+
   // The deadline is only for other programs, so a slow disk doesn't fail the save.
   draft = tasks.limit_waits(@time_left(), () => @take_turn())
   {

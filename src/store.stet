@@ -155,9 +155,6 @@ fn Store.publish(self, kept: Books) {
 
   claim before io.save(_, text, durable) { durable and text == report.render(kept).bytes }
   claim before SharedFile.replace(_, text, _) { text == report.render(kept).bytes }
-  claim before SharedFile.put_in_place(_, _) {
-    last SharedFile.read returned found and covers(kept, found)
-  }
 
   // With --publish, totals.prom is left as it is.
   claim if @publish_file is not none { io.Folder.save never called and io.save never called }
@@ -174,6 +171,8 @@ fn Store.publish(self, kept: Books) {
 
 // The folder's lock doesn't cover this file, so it may have another collector's higher totals.
 fn publish_at(path: Path, kept: Books) {
+  claim before Disk.publish(_, _, _) { last SharedFile.read returned found and covers(kept, found) }
+
   file = SharedFile.locate(path)
   file.replace(report.render(kept), () => _ = read_if_covered(file, kept))
 }
