@@ -1,10 +1,13 @@
 # Notes
 
 ## Rules that must always hold
-1. A published total never goes down, even after a crash or a restart. The one exception is a power
-   cut after a new published file has been renamed into place and before its folder has been synced.
-   That can bring back the file from one save earlier, until the collector starts (README.md, "After
-   a power cut").
+1. A published total never goes down, even after a crash or a restart. There are three exceptions:
+   - A power cut after a new published file has been renamed into place, and before its folder has
+     been synced, can bring back the file from one save earlier, until the collector starts
+     (README.md, "After a power cut").
+   - If the books are lost or rolled back, and no published file is left that's ahead of them, lower
+     totals are published, with no note. That's so if an older copy of the folder is put back.
+   - If a copy of the folder is swapped in during a run, its older totals show until the next save.
 2. No use is counted twice, whether it's read from a worker, from its ancestors or from both, even
    across kills and restarts, and however long a parent takes to end. No increase that's known to be
    new is left out.
@@ -19,9 +22,16 @@
 8. A worker that's left off the `--pids` list and then listed again loses none of its processor time
    or page faults, even across restarts.
 9. All the time and page faults that a parent with `children` reaps are in some service's totals by
-   the second sample after that, unless a note or the rule on older books says otherwise. The one
-   exception is an orphan that shows the same numbers as a shell that reaped its job. That gets no
-   note (README.md, "Short-lived workers").
+   the second sample after that, unless a note or the rule on older books says otherwise. A
+   `children` service that's short, or may have another's use, has a note. These exceptions get none
+   (README.md, "Short-lived workers"):
+   - An orphan shows the same numbers as a shell that reaped its job. The ancestor that really reaped
+     it feeds the same `children` service, or none.
+   - A process discards a counted child with `SA_NOCLDWAIT`, and both end in one interval.
+   - The parent had `children` only under a program that no sample saw.
+
+   If the parent goes before it's sampled again, the only note is its own service's
+   `worker_departed`.
 10. The books don't grow with the number of workers that have come and gone.
 11. A reader never finds the published file half written, whether it's `totals.prom` or the
     `--publish` file.

@@ -473,6 +473,18 @@ test "an orphan that shows the same numbers as a shell that reaped its job gets 
   expect watcher.ticks("jobs") == 360 and watcher.noted(:children_unsure) == []
 }
 
+test "nor does one that process 1 reaps, or a job that's discarded as its shell ends" {
+  var (kernel, watcher) = with_runner()
+  start_in_shell(edit kernel, edit watcher)
+  is_discarded = each(false, true)
+  if is_discarded { kernel.remove(job) }
+  kernel.finish(shell)
+  if not is_discarded { kernel.finish(job) }
+  kernel.run_job(runner, 200)
+  watcher.see(kernel)
+  expect watcher.ticks("jobs") == 200 and watcher.noted(:children_unsure) == []
+}
+
 test "an orphan that was sampled under its new parent leaves no doubt" {
   var (kernel, watcher) = with_boss(strays_rule)
   kernel.finish(shell, 10, orphans_to: boss)

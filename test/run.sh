@@ -45,6 +45,12 @@ wait $collector
 trap - EXIT
 if grep -qxFf first data/totals.prom; then echo "there was no last sample"; exit 1; fi
 
+mkdir linked
+ln -s ../data/totals.prom linked/totals.prom
+expect_refusal 1 'access is denied' rules.json linked --once --publish other.prom
+mv linked/totals.prom linked/books
+expect_refusal 1 'access is denied' rules.json linked --once
+
 test "$(stat -c %a data/books)" = 600
 rm data/books
 expect_refusal 1 'ahead of the books' rules.json data --once
