@@ -178,6 +178,8 @@ fn publish_at(path: Path, kept: Books) {
 }
 
 fn read_if_covered(file: SharedFile, kept: Books) -> List<u8>? {
+  claim if succeeds { covers(kept, result) }
+
   published = file.read(report.render(kept).size + max_extra_bytes)
   if not covers(kept, published) {
     fail RefusedFile { file: file.path.display(), problem: :ahead }
