@@ -1,5 +1,11 @@
 # Notes
 
+## Open question
+When a process changes between having a `children` service and having none, what it reaped in that
+interval may be due to the ancestor that later reaps it, or may wrongly go there. Should that
+ancestor's `children` service get a note too? For now it doesn't, to keep the rule simple: only the
+services on the two sides of the change do.
+
 ## Rules that must always hold
 1. A published total never goes down, even after a crash or a restart. There are three exceptions:
    - A power cut after a new published file has been renamed into place, and before its folder has
@@ -29,6 +35,7 @@
      it feeds the same `children` service, or none.
    - A process discards a counted child with `SA_NOCLDWAIT`, and both end in one interval.
    - The parent had `children` only under a program that no sample saw.
+   - The service is an ancestor's, as in the open question above.
 
    If the parent goes before it's sampled again, the only note is its own service's
    `worker_departed`.
@@ -103,8 +110,7 @@
   no note. It's noted as usual if the process has changed too, or if that can't be told, as after an
   upgrade or when the rules begin or cease to use `command` and `cgroup`.
 - A change of `children` service is also noted if what the process has reaped can't be sorted out
-  yet, as when a child is unreadable. Only the services on its two sides get that note, and not one
-  that's given the use when the process is itself reaped.
+  yet, as when a child is unreadable.
 - `children_unsure` is noted when the service would have got the use, so behind a wrapper it waits
   until the wrapper is reaped.
 - A service whose rules are removed stays in the published file, with its last totals.
