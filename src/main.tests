@@ -43,10 +43,13 @@ fn reap(number: Int, thread_of: Int? = none) {
 
 fn published() -> Text { read_file("data/totals.prom") else "" }
 
-fn value_of(series: Str) -> Text? { copy try published().cut_text("{series} ").1?.cut('\n').0 }
+fn value_of(series: Str, file: Str = "data/totals.prom") -> Text? {
+  text = try read_file(file)
+  copy try text.cut_text("{series} ").1?.cut('\n').0
+}
 
-fn cpu(service: Str) -> Text? {
-  value_of("_seconds_total\{service=\"{service}\",mode=\"user\"}")
+fn cpu(service: Str, file: Str = "data/totals.prom") -> Text? {
+  value_of("_seconds_total\{service=\"{service}\",mode=\"user\"}", file)
 }
 
 fn gap_count(reason: Str) -> Text? { value_of("reason=\"{reason}\"}") }
@@ -349,16 +352,22 @@ const refused_as_second = CommandResult {
   stderr: "counters: data: another collector is using it\n",
 }
 
-// More file operations than one sample and one save take.
+// More file operations than one sample and one save take, without and with --publish.
 const round_operations = 40
+const publish_round_operations = 60
 
 // Waits through the second round of a collector that was just started with `--interval 1m`. It's
 // frozen before that round's `operation`th file operation while `meanwhile` runs, which has to take
-// under 30 s. Returns none if the round had fewer.
-fn freeze_at<T: Owned>(operation: Int, meanwhile: fn() -> T) -> T? {
+// under 30 s. Returns none if the round had fewer. It has to have fewer than `limit`, or a test
+// that tries each number up to that would leave some points out.
+fn freeze_at<T: Owned>(operation: Int, limit: Int, meanwhile: fn() -> T) -> T? {
   (_, outcome) = sim.pause_at_file_operation(operation, 1m, () => wait(90s), _ => meanwhile())
-  if operation == round_operations { expect outcome is none }  // So none was left out.
+  if operation == limit { expect outcome is none }
   outcome
+}
+
+fn freeze_at_each_point<T: Owned>(limit: Int, meanwhile: fn() -> T) -> T? {
+  freeze_at(each(1..=limit), limit, meanwhile)
 }
 
 test "a frozen collector keeps a second one out when its lock is removed" with scenarios {
@@ -366,7 +375,7 @@ test "a frozen collector keeps a second one out when its lock is removed" with s
     show(web(7, 60))
     first = start_collector("--interval 1m")
     show(web(7, 61))
-    _ = freeze_at(each(1..=round_operations), () => {
+    _ = freeze_at_each_point(round_operations, () => {
       remove_lock()
       show(web(7, 79))
       before = saved_files()
@@ -386,7 +395,7 @@ test "a frozen collector's save doesn't land in a folder that has replaced its o
   with_machine(() => {
     show(web(7, 60))
     first = start_collector("--interval 1m")
-    second_saved = freeze_at(each(1..=round_operations), () => {
+    second_saved = freeze_at_each_point(round_operations, () => {
       replace_folder()
       show(web(8, 500, started: 200))
       sample_once()
@@ -426,7 +435,7 @@ type Chore =
   | start
   | run_once
   | stop_newest
-  | pass_a_worker
+  | replace_worker
 
 type Chores = List<Chore> where it.size <= 10
 
@@ -469,7 +478,7 @@ fn Operator.perform(edit self, chores: [Chore]) {
       :start => @collectors.push(start_collector("--save-every 2s"))
       :run_once => _ = run_command(once)
       :stop_newest => if @collectors.pop() is some(newest) { newest.signal(:term) }
-      :pass_a_worker => {
+      :replace_worker => {
         @workers += 1
         show(web(7, 100, started: 100 + @workers))
       }
@@ -483,7 +492,7 @@ fn Operator.perform(edit self, chores: [Chore]) {
 }
 
 fn Operator.finish(edit self) {
-  @perform([:pass_a_worker])
+  @perform([:replace_worker])
   for collector in @collectors { collector.signal(:term) }
   wait(1s)
   sample_once()
@@ -509,9 +518,9 @@ test "no total drops, whatever is done while a collector is frozen at any point"
   set_time_limit(120s)
   with_machine(() => {
     at_first = Operator.new("--interval 1m")
-    var operator = freeze_at(operation, () => {
+    var operator = freeze_at(operation, round_operations, () => {
       var busy = copy at_first
-      busy.perform(chores + [:pass_a_worker, :run_once])
+      busy.perform(chores + [:replace_worker, :run_once])
       busy
     }) else at_first
 
@@ -535,7 +544,8 @@ test "a reader never sees a total drop, wherever a running collector is killed" 
     sample_once()
     var seen = published()
 
-    // A power cut could also take back the pretend /proc, so the test above has those.
+    // A power cut could also take back the pretend /proc. Those are left to the test "whatever
+    // fails, no total goes down and nothing is counted twice".
     simulate(only: [:crash], () => {
       collecting = start_collector("--save-every 2s")
       for step in 1..=4 {
@@ -789,11 +799,6 @@ fn publish_once(file: Str = "out/web.prom") {
   expect run_command("{once} --publish {file}") == CommandResult {}
 }
 
-fn web_cpu_in(file: Str) -> Text? {
-  text = try read_file(file)
-  copy try text.cut_text(`_seconds_total{service="web",mode="user"} `).1?.cut('\n').0
-}
-
 fn names_in(folder: Path) -> List<Text> { main_host().run_function(() => io.list_names(folder)) }
 
 fn mode_of(file: Path) -> Int? {
@@ -806,7 +811,7 @@ test "--publish puts the totals in its file, with the usual permissions, and not
     (umask, mode) = each((0o022, 0o644), (0o007, 0o660))
     main_host().edit_disk(disk => disk.default_umask = umask)
     publish_once()
-    expect web_cpu_in("out/web.prom") == "1.00"
+    expect cpu("web", "out/web.prom") == "1.00"
     expect names_in("data") == ["books", "lock"] and names_in("out") == ["web.prom"]
 
     expect run_command("rules.json plain --once") == CommandResult {}
@@ -822,7 +827,7 @@ test "the --publish file may have any name, and may be in the folder" with scena
   with_scraper(() => {
     file = each("web", "out/books", "out/.web.txt", "data/web.prom", "data/totals.prom")
     for _ in 0..2 { publish_once(file) }
-    expect web_cpu_in(file) == "1.00"
+    expect cpu("web", file) == "1.00"
   })
 }
 
@@ -836,11 +841,11 @@ test "--publish can be added, changed and dropped, and earlier files are left as
     show(web(7, 150))
     publish_once()
     second = read_file("out/web.prom")
-    expect web_cpu_in("out/web.prom") == "1.50" and published() == first
+    expect cpu("web", "out/web.prom") == "1.50" and published() == first
 
     show(web(7, 160))
     publish_once("out/other.prom")
-    expect web_cpu_in("out/other.prom") == "1.60" and published() == first
+    expect cpu("web", "out/other.prom") == "1.60" and published() == first
 
     show(web(7, 175))
     sample_once()
@@ -853,13 +858,13 @@ test "the --publish file is written every ten seconds, and once more at a stop" 
     collecting = start_collector(to_out)
     show(web(7, 130))
     wait(9s)
-    expect web_cpu_in("out/web.prom") == "1.00"
+    expect cpu("web", "out/web.prom") == "1.00"
     wait(2s)
-    expect web_cpu_in("out/web.prom") == "1.30"
+    expect cpu("web", "out/web.prom") == "1.30"
 
     show(web(7, 135))
     collecting.signal(:term)
-    expect collecting.wait_for_exit(100ms) == 0 and web_cpu_in("out/web.prom") == "1.35"
+    expect collecting.wait_for_exit(100ms) == 0 and cpu("web", "out/web.prom") == "1.35"
   })
 }
 
@@ -868,7 +873,7 @@ test "a --publish file that's removed is back after the next save" with scenario
     collecting = start_collector(to_out)
     remove_file("out/web.prom")
     wait(11s)
-    expect web_cpu_in("out/web.prom") == "1.00" and collecting.stderr() == ""
+    expect cpu("web", "out/web.prom") == "1.00" and collecting.stderr() == ""
   })
 }
 
@@ -898,7 +903,7 @@ test "a failure to publish is logged and tried again, but ends the last save wit
 
     main_host().run_function(() => io.make_folders("out"))
     wait(10s)
-    expect web_cpu_in("out/web.prom") == "1.50"
+    expect cpu("web", "out/web.prom") == "1.50"
 
     main_host().run_function(() => io.remove_tree("out"))
     collecting.signal(:term)
@@ -950,7 +955,7 @@ test "a --publish file that's behind the books is restored, even if no sample ca
 
     write_file("out/web.prom", older)
     expect run_command("{once} {to_out} --pids not_there_yet").exit_code == 1
-    expect web_cpu_in("out/web.prom") == "1.10" and read_file("data/totals.prom") is none
+    expect cpu("web", "out/web.prom") == "1.10" and read_file("data/totals.prom") is none
   })
 }
 
@@ -971,24 +976,7 @@ test "whatever fails, no total in the --publish file goes down" with scenarios {
     reap(8)
     publish_once()
     expect report.follows(read_file("out/web.prom") else "", second)
-    expect web_cpu_in("out/web.prom") is "11.00" | "11.01"
-  })
-}
-
-test "a link that's planted at the --publish file doesn't get another file overwritten"
-    with scenarios {
-  with_scraper(() => {
-    write_file("out/disk.prom", "disk_free_bytes 12\n")
-    collecting = start_collector(to_out)
-    remove_file("out/web.prom")
-    main_host().run_function(() => file_details.make_symlink("disk.prom", "out/web.prom"))
-    wait(11s)
-    expect read_file("out/disk.prom") == "disk_free_bytes 12\n"
-    expect collecting.stderr().contains("will try again: \"out/web.prom\": it's a symbolic link")
-
-    main_host().run_function(() => io.remove("out/web.prom"))
-    wait(10s)
-    expect web_cpu_in("out/web.prom") == "1.00"
+    expect cpu("web", "out/web.prom") is "11.00" | "11.01"
   })
 }
 
@@ -1023,22 +1011,32 @@ test "a link among the folders above the --publish file is followed" with scenar
   with_scraper(() => {
     main_host().run_function(() => file_details.make_symlink("out", "via"))
     publish_once("via/other.prom")
-    expect web_cpu_in("out/other.prom") == "1.00"
+    expect cpu("web", "out/other.prom") == "1.00"
   })
 }
 
 test "a link that's planted between saves fails each of them, until it's removed" with scenarios {
   with_scraper(() => {
-    collecting = start_collector("{to_out} --interval 50ms --save-every 50ms")
+    write_file("out/disk.prom", "disk_free_bytes 12\n")
+    (target, victim, contents) = each<(Path, Str, Str)>(
+      ("disk.prom", "out/disk.prom", "disk_free_bytes 12\n"),
+      ("../data/lock", "data/lock", ""),
+    )
+
+    (options, time_planted, time_to_recover) = each(
+      (to_out, 11s, 10s),
+      ("--publish out/web.prom --interval 50ms --save-every 50ms", 1s, 100ms),
+    )
+    collecting = start_collector(options)
     wait(25ms)
-    plant_link("../data/lock")
-    wait(1s)
-    expect read_file("data/lock") == "" and planted_link() == "../data/lock"
-    expect collecting.stderr().contains("will try again: \"out/web.prom\"")
+    plant_link(target)
+    wait(time_planted)
+    expect read_file(victim) == contents and planted_link() == target.display()
+    expect collecting.stderr().contains("will try again: \"out/web.prom\": it's a symbolic link")
 
     main_host().run_function(() => io.remove("out/web.prom"))
-    wait(100ms)
-    expect planted_link() is none and web_cpu_in("out/web.prom") == "1.00"
+    wait(time_to_recover)
+    expect planted_link() is none and cpu("web", "out/web.prom") == "1.00"
   })
 }
 
@@ -1052,7 +1050,7 @@ fn lock_draft() -> (OpenFile, OpenFile) {
 }
 
 // A second web process uses 1.00 s, idles for 5 s and exits.
-fn pass_a_worker() {
+fn run_a_brief_worker() {
   wait(1s)
   show(web(8, 100, started: 200))
   wait(5s)
@@ -1065,12 +1063,12 @@ test "while the draft is locked, the collector goes on sampling" with scenarios 
   with_scraper(() => {
     collecting = start_collector(busy_options)
     lock = lock_draft()
-    pass_a_worker()
+    run_a_brief_worker()
     wait(3s)
-    expect web_cpu_in("out/web.prom") == "1.00"
+    expect cpu("web", "out/web.prom") == "1.00"
     _ = take lock
     wait(1200ms)
-    expect web_cpu_in("out/web.prom") == "2.00"
+    expect cpu("web", "out/web.prom") == "2.00"
     expect collecting.stderr().contains("will try again: \"out/web.prom\"")
   })
 }
@@ -1080,7 +1078,7 @@ test "while the draft is locked, the collector saves its books and stops when it
   with_scraper(() => {
     collecting = start_collector(busy_options)
     lock = lock_draft()
-    pass_a_worker()
+    run_a_brief_worker()
     collecting.signal(:term)
     expect collecting.wait_for_exit(2500ms) == 1
     expect collecting.stderr().contains("counters: \"out/web.prom\"")
@@ -1089,27 +1087,16 @@ test "while the draft is locked, the collector saves its books and stops when it
     expect refused.wait_for_exit(1200ms) == 1 and refused.stderr().contains("out/web.prom")
     _ = take lock
     publish_once()
-    expect web_cpu_in("out/web.prom") == "2.00"
+    expect cpu("web", "out/web.prom") == "2.00"
   })
-}
-
-// More file operations than one sample and one save take with --publish.
-const publish_round_operations = 60
-
-// As `freeze_at`, at each point of a round with --publish.
-fn freeze_at_each_point<T: Owned>(meanwhile: fn() -> T) -> T? {
-  operation = each(1..=publish_round_operations)
-  (_, outcome) = sim.pause_at_file_operation(operation, 1m, () => wait(90s), _ => meanwhile())
-  if operation == publish_round_operations { expect outcome is none }
-  outcome
 }
 
 test "a --publish file that's removed at any point in a save makes no save fail" with scenarios {
   with_scraper(() => {
     collecting = start_collector("{to_out} --interval 1m")
-    _ = freeze_at_each_point(() => remove_file("out/web.prom"))
+    _ = freeze_at_each_point(publish_round_operations, () => remove_file("out/web.prom"))
     wait(1m)
-    expect web_cpu_in("out/web.prom") == "1.00" and collecting.stderr() == ""
+    expect cpu("web", "out/web.prom") == "1.00" and collecting.stderr() == ""
   })
 }
 
@@ -1126,7 +1113,7 @@ test "whenever a link is planted, and wherever it leads, no file elsewhere is wr
     }
 
     before = (names_in("etc"), read_file("etc/conf"))
-    _ = freeze_at_each_point(() => plant_link("../etc/conf"))
+    _ = freeze_at_each_point(publish_round_operations, () => plant_link("../etc/conf"))
     wait(1m)
     expect (names_in("etc"), read_file("etc/conf")) == before and names_in("out") == ["web.prom"]
   })
@@ -1135,7 +1122,7 @@ test "whenever a link is planted, and wherever it leads, no file elsewhere is wr
 test "a frozen collector doesn't lower what another has published at the same file" with scenarios {
   with_scraper(() => {
     _ = start_collector("{to_out} --interval 1m")
-    second = freeze_at_each_point(() => {
+    second = freeze_at_each_point(publish_round_operations, () => {
       replace_folder()
       show(web(8, 500, started: 200))
       started = start_command("{once} {to_out}")
@@ -1143,10 +1130,10 @@ test "a frozen collector doesn't lower what another has published at the same fi
       started
     }) else return
 
-    expect second.exit_code() == 0 and web_cpu_in("out/web.prom") == "6.00"
+    expect second.exit_code() == 0 and cpu("web", "out/web.prom") == "6.00"
     reap(8)
     wait(2m)
-    expect web_cpu_in("out/web.prom") == "6.00"
+    expect cpu("web", "out/web.prom") == "6.00"
   })
 }
 
@@ -1156,7 +1143,7 @@ test "a frozen collector holds another up for a second at most, and then finishe
     first = start_collector("{to_out} --interval 1m")
     main_host().run_function(() => io.make_folders("other"))
     write_file("other/books", read_file_bytes("data/books") else [])
-    _ = freeze_at_each_point(() => {
+    _ = freeze_at_each_point(publish_round_operations, () => {
       if names_in("out") != ["web.prom"] {  // The first has its draft.
         second = start_command("rules.json other --once {to_out}")
         expect second.wait_for_exit(1200ms) == 1 and second.stderr().contains("out/web.prom")
@@ -1185,15 +1172,15 @@ test "collectors share the scraper's folder, wherever one of them is held up" wi
     first = start_collector("--publish out/a.prom --interval 1m")
     second = start_command("rules.json data2 --publish out/b.prom --interval 1h")
     wait(1s)
-    _ = freeze_at_each_point(() => {
+    _ = freeze_at_each_point(publish_round_operations, () => {
       expect run_command("rules.json data3 --once --publish out/c.prom") == CommandResult {}
       expect names_in("out").filter(name => name.ends_with(".prom"))
         == ["a.prom", "b.prom", "c.prom", "disk.prom"]
-      expect web_cpu_in("out/a.prom") == "1.00"
+      expect cpu("web", "out/a.prom") == "1.00"
     })
 
     expect [first, second].all(one => one.exit_code() is none and one.stderr() == "")
-    expect web_cpu_in("out/a.prom") == "1.00" and web_cpu_in("out/b.prom") == "1.00"
+    expect cpu("web", "out/a.prom") == "1.00" and cpu("web", "out/b.prom") == "1.00"
     expect read_file("out/disk.prom") == "disk_free_bytes 12\n"
   })
 }
@@ -1237,7 +1224,7 @@ test "a collector whose folder was replaced gives way to one that published else
     expect first.exit_code() == 1 and first.stderr().contains("another collector")
 
     publish_once()
-    expect web_cpu_in("out/web.prom") == "6.00"
+    expect cpu("web", "out/web.prom") == "6.00"
   })
 }
 
@@ -1255,7 +1242,7 @@ test "with --publish, a collector takes a new lock or folder, and carries on" wi
 
     show(web(7, 150))
     wait(11s)
-    expect web_cpu_in("out/web.prom") == "1.50" and collecting.stderr() == ""
+    expect cpu("web", "out/web.prom") == "1.50" and collecting.stderr() == ""
     expect run_command("{once} {to_out}") == refused_as_second
   })
 }
