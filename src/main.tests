@@ -12,49 +12,21 @@ import server/scenarios {
 import ./counts { Counts }
 import ./fake_proc { FakeTask, boot_file }
 import ./report
+import ./scenes/machine {
+  cpu, freeze_at, freeze_at_each_point, gap_count, names_in, once, publish_once,
+  publish_round_operations, published, reap, refused_as_second, remove_lock, replace_folder,
+  round_operations, sample_once, saved_files, show, start_collector, switches, to_out, value_of,
+  web, with_scraper,
+}
 
 const web_and_batch =
   `[{"service": "web", "command": "web *"}, {"service": "batch", "name": "job"}]`
 
-const once = "rules.json data --once"
-
-fn with_machine(scene: fn()) {
+// Runs `scene` on a machine that has the rules above in rules.json, and no processes.
+pub fn with_machine(scene: fn()) {
   files: [(Str, [u8])] = [("rules.json", web_and_batch), (boot_file, "first\n")]
   scenarios.run(main, autostart: false, files: files, scene)
 }
-
-fn web(number: Int, ticks: Int, started: Int = 100) -> FakeTask {
-  FakeTask { number, name: "web", command: "web\0--serve\0", ticks, started }
-}
-
-// Starts a process, or changes it.
-fn show(task: FakeTask) {
-  for (path, contents) in task.files() { write_file(path, contents) }
-}
-
-// The folders have to go too, or the task would still be there, and only be unreadable.
-fn reap(number: Int, thread_of: Int? = none) {
-  folder = "{FakeTask { number, thread_of }.folder()}/"
-  main_host().edit_disk(disk => {
-    disk.files.retain((path, _) => not path.starts_with(folder))
-    disk.folders.retain((path, _) => not "{path}/".starts_with(folder))
-  })
-}
-
-fn published() -> Text { read_file("data/totals.prom") else "" }
-
-fn value_of(series: Str, file: Str = "data/totals.prom") -> Text? {
-  text = try read_file(file)
-  copy try text.cut_text("{series} ").1?.cut('\n').0
-}
-
-fn cpu(service: Str, file: Str = "data/totals.prom") -> Text? {
-  value_of("_seconds_total\{service=\"{service}\",mode=\"user\"}", file)
-}
-
-fn gap_count(reason: Str) -> Text? { value_of("reason=\"{reason}\"}") }
-
-fn sample_once() { expect run_command(once) == CommandResult {} }
 
 test "totals carry on across runs, as workers are replaced and change service" with scenarios {
   with_machine(() => {
@@ -235,13 +207,6 @@ test "a children service with no proper name is refused, and nothing is publishe
   })
 }
 
-// Starts the collector, and waits until halfway between its first two samples.
-fn start_collector(options: Str = "") -> HostProcess {
-  collecting = start_command("rules.json data {options}".trim())
-  wait(500ms)
-  collecting
-}
-
 test "it samples each second, publishes every ten, and does both once more when stopped"
     with scenarios {
   with_machine(() => {
@@ -339,37 +304,6 @@ test "a collector whose folder was replaced doesn't publish over another's total
   })
 }
 
-fn remove_lock() {
-  main_host().edit_disk(disk => _ = disk.files.swap_remove("data/lock"))
-}
-
-fn saved_files() -> List<List<u8>?> {
-  ["data/books", "data/totals.prom"].map(path => read_file_bytes(path))
-}
-
-const refused_as_second = CommandResult {
-  exit_code: 1,
-  stderr: "counters: data: another collector is using it\n",
-}
-
-// More file operations than one sample and one save take, without and with --publish.
-const round_operations = 40
-const publish_round_operations = 60
-
-// Waits through the second round of a collector that was just started with `--interval 1m`. It's
-// frozen before that round's `operation`th file operation while `meanwhile` runs, which has to take
-// under 30 s. Returns none if the round had fewer. It has to have fewer than `limit`, or a test
-// that tries each number up to that would leave some points out.
-fn freeze_at<T: Owned>(operation: Int, limit: Int, meanwhile: fn() -> T) -> T? {
-  (_, outcome) = sim.pause_at_file_operation(operation, 1m, () => wait(90s), _ => meanwhile())
-  if operation == limit { expect outcome is none }
-  outcome
-}
-
-fn freeze_at_each_point<T: Owned>(limit: Int, meanwhile: fn() -> T) -> T? {
-  freeze_at(each(1..=limit), limit, meanwhile)
-}
-
 test "a frozen collector keeps a second one out when its lock is removed" with scenarios {
   with_machine(() => {
     show(web(7, 60))
@@ -446,13 +380,6 @@ fn replace_files() {
     disk.files.retain((path, _) => not path.starts_with("data/"))
   })
 
-  for (path, contents) in files { write_file(path, contents) }
-}
-
-// Puts a copy of the folder in its place, as a move to another disk would.
-fn replace_folder() {
-  files = ["data/books", "data/totals.prom"].map(path => (path, read_file_bytes(path) else []))
-  main_host().run_function(() => io.rename("data", "data.{Clock.now().ms()}"))
   for (path, contents) in files { write_file(path, contents) }
 }
 
@@ -684,10 +611,6 @@ fn with_earlier_build(scene: fn()) {
   })
 }
 
-fn switches(service: Str) -> Text? {
-  value_of("_switches_total\{service=\"{service}\",kind=\"voluntary\"}")
-}
-
 test "an upgrade keeps every total and note, and counts nothing again" with scenarios {
   with_earlier_build(() => {
     before = published()
@@ -782,24 +705,6 @@ test "with older books, nothing that was reaped before the first sample is added
     expect gap_count("children_unsure") is none
   })
 }
-
-const to_out = "--publish out/web.prom"
-
-// One web process has used 1.00 s, and `out` is an empty folder.
-fn with_scraper(scene: fn()) {
-  with_machine(() => {
-    write_file("rules.json", `[{"service": "web", "name": "web"}]`)
-    show(web(7, 100))
-    main_host().run_function(() => io.make_folders("out"))
-    scene()
-  })
-}
-
-fn publish_once(file: Str = "out/web.prom") {
-  expect run_command("{once} --publish {file}") == CommandResult {}
-}
-
-fn names_in(folder: Path) -> List<Text> { main_host().run_function(() => io.list_names(folder)) }
 
 fn mode_of(file: Path) -> Int? {
   main_host().run_function(() => file_details.metadata(file, true)?.mode)
