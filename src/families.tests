@@ -201,6 +201,43 @@ test "what a script reaps just before it loads another program is noted on both 
     and doubts(watcher, "requests") == if requests > 0 { 1 } else { 0 }
 }
 
+test "an ancestor that gets what a script reaped before it loaded a program has no note" {
+  var (kernel, watcher) = with_runner([runner_rule, setup_rule, server_rule])
+  kernel.start(shell, "setup", runner)
+  watcher.see(kernel)
+  kernel.run_job(shell, 50)
+  kernel.tasks[shell].name = "server"
+  for _ in 0..2 { watcher.see(kernel) }
+  expect watcher.books.ledger.total("prep").is_zero()
+    and watcher.books.ledger.total("jobs").is_zero()
+
+  kernel.finish(shell)
+  for _ in 0..2 { watcher.see(kernel) }
+  expect watcher.books.ledger.total("jobs") == Counts { user_ticks: 50, minor_faults: 2500 }
+  expect watcher.books.ledger.total("prep").is_zero()
+  expect doubts(watcher, "jobs") == 0 and doubts(watcher, "prep") == 1
+}
+
+test "a script that loads a program is noted even if all that it reaped was deducted on a guess" {
+  rule_list = [setup_rule, server_rule, Rule { service: "workers", name: "worker" }]
+  var kernel = Kernel.new(), watcher = Watcher { rules: rule_list }
+  (script, worker) = (10, 20)
+  kernel.start(script, "setup")
+  kernel.start(shell, "sh", script)
+  kernel.start(worker, "worker", shell)
+  kernel.work(worker, 100)
+  watcher.see(kernel)
+
+  kernel.finish(shell, orphans_to: 1)
+  kernel.finish(worker)
+  kernel.run_job(script, 50)
+  kernel.tasks[script].name = "server"
+  for _ in 0..2 { watcher.see(kernel) }
+  expect watcher.books.ledger.total("workers")
+    == Counts { user_ticks: 100, minor_faults: 5000, voluntary_switches: 100 }
+  expect watcher.books.ledger.total("prep").is_zero() and doubts(watcher, "prep") == 1
+}
+
 test "the same children on both rules, or a sample before the load, leaves no doubt" {
   children = each<Text?>("prep", none)
   var (kernel, watcher) = with_start_script([setup_rule, Rule { ..server_rule, children }])

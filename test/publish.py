@@ -117,6 +117,21 @@ def test_refusals():
     assert run_once("data5", "").returncode == 2
 
 
+def test_a_file_of_comments():
+    """One that's up to 16 MiB longer than the report is replaced, and a longer one is refused."""
+    for mebibytes, code in [(15, 0), (17, 1)]:
+        comments = "# other comment\n" * (mebibytes << 16)
+        with open("comments.prom", "w") as file:
+            file.write(comments)
+        run = run_once("data7", "comments.prom")
+        assert run.returncode == code and ("comments.prom" in run.stderr) == (code == 1), run
+        if code == 0:
+            report = "".join(read_whole_report("comments.prom"))
+            assert '{service="web",mode="user"}' in report and "# other comment" not in report
+        else:
+            assert open("comments.prom").read() == comments
+
+
 def test_many_services():
     with open("many.json", "w") as rules:
         json.dump([{"service": f"s{n}", "name": f"s{n}"} for n in range(5000)], rules)
@@ -135,4 +150,5 @@ test_a_shared_folder()
 test_another_file_system()
 test_names_and_permissions()
 test_refusals()
+test_a_file_of_comments()
 test_many_services()

@@ -2,7 +2,7 @@
 import server/scenarios { write_file }
 import ../fake_proc { FakeTask }
 import ../main { with_machine }
-import ./machine { cpu, gap_count, reap, sample_once, show, switches, web }
+import ./machine { cpu, gap_count, published, reap, sample_once, show, switches, web }
 
 test "totals carry on across runs, as workers are replaced and change service" with scenarios {
   with_machine(() => {
@@ -30,6 +30,32 @@ test "a rule for one user takes no other user's processes" with scenarios {
     for user in [32, 33, 34, 1000] { show(FakeTask { number: user, user, ticks: 100 }) }
     sample_once()
     expect cpu("web") == "1.00" and cpu("other") == "3.00"
+  })
+}
+
+test "a name of more than 15 bytes is accepted, and only what Linux leaves of it matches"
+    with scenarios {
+  with_machine(() => {
+    write_file(
+      "rules.json",
+      `[{"service": "long", "name": "background-worker"}, {"service": "cut", "name": "background-work"}]`,
+    )
+    show(FakeTask { number: 7, name: "background-work", command: "background-worker\0", ticks: 50 })
+    sample_once()
+    expect cpu("long") == "0.00" and cpu("cut") == "0.50"
+  })
+}
+
+test "a null in a rule counts as left out" with scenarios {
+  with_machine(() => {
+    write_file(
+      "rules.json",
+      `[{"service": "all", "name": null, "children": null}, {"service": "web", "name": "web"}]`,
+    )
+    show(web(7, 50))
+    sample_once()
+    expect cpu("all") == "0.50" and cpu("web") == "0.00"
+    expect published().count(`mode="user"`) == 2  // There's no other service.
   })
 }
 

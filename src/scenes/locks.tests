@@ -19,6 +19,19 @@ test "a second collector can't use the same folder" with scenarios {
   })
 }
 
+test "another program's shared lock on the folder keeps a collector out, until it's released"
+    with scenarios {
+  with_machine(() => {
+    show(web(7, 50))
+    sample_once()
+    before = saved_files()
+    lock = main_host().run_function(() => io.lock("data/", 0s, shared: true))
+    expect run_command(once) == refused_as_second and saved_files() == before
+    _ = take lock
+    sample_once()
+  })
+}
+
 test "two runs at once count nothing twice" with scenarios {
   with_machine(() => {
     show(web(7, 100))

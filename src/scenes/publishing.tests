@@ -41,6 +41,17 @@ test "the --publish file may have any name, and may be in the folder" with scena
   })
 }
 
+test "a dash isn't a --publish file, but a name can begin with one" with scenarios {
+  with_scraper(() => {
+    // The simulated machine has `data` from the start, so this names another folder.
+    before = names_in(".")
+    expect run_command("rules.json new --once --publish -").exit_code == 2
+    expect names_in(".") == before
+    publish_once("./-x")
+    expect cpu("web", "-x") == "1.00"
+  })
+}
+
 test "--publish can be added, changed and dropped, and earlier files are left as they are"
     with scenarios {
   with_scraper(() => {

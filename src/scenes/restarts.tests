@@ -1,5 +1,8 @@
 // What's kept across kills, power cuts, failing disks and upgrades.
-import server/scenarios { power_loss, read_file_bytes, remove_file, run_command, wait, write_file }
+import io
+import server/scenarios {
+  main_host, power_loss, read_file_bytes, remove_file, run_command, wait, write_file,
+}
 import ../counts { Counts }
 import ../fake_proc { FakeTask, boot_file }
 import ../main { with_machine }
@@ -108,6 +111,29 @@ test "books that are missing, older or damaged are refused, and nothing changes"
     expect refused.exit_code == 1
     expect refused.stderr.contains(if fault == 2 { "are damaged" } else { "is ahead of the books" })
     expect published() == before and read_file_bytes("data/books") == left
+  })
+}
+
+test "an older copy of the whole folder is accepted, and lowers the totals" with scenarios {
+  with_machine(() => {
+    show(web(7, 50))
+    sample_once()
+    main_host().run_function(() => {
+      io.make_folders("backup")
+      for name in io.list_names("data") { io.copy_file("data/{name}", "backup/{name}") }
+    })
+
+    show(web(7, 100))
+    sample_once()
+    expect cpu("web") == "1.00"
+    reap(7)
+    main_host().run_function(() => {
+      io.remove_tree("data")
+      io.rename("backup", "data")
+    })
+
+    sample_once()
+    expect cpu("web") == "0.50"
   })
 }
 

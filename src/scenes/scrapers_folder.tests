@@ -22,6 +22,16 @@ test "another program's file isn't taken for the --publish file" with scenarios 
   })
 }
 
+test "a --publish file with a line that's cut short is refused, and left as it is" with scenarios {
+  with_scraper(() => {
+    cut_line = `service_cpu_seconds_total{service="web",mo`
+    write_file("out/web.prom", cut_line)
+    refused = run_command("{once} {to_out}")
+    expect refused.exit_code == 1 and refused.stderr.contains("out/web.prom")
+    expect read_file("out/web.prom") == cut_line
+  })
+}
+
 test "a --publish file that's removed at any point in a save makes no save fail" with scenarios {
   with_scraper(() => {
     collecting = start_collector("{to_out} --interval 1m")
