@@ -4,6 +4,7 @@ import io
 import sockets
 import ./books { Books }
 import ./proc
+import ./refusals { BlockedPublish, FatalRefusal }
 import ./rules { Rule }
 import ./store { Store }
 
@@ -38,7 +39,7 @@ pub spec fn follows_all_so_far(kept: Books) -> Bool {
 }
 
 // Runs until a signal comes. A failure in the first round or in the last save ends the run, and so
-// does losing the folder to another collector.
+// does a `FatalRefusal`, as when another collector has the folder.
 pub fn run(folder: Path, publish_file: Path?, plan: Plan, signals: sockets.SignalQueue) {
   opened = store.open(folder, publish_file)
   start = Clock.monotonic()
@@ -66,8 +67,8 @@ pub fn run(folder: Path, publish_file: Path?, plan: Plan, signals: sockets.Signa
       collector.save() catch e {
         match e {
           io.Error(failure) => note_failed_save("{failure}")
-          store.RefusedFile(refused) => note_failed_save("{refused}")
-          store.Refusal(refusal) => fail refusal
+          BlockedPublish(blocked) => note_failed_save("{blocked}")
+          FatalRefusal(refusal) => fail refusal
         }
       }
     }

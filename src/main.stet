@@ -7,6 +7,7 @@ import cli
 import io
 import sockets
 import ./collector
+import ./refusals { BlockedPublish, FatalRefusal }
 import ./rules
 import ./store
 
@@ -64,8 +65,8 @@ fn main() -> u8 {
     collector.run(options.folder.path(), options.publish?.path(), plan, signals)
   }) catch e {
     return match e {
-      store.Refusal(refusal) => io.report(1, "counters: {options.folder}: {refusal.message}")
-      store.RefusedFile(refused) => io.report(1, "counters: {refused}")
+      FatalRefusal(refusal) => io.report(1, "counters: {options.folder}: {refusal.message}")
+      BlockedPublish(blocked) => io.report(1, "counters: {blocked}")
       collector.BadPidsFile(bad) => io.report(1, "counters: {bad}")
       io.Error(failure) => io.report(1, "counters: {failure}")
     }

@@ -1,9 +1,9 @@
 // The collector's folder, which has its books, and the published totals, which may be elsewhere.
-import bytes
-import crc
 import file_details
 import io
 import ./books { Books }
+import ./books_format { decode, encode }
+import ./refusals { BlockedPublish, FatalRefusal }
 import ./report
 import ./shared_file { SharedFile }
 
@@ -12,25 +12,6 @@ const private_mode = 0o600
 // Only comments can make a --publish file that's covered longer than the new report. Anyone can
 // leave a sparse file there that wouldn't fit in memory, so this is all that's allowed for them.
 const max_extra_bytes = 16 << 20
-
-pub table Refusal | message: LogLine {
-  in_use          | "another collector is using it"
-  damaged_books   | "the books are damaged, or are from a newer version"
-  books_behind    | "totals.prom is ahead of the books. Restore them, or remove it to let totals drop"
-  overtaken       | "this collector's lock was removed, and another collector has published since"
-}
-
-// Why the collector won't replace the --publish file.
-pub data RefusedFile { file: Text, problem: FileProblem }
-
-pub table FileProblem | message: LogLine {
-  ahead               | "it's ahead of the books, or isn't this collector's. If it is, restore the books, or remove it to let totals drop"
-  own                 | "it's the collector's books or its lock"
-}
-
-pub RefusedFile is Shown {
-  fn text(self) -> LogLine { "{@file}: {@problem.message}" }
-}
 
 // The kernel releases the locks however the collector ends, so they're never stale. The one on the
 // folder itself holds whatever is removed from it. Earlier builds only know the one on `lock`.
@@ -47,7 +28,7 @@ pub fn open(folder: Path, publish_file: Path? = none) -> Store {
   file_lock = lock_file(folder)  // A link is only seen to lead to `lock` once that's there.
   if publish_file is some(file)
       and (io.is_within(file, "{folder}/books") or io.is_within(file, "{folder}/lock")) {
-    fail RefusedFile { file: file.display(), problem: :own }
+    fail BlockedPublish { file: file.display(), problem: :own }
   }
 
   Store { folder, publish_file, locked, file_lock }
@@ -55,12 +36,12 @@ pub fn open(folder: Path, publish_file: Path? = none) -> Store {
 
 fn lock_folder(folder: Path) -> LockedFolder {
   handle = io.Folder.open_to_edit(folder)
-  lock = handle.lock(0s) catch io.Error { reason: :busy, .. } { fail Refusal.in_use }
+  lock = handle.lock(0s) catch io.Error { reason: :busy, .. } { fail FatalRefusal.in_use }
   LockedFolder { handle, lock }
 }
 
 fn lock_file(folder: Path) -> io.Lock {
-  io.lock("{folder}/lock", 0s) catch io.Error { reason: :busy, .. } { fail Refusal.in_use }
+  io.lock("{folder}/lock", 0s) catch io.Error { reason: :busy, .. } { fail FatalRefusal.in_use }
 }
 
 // A lock keeps nobody out once what it's on has been removed or replaced. This takes the new ones,
@@ -70,7 +51,7 @@ pub fn Store.renew_locks(edit self, kept: Books) {
   new_file_lock = if is_on(@file_lock, "{@folder}/lock") { none } else { lock_file(@folder) }
   if new_folder is none and new_file_lock is none { return }
 
-  if not @is_covered_by(kept) or @has_books_ahead_of(kept) { fail Refusal.overtaken }
+  if not @is_covered_by(kept) or @has_books_ahead_of(kept) { fail FatalRefusal.overtaken }
   if take new_folder is some(locked) { @locked = locked }
   if take new_file_lock is some(lock) { @file_lock = lock }
 }
@@ -91,12 +72,12 @@ fn is_on(lock: io.Lock, path: Path) -> Bool {
 pub fn Store.load(self) -> Books {
   saved = read_if_there("{@folder}/books")
   kept = if saved is some(contents) {
-    decode(contents) else fail Refusal.damaged_books
+    decode(contents) else fail FatalRefusal.damaged_books
   } else {
     Books.new()
   }
 
-  if not @is_covered_by(kept) { fail Refusal.books_behind }
+  if not @is_covered_by(kept) { fail FatalRefusal.books_behind }
   if @publish_file is some(file) { _ = read_if_covered(SharedFile.locate(file), kept) }
   kept
 }
@@ -182,7 +163,7 @@ fn read_if_covered(file: SharedFile, kept: Books) -> List<u8>? {
 
   published = file.read(report.render(kept).size + max_extra_bytes)
   if not covers(kept, published) {
-    fail RefusedFile { file: file.path.display(), problem: :ahead }
+    fail BlockedPublish { file: file.path.display(), problem: :ahead }
   }
 
   published
@@ -190,19 +171,4 @@ fn read_if_covered(file: SharedFile, kept: Books) -> List<u8>? {
 
 fn read_if_there(path: Path) -> List<u8>? {
   io.read(path) catch io.Error { reason: :missing, .. } { return none }
-}
-
-// A checksum comes first, since a damaged mark would have some use credited again.
-fn encode(kept: Books) -> List<u8> {
-  claim decode(result) == kept
-
-  body = bytes.encode(kept)
-  concat([crc.crc32(0, body).be_bytes(), body])
-}
-
-fn decode(contents: [u8]) -> Books? {
-  checksum = try contents.be32(0)
-  body = contents[4..]
-  if crc.crc32(0, body) != checksum { return none }
-  bytes.try_decode<Books>(body)
 }

@@ -4,15 +4,6 @@ import ./ledger { TaskId }
 import ./rules { Description, Rule }
 import ./samples { Process, Sample }
 
-test "the books read back as they were saved" (kept: Books) { expect decode(encode(kept)) == kept }
-
-test "books that are damaged or cut short aren't read" (kept: Books, position: u16, flip: u8) {
-  var contents = encode(kept)
-  at = Int(position) % contents.size
-  if flip == 0 { contents.truncate(at) } else { contents[at] = contents[at] ^ flip }
-  expect decode(contents) is none
-}
-
 fn books_with(ticks: u8) -> Books {
   process = Process {
     id: TaskId { number: 7, started: 100 },
@@ -67,7 +58,7 @@ test "this build and an earlier one keep each other out"
     with Fs, Disk, FileInfo, FileControl = FakeDisk.new() {
   io.make_folders("data")
   earlier = lock_as_earlier_build()
-  expect open("data") fails Refusal.in_use
+  expect open("data") fails FatalRefusal.in_use
 
   _ = take earlier
   _opened = open("data")
@@ -79,11 +70,11 @@ test "a collector gives way to an earlier build that got in when the lock was re
   var opened = open("data")
   io.remove("data/lock")
   earlier = lock_as_earlier_build()
-  expect opened.renew_locks(books_with(1)) fails Refusal.in_use
+  expect opened.renew_locks(books_with(1)) fails FatalRefusal.in_use
 
   io.save("data/totals.prom", report.render(books_with(2)))
   _ = take earlier
-  expect opened.renew_locks(books_with(1)) fails Refusal.overtaken
+  expect opened.renew_locks(books_with(1)) fails FatalRefusal.overtaken
 }
 
 test "a new folder is locked, even if the same lock file was moved into it"
@@ -95,7 +86,7 @@ test "a new folder is locked, even if the same lock file was moved into it"
   opened.renew_locks(Books.new())
 
   io.remove("data/lock")
-  expect open("data") fails Refusal.in_use
+  expect open("data") fails FatalRefusal.in_use
 }
 
 test "a save follows a link, and makes the books private whatever they were"
