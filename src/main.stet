@@ -7,6 +7,7 @@ import cli
 import io
 import sockets
 import ./collector
+import ./locked_folder
 import ./refusals { BlockedPublish, FatalRefusal }
 import ./rules
 import ./store
@@ -21,9 +22,9 @@ claim before store.Store.save(_, saved) { collector.follows_all_so_far(saved) }
 
 claim never uses files except [
   files.read,
-  store.open,
-  store.lock_folder,
-  store.lock_file,
+  locked_folder.open,
+  locked_folder.lock_folder,
+  locked_folder.lock_file,
   store.Store.save,
   store.Store.publish,
 ]

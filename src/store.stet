@@ -3,6 +3,7 @@ import file_details
 import io
 import ./books { Books }
 import ./books_format { decode, encode }
+import ./locked_folder { LockedFolder }
 import ./refusals { BlockedPublish, FatalRefusal }
 import ./report
 import ./shared_file { SharedFile }
@@ -13,79 +14,56 @@ const private_mode = 0o600
 // leave a sparse file there that wouldn't fit in memory, so this is all that's allowed for them.
 const max_extra_bytes = 16 << 20
 
-// The kernel releases the locks however the collector ends, so they're never stale. The one on the
-// folder itself holds whatever is removed from it. Earlier builds only know the one on `lock`.
-pub type Store { folder: Path, publish_file: Path?, locked: LockedFolder, file_lock: io.Lock }
+pub type Store { folder: LockedFolder, publish_file: Path? }
 
-// Saves go through `handle`, so one that's held up can't land in a folder that has replaced this.
-type LockedFolder { handle: io.Folder, lock: io.Lock }
-
-// The folder's lock always comes first, so that a collector which is refused can't get a new `lock`
-// file ahead of the one that's running.
 pub fn open(folder: Path, publish_file: Path? = none) -> Store {
-  io.make_folders(folder)
-  locked = lock_folder(folder)
-  file_lock = lock_file(folder)  // A link is only seen to lead to `lock` once that's there.
+  locked = locked_folder.open(folder)
+
+  // This comes after the locks, because a link is only seen to lead to `lock` once that's there.
   if publish_file is some(file)
       and (io.is_within(file, "{folder}/books") or io.is_within(file, "{folder}/lock")) {
     fail BlockedPublish { file: file.display(), problem: :own }
   }
 
-  Store { folder, publish_file, locked, file_lock }
+  Store { folder: locked, publish_file }
 }
 
-fn lock_folder(folder: Path) -> LockedFolder {
-  handle = io.Folder.open_to_edit(folder)
-  lock = handle.lock(0s) catch io.Error { reason: :busy, .. } { fail FatalRefusal.in_use }
-  LockedFolder { handle, lock }
-}
-
-fn lock_file(folder: Path) -> io.Lock {
-  io.lock("{folder}/lock", 0s) catch io.Error { reason: :busy, .. } { fail FatalRefusal.in_use }
-}
-
-// A lock keeps nobody out once what it's on has been removed or replaced. This takes the new ones,
-// unless another collector has one or has got ahead of `kept` meanwhile.
+// Locks a folder or a `lock` file that has been replaced, unless another collector has it or has
+// got ahead of `kept` meanwhile.
 pub fn Store.renew_locks(edit self, kept: Books) {
-  new_folder = if is_on(@locked.lock, @folder) { none } else { lock_folder(@folder) }
-  new_file_lock = if is_on(@file_lock, "{@folder}/lock") { none } else { lock_file(@folder) }
-  if new_folder is none and new_file_lock is none { return }
-
-  if not @is_covered_by(kept) or @has_books_ahead_of(kept) { fail FatalRefusal.overtaken }
-  if take new_folder is some(locked) { @locked = locked }
-  if take new_file_lock is some(lock) { @file_lock = lock }
+  folder = copy @folder.path
+  @folder.renew_locks(() => {
+    if is_totals_prom_ahead(folder, kept) or are_saved_books_ahead(folder, kept) {
+      fail FatalRefusal.overtaken
+    }
+  })
 }
 
 // Another collector may have published at a file of its own, and then only its books show that.
-fn Store.has_books_ahead_of(self, kept: Books) -> Bool {
-  contents = read_if_there("{@folder}/books") else return false
+fn are_saved_books_ahead(folder: Path, kept: Books) -> Bool {
+  contents = read_if_there("{folder}/books") else return false
   decode(contents) is some(other) and not report.follows(report.render(kept), report.render(other))
-}
-
-fn is_on(lock: io.Lock, path: Path) -> Bool {
-  held = file_details.metadata_of(lock.file)
-  io.stat(path) is some(named) and named.device == held.device and named.inode == held.inode
 }
 
 // Refuses books that would lower a published total, as when they've been removed or replaced by
 // an older copy.
 pub fn Store.load(self) -> Books {
-  saved = read_if_there("{@folder}/books")
+  saved = read_if_there("{@folder.path}/books")
   kept = if saved is some(contents) {
     decode(contents) else fail FatalRefusal.damaged_books
   } else {
     Books.new()
   }
 
-  if not @is_covered_by(kept) { fail FatalRefusal.books_behind }
+  if is_totals_prom_ahead(@folder.path, kept) { fail FatalRefusal.books_behind }
   if @publish_file is some(file) { _ = read_if_covered(SharedFile.locate(file), kept) }
   kept
 }
 
-// Whether these books have all that's in totals.prom. That's asked with --publish too, since what
-// was published there before the option was added mustn't drop either.
-fn Store.is_covered_by(self, kept: Books) -> Bool {
-  covers(kept, read_if_there("{@folder}/totals.prom"))
+// This is asked with --publish too, since what was published in totals.prom before the option was
+// added mustn't drop either.
+fn is_totals_prom_ahead(folder: Path, kept: Books) -> Bool {
+  not covers(kept, read_if_there("{folder}/totals.prom"))
 }
 
 // Whether publishing these books would lower nothing that's in `published`.
@@ -99,7 +77,7 @@ fn covers(kept: Books, published: List<u8>?) -> Bool {
 pub fn Store.catch_up(self, kept: Books) {
   published = match @publish_file {
     some(file) => read_if_covered(SharedFile.locate(file), kept)
-    none => read_if_there("{@folder}/totals.prom")
+    none => read_if_there("{@folder.path}/totals.prom")
   }
 
   if published is some(text) and text != report.render(kept).bytes { @save_and_publish(kept) }
@@ -118,10 +96,10 @@ fn Store.save(self, kept: Books) {
   claim before io.save_private(_, contents) { decode(contents) == kept }
 
   // A handle can neither follow a link nor make a file private that isn't.
-  if file_details.metadata_in(@locked.handle, "books") is some(file) and file.mode != private_mode {
-    io.save_private("{@folder}/books", encode(kept))
+  if file_details.metadata_in(@folder.handle, "books") is some(file) and file.mode != private_mode {
+    io.save_private("{@folder.path}/books", encode(kept))
   } else {
-    @locked.handle.save("books", encode(kept), private_mode)
+    @folder.handle.save("books", encode(kept), private_mode)
   }
 }
 
@@ -142,11 +120,11 @@ fn Store.publish(self, kept: Books) {
 
   if @publish_file is some(file) {
     publish_at(file, kept)
-  } else if @locked.handle.stat("totals.prom")?.kind is some(:link) {
+  } else if @folder.handle.stat("totals.prom")?.kind is some(:link) {
     // A handle can't follow a link.
-    io.save("{@folder}/totals.prom", report.render(kept))
+    io.save("{@folder.path}/totals.prom", report.render(kept))
   } else {
-    @locked.handle.save("totals.prom", report.render(kept))
+    @folder.handle.save("totals.prom", report.render(kept))
   }
 }
 
