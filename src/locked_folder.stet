@@ -49,3 +49,7 @@ fn is_on(lock: io.Lock, path: Path) -> Bool {
   held = file_details.metadata_of(lock.file)
   io.stat(path) is some(named) and named.device == held.device and named.inode == held.inode
 }
+
+pub fn read_if_there(path: Path) -> List<u8>? {
+  io.read(path) catch io.Error { reason: :missing, .. } { return none }
+}

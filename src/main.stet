@@ -8,12 +8,13 @@ import io
 import sockets
 import ./collector
 import ./locked_folder
+import ./places
 import ./refusals { BlockedPublish, FatalRefusal }
 import ./rules
 import ./store
 
 // Nothing is published until the same books have been saved, and there's no other way to write.
-claim before store.Store.publish(_, published) {
+claim before places.Place.publish(_, _, published) {
   last store.Store.save(_, saved) returned _ and identical(saved, published)
 }
 
@@ -26,7 +27,7 @@ claim never uses files except [
   locked_folder.lock_folder,
   locked_folder.lock_file,
   store.Store.save,
-  store.Store.publish,
+  places.Place.publish,
 ]
 
 // Keeps per-service totals that never run backward.

@@ -77,8 +77,10 @@ fn SharedFile.take_turn(self) -> io.File {
   }
 }
 
+// A save that has been canceled needn't finish, since the old file is still whole. And the draft is
+// of no more use once it has the file's name, so it may be closed.
 fn SharedFile.put_in_place(self, draft: io.File) {
-  match Disk.publish(draft.handle, false, false) {
+  match Disk.publish(draft.handle, even_if_canceled: false, stays_open: false) {
     :done => {}
     :failed(reason) => fail @error(reason)
     else => fail @error(:other)
