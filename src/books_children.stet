@@ -10,7 +10,7 @@ fn Books.reaping(self, sample: Sample, rule_list: [Rule]) -> Reaping {
   census = sample.census else return Reaping {}
   is_same_boot = @boot == sample.boot
   var followed = if @families is none and @sampled_at is not none {
-    Families.take_over(census, if is_same_boot { @pasts() } else { [] })
+    Families.from_older_books(census, if is_same_boot { @pasts() } else { [] })
   } else if is_same_boot {
     @families else Families.new()
   } else {
@@ -40,7 +40,7 @@ fn Books.pasts(self) -> List<Past> {
 
     if worker.service is none and not may_have_moved { return none }
     counted = (try @ledger.marks.get(id)).without_switches()
-    Past { id, counted, is_guess: may_have_moved and not counted.is_zero() }
+    Past { id, counted, is_counted_a_guess: may_have_moved and not counted.is_zero() }
   })
 }
 

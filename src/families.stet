@@ -67,7 +67,7 @@ fn parent_of(id: TaskId, relative: Relative, numbers: Map<Int, TaskId>) -> Paren
 }
 
 // What books that weren't following the families may have counted of a process.
-pub data Past { id: TaskId, counted: Counts, is_guess: Bool }
+pub data Past { id: TaskId, counted: Counts, is_counted_a_guess: Bool }
 
 // What the books made of a process that was read in full.
 pub data Sighting {
@@ -92,11 +92,14 @@ pub fn Families.new() -> Families { Families {} }
 
 // Starts to follow processes that have been counted for a while. Any of what they've reaped so far
 // may have been counted, so all of it is left out.
-pub fn Families.take_over(census: Census, pasts: [Past]) -> Families {
+pub fn Families.from_older_books(census: Census, pasts: [Past]) -> Families {
   var found = Families { unread_pasts: census.unreadable }
   for past in pasts {
     if has_gone(census, past.id) { continue }
-    found.members[past.id] = Member { counted: past.counted, is_counted_a_guess: past.is_guess }
+    found.members[past.id] = Member {
+      counted: past.counted,
+      is_counted_a_guess: past.is_counted_a_guess,
+    }
   }
 
   for id, relative in census.relatives {
@@ -253,30 +256,24 @@ fn Member.read(edit self, relative: Relative) {
 
 // Deducts the use that any of `nearest` and its ancestors may have reaped from each of them in
 // turn, as far as their increases go. Those that feed the same service needn't be told apart, so
-// once one has held it all, the rest of them are spared.
+// once one has held it all, the rest of them are spared. `nearest` has to be steady.
 fn Families.place(edit self, nearest: TaskId, census: Census) {
   amount = replace(edit @members[nearest].unplaced, Counts {})
   if amount.is_zero() { return }
 
-  var settled = List<Text?>(), is_contested = false, at_nearest = Counts {}
   line = [nearest] + @living_ancestors(nearest, census)
-  for (id, service) in @with_services(line) {
+  services = @services_fed(line)
+  var settled = List<Text?>(), is_contested = false
+  at_nearest = @members[nearest].reaped.deduct(amount)
+  if at_nearest == amount { settled.push(services[0]) }
+  for at in 1..line.size {
+    (id, service) = (line[at], services[at])
     if settled.has(service) { continue }
-    edit member = @members[id]
-    if not is_steady(census, id) {
-      member.await_on_a_guess(amount)
-      if service is not none { is_contested = true }
-      continue
-    }
-
-    found = member.reaped.deduct(amount)
+    found = @members[id].give_up(amount, is_steady(census, id))
     if found == amount { settled.push(service) }
-    if id == nearest {
-      at_nearest = found
-    } else if not found.is_zero() {
-      member.may_be_short = true
-      if service is not none { is_contested = true }
-    }
+
+    // One that isn't steady may yet give some up.
+    if service is not none and found?.is_zero() != true { is_contested = true }
   }
 
   if settled.is_empty() { @place_in_containers(amount, line, census) }
@@ -290,24 +287,33 @@ fn Families.place(edit self, nearest: TaskId, census: Census) {
 fn Families.place_in_containers(edit self, amount: Counts, tried: [TaskId], census: Census) {
   for id, edit member in @members {
     if not member.leads_container or member.children_service is none or tried.has(id) { continue }
-    if not is_steady(census, id) {
-      member.await_on_a_guess(amount)
-    } else if not member.reaped.deduct(amount).is_zero() {
-      member.may_be_short = true
-    }
+    _ = member.give_up(amount, is_steady(census, id))
   }
 }
 
-// Pairs each of a line of ancestors with the service that it feeds, which is the first `children`
-// service at or above it.
-fn Families.with_services(self, line: [TaskId]) -> List<(TaskId, Text?)> {
-  var pairs = List<(TaskId, Text?)>(), service: Text? = none
+// Returns the service that each of a line of ancestors feeds, which is the first `children` service
+// at or above it.
+fn Families.services_fed(self, line: [TaskId]) -> List<Text?> {
+  var services = List<Text?>(), service: Text? = none
   for id in line.reversed() {
     service = @members[id].children_service else service
-    pairs.push((id, service))
+    services.push(service)
   }
 
-  pairs.reversed()
+  services.reversed()
+}
+
+// Deducts use that this process may or may not have reaped, and returns as much as it held. If its
+// reading isn't up to date, the use is awaited until it is, and this returns none.
+fn Member.give_up(edit self, amount: Counts, is_up_to_date: Bool) -> Counts? {
+  if not is_up_to_date {
+    @await_on_a_guess(amount)
+    return none
+  }
+
+  found = @reaped.deduct(amount)
+  if not found.is_zero() { @may_be_short = true }
+  found
 }
 
 fn Member.await_on_a_guess(edit self, amount: Counts) {
