@@ -2,11 +2,12 @@
 // what the samples may have missed.
 import bytes { Bytes }
 import ./counts { Count, Counter, Counts }
-import ./families { Families, Past, Shares, Sighting }
+import ./families { Families, Past }
 import ./gaps { Gap, Gaps, Interval, Reason, keeps_counts }
 import ./ledger {
   Ledger, TaskId, forgets_nothing, gain, has_reached, increase, keeps_totals, remembers,
 }
+import ./members { Shares, Sighting }
 import ./rules { Rule }
 import ./samples { Process, Sample, Thread }
 

@@ -34,6 +34,9 @@ pub spec fn passed_over(tally: Tally, counter: Counter) -> Int {
 
 pub fn Tally.new() -> Tally { Tally {} }
 
+// The part of the mark that's known to hold nothing more to deduct.
+pub fn Tally.searched(self) -> Counts { @mark.above(@fresh) }
+
 pub fn Tally.read(edit self, reading: Counts) {
   claim every counter: Counter {
     @mark.get(counter) == max((old @mark).get(counter), reading.get(counter))
