@@ -362,7 +362,7 @@ fn Books.enter_process(
     (old findings.departed).has(task) or has_lost(earlier, process, task)
   }
 
-  service = rules.service_for(rule_list, process.description, earlier?.service)
+  service = service_of(process, earlier, rule_list)
   now = Worker {
     service,
     other_threads: process.other_threads.map(thread => thread.id),
@@ -373,7 +373,7 @@ fn Books.enter_process(
   }
 
   // A zombie that has been read before has no more use to put in the wrong service.
-  if earlier?.has_exited != true and is_guess(rule_list, process) {
+  if earlier?.has_exited != true and is_either_service_unsure(rule_list, process) {
     findings.gaps.push(Gap { service: none, reason: :service_unsure })
   }
 
@@ -423,6 +423,10 @@ fn Books.enter_process(
 
   @record_threads(process.other_threads, service, edit findings)
   @workers[process.id] = now
+}
+
+fn service_of(process: Process, earlier: Worker?, rule_list: [Rule]) -> Text? {
+  rules.service_for(rule_list, process.description, earlier?.service)
 }
 
 fn Books.record_threads(edit self, threads: [Thread], service: Text?, edit findings: Findings) {

@@ -44,22 +44,43 @@ fn Books.pasts(self) -> List<Past> {
   })
 }
 
+// Foresees what `enter_process` will do with the process. If the two disagreed, its use would be
+// lost or counted twice when it's reaped, so this is claimed in the same terms as that.
 fn Books.sighting(self, process: Process, rule_list: [Rule]) -> Sighting {
-  previous = @workers.get(process.id)?.service
-  is_in_service = rules.service_for(rule_list, process.description, previous) is not none
-  increase = process.reading.above(@ledger.marks.get(process.id) else Counts {})
+  claim every counter: Counter {
+    result.counted.get(counter)
+      == if counter.is_per_thread or not is_in_a_service(@workers, process, rule_list) {
+        0
+      } else if result.is_past_left_out {
+        process.reading.get(counter)
+      } else {
+        increase(@ledger, process.id, process.reading, counter)
+      }
+  }
+
+  claim result.is_past_left_out
+    == (is_in_a_service(@workers, process, rule_list)
+      and not @ledger.marks.has(process.id)
+      and remembers(@ledger, process.id))
+
+  earlier = @workers.get(process.id)
+  is_in_service = service_of(process, earlier, rule_list) is not none
   earlier_children = @families?.children_service(process.id)
   children_service =
-    rules.children_service_for(rule_list, process.description, previous, earlier_children)
+    rules.children_service_for(rule_list, process.description, earlier?.service, earlier_children)
 
   // If the process is as it was, then it's the rules that have changed, and the new ones decide.
   has_moved = earlier_children != children_service
-    and @workers.get(process.id) is some(worker)
+    and earlier is some(worker)
     and worker.description_checksum != process.description.checksum()
 
   Sighting {
     id: process.id,
-    counted: if is_in_service { increase.without_switches() } else { Counts {} },
+    counted: if is_in_service {
+      @ledger.unrecorded(process.id, process.reading).without_switches()
+    } else {
+      Counts {}
+    },
     children_service,
     rival_services: if has_moved {
       [earlier_children, children_service].filter_map(service => service)
@@ -74,8 +95,8 @@ fn Books.sighting(self, process: Process, rule_list: [Rule]) -> Sighting {
 }
 
 // A guess at the `children` service only matters for a process that has reaped something.
-fn is_guess(rule_list: [Rule], process: Process) -> Bool {
-  rules.is_guess(rule_list, process.description)
+fn is_either_service_unsure(rule_list: [Rule], process: Process) -> Bool {
+  rules.is_service_guess(rule_list, process.description)
     or (rules.need_census(rule_list)
       and not process.reaped.is_zero()
       and rules.is_children_guess(rule_list, process.description))

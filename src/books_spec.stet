@@ -31,6 +31,10 @@ spec fn all_use(processes: [Process], rule_list: [Rule], service: Text, counter:
     }
 }
 
+spec fn is_in_a_service(workers: Map<TaskId, Worker>, process: Process, rule_list: [Rule]) -> Bool {
+  rules.service_for(rule_list, process.description, workers.get(process.id)?.service) is not none
+}
+
 spec fn whole_reading(process: Process, counter: Counter) -> Int {
   process.reading.get(counter) + process.other_threads.sum(thread => thread.switches.get(counter))
 }

@@ -44,6 +44,11 @@ pub fn Ledger.may_have_closed(self, task: TaskId) -> Bool {
   not @marks.has(task) and @latest_closed is some(latest) and task.started <= latest
 }
 
+// How far `reading` is above the task's mark, or above zero if it has no account.
+pub fn Ledger.unrecorded(self, task: TaskId, reading: Counts) -> Counts {
+  reading.above(@marks.get(task) else Counts {})
+}
+
 // Credits `service` with how far `reading` is above the task's mark. With no service, the mark
 // still moves, so that a service which the task joins later doesn't get this use.
 pub fn Ledger.record(edit self, task: TaskId, reading: Counts, service: Text?) {
@@ -63,9 +68,10 @@ pub fn Ledger.record(edit self, task: TaskId, reading: Counts, service: Text?) {
 
   claim @latest_closed == old @latest_closed
 
-  mark = if @may_have_closed(task) { reading } else { @marks.get(task) else Counts {} }
-  credit = reading.above(mark)
-  @marks[task] = mark.plus(credit)
+  // What may have been credited before is left out for good.
+  if @may_have_closed(task) { @marks[task] = reading }
+  credit = @unrecorded(task, reading)
+  @marks.get_or_insert(task, Counts {}).add(credit)
   if service is some(name) { @totals[name] = @total(name).plus(credit) }
 }
 

@@ -100,7 +100,7 @@ fn candidates(rules: [Rule], process: Description) -> List<Rule> {
 pub fn need_census(rules: [Rule]) -> Bool { rules.any(rule => rule.children is not none) }
 
 // Whether the process's service depends on details that are hidden, so that it can only be guessed.
-pub fn is_guess(rules: [Rule], process: Description) -> Bool {
+pub fn is_service_guess(rules: [Rule], process: Description) -> Bool {
   // If it isn't, the service is the one that the process would get with nothing hidden.
   claim result or every whole: Description, previous: Text? {
     if fills_in(whole, process) {

@@ -49,12 +49,12 @@ test "a service is only a guess if a hidden detail could change it" {
   for (name, is_in_doubt) in [("python3", true), ("nginx", false)] {
     shown = process(name, user: 33)
     hidden = Description { ..shown, details: Details { command: none, cgroups: [] } }
-    expect is_guess(parse(sample_rules), hidden) == is_in_doubt
-    expect not is_guess(parse(sample_rules), shown)
+    expect is_service_guess(parse(sample_rules), hidden) == is_in_doubt
+    expect not is_service_guess(parse(sample_rules), shown)
   }
 
   either_way = parse(`[{"service": "web", "command": "web *"}, {"service": "web"}]`)
-  expect not is_guess(either_way, Description { ..process("web"), details: none })
+  expect not is_service_guess(either_way, Description { ..process("web"), details: none })
 }
 
 test "a mistake in a rule is refused" {
