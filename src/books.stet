@@ -9,7 +9,7 @@ import ./ledger {
 }
 import ./members { Shares, Sighting }
 import ./rules { Rule }
-import ./samples { Process, Sample, Thread }
+import ./samples { Census, Process, Sample, Thread }
 
 part books_children, books_spec
 
@@ -103,8 +103,11 @@ pub fn Books.enter(edit self, sample: Sample, rule_list: [Rule]) {
   claim if old @boot != sample.boot and are_apart(old @workers, sample.processes) {
     every name: Text, counter: Counter {
       gain(old @ledger, @ledger, name, counter)
-        == all_use(sample.processes, rule_list, name, counter)
-          + share_of((old self).reaping(sample, rule_list).shares.credits, name, counter)
+        == all_use(sample.processes, rule_list, name, counter) + share_of(
+          in_new_boot(old self, sample).reaping(sample, rule_list).shares.credits,
+          name,
+          counter,
+        )
     }
   }
 
@@ -138,10 +141,10 @@ pub fn Books.enter(edit self, sample: Sample, rule_list: [Rule]) {
 
   claim @boot == sample.boot
 
+  if @boot != sample.boot { @begin_boot(sample) }
   Reaping { families: followed, shares } = @reaping(sample, rule_list)
   @families = followed
   @add_services(rule_list)
-  if @boot != sample.boot { @begin_boot(sample) }
 
   prove if old @boot == sample.boot {
     every name: Text, counter: Counter {
@@ -206,6 +209,9 @@ fn Books.begin_boot(edit self, first: Sample) {
   @boot = first.boot
   @workers.clear()
   @ledger.forget_tasks()
+
+  // Books that weren't following the families still count as older books.
+  if @families is not none { @families = Families.new() }
 }
 
 fn Books.close_accounts(edit self, departed: [TaskId]) {

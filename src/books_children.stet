@@ -3,28 +3,18 @@ part of books
 
 data Reaping { families: Families? = none, shares: Shares = Shares {} }
 
-// This goes by the books as they were before the sample.
+// This goes by the books as they are in the sample's boot, before its readings are entered.
 fn Books.reaping(self, sample: Sample, rule_list: [Rule]) -> Reaping {
   claim if sample.census is none { result.shares.credits.is_empty() }
 
   census = sample.census else return Reaping {}
-  is_same_boot = @boot == sample.boot
-  var followed = if @families is none and @sampled_at is not none {
-    Families.from_older_books(census, if is_same_boot { @pasts() } else { [] })
-  } else if is_same_boot {
-    @families else Families.new()
-  } else {
-    Families.new()
-  }
-
-  sightings = sample.processes.map(process => if is_same_boot {
-    @sighting(process, rule_list)
-  } else {
-    Books.new().sighting(process, rule_list)
-  })
-
-  shares = followed.enter(census, sightings)
+  var followed = @families else @new_families(census)
+  shares = followed.enter(census, sample.processes.map(process => @sighting(process, rule_list)))
   Reaping { families: followed, shares }
+}
+
+fn Books.new_families(self, census: Census) -> Families {
+  if @sampled_at is none { Families.new() } else { Families.from_older_books(census, @pasts()) }
 }
 
 // A mark moves even while its process is in no service. So it only says what was counted if the

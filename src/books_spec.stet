@@ -20,6 +20,14 @@ spec fn owed(
     }
 }
 
+// The books that `reaping` goes by in the first sample of a boot. A claim only uses this to name
+// the shares that `reaping` gives, which it takes as they come. `all_use` doesn't depend on it.
+spec fn in_new_boot(before: Books, first: Sample) -> Books {
+  var after = copy before
+  if before.boot != first.boot { after.begin_boot(first) }
+  after
+}
+
 // All that the processes of `service` have ever used.
 spec fn all_use(processes: [Process], rule_list: [Rule], service: Text, counter: Counter) -> Int {
   last = processes.last() else return 0
