@@ -9,7 +9,7 @@ import ./ledger {
 }
 import ./members { Shares, Sighting }
 import ./rules { Rule }
-import ./samples { Census, Process, Sample, Thread }
+import ./samples { Census, Process, Request, Sample, Thread }
 
 part books_children, books_spec
 
@@ -66,10 +66,18 @@ fn Findings.note(edit self, service: Text?, reason: Reason) {
 
 pub fn Books.new() -> Books { Books {} }
 
-pub fn Books.known_processes(self) -> List<TaskId> { @workers.keys() }
+// Says what the next sample has to read for these books and rules.
+pub fn Books.request(self, rule_list: [Rule], take given: Set<Int>? = none) -> Request {
+  Request {
+    given,
+    with_details: rules.need_details(rule_list),
+    with_census: rules.need_census(rule_list),
+    known_processes: @workers.keys(),
+    known_threads: @known_threads(),
+  }
+}
 
-// Returns the numbers of each process's other threads, under the process's number.
-pub fn Books.known_threads(self) -> Map<Int, List<Int>> {
+fn Books.known_threads(self) -> Map<Int, List<Int>> {
   var known = Map<Int, List<Int>>()
   for process, worker in @workers {
     for thread in worker.other_threads {

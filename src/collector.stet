@@ -85,14 +85,7 @@ fn note_failed_save(why: LogLine) {
 fn Collector.sample(edit self) {
   start = Clock.monotonic()
   given = if @plan.pids_file is some(path) { read_pids(path, @plan.once) } else { none }
-  found = proc.sample(
-    Clock.now(),
-    rules.need_details(@plan.rules),
-    given,
-    @books.known_threads(),
-    @books.known_processes(),
-    rules.need_census(@plan.rules),
-  )
+  found = proc.sample(Clock.now(), @books.request(@plan.rules, given))
   if start - @sampled_at > @plan.interval * 2 { @books.note_pause(:samples_delayed, found.time) }
   @books.enter(found, @plan.rules)
   @sampled_at = start

@@ -96,15 +96,8 @@ pub data Watcher { rules: List<Rule>, listed: List<Int>? = none, books: Books = 
 // Takes a sample, and returns how many calls to /proc that took.
 pub fn Watcher.see_stages(edit self, stages: [Stage]) -> Int {
   with Fs = ChangingProc { stages } {
-    found = proc.sample(
-      Moment.epoch(),
-      rules.need_details(@rules),
-      @listed.map(numbers => Set.of(numbers)),
-      @books.known_threads(),
-      @books.known_processes(),
-      rules.need_census(@rules),
-    )
-    @books.enter(found, @rules)
+    request = @books.request(@rules, @listed.map(numbers => Set.of(numbers)))
+    @books.enter(proc.sample(Moment.epoch(), request), @rules)
     Fs.calls_made
   }
 }

@@ -72,7 +72,7 @@ test "use goes to the first rule that matches, or else the file says that it may
 
     for (path, contents) in task.files() { Fs.files[path] = contents.bytes }
     before = copy kept
-    kept.enter(proc.sample(Moment.epoch(), rules.need_details(rule_list)), rule_list)
+    kept.enter(proc.sample(Moment.epoch(), kept.request(rule_list)), rule_list)
 
     if doubts(kept) > doubts(before) {
       // There's no doubt unless a rule asks for something that's hidden.
@@ -95,7 +95,7 @@ fn service_of(task: FakeTask, rule: Rule) -> Text? {
   Fs.files[boot_file] = "first".bytes
   for (path, contents) in task.files() { Fs.files[path] = contents.bytes }
   rule_list: List<Rule> = [rule, Rule { service: "other" }]
-  found = proc.sample(Moment.epoch(), rules.need_details(rule_list))
+  found = proc.sample(Moment.epoch(), Books.new().request(rule_list))
   rules.service_for(rule_list, found.processes[0].description, none)
 }
 

@@ -5,7 +5,7 @@ import ./counts { Count }
 import ./ledger { TaskId }
 import ./proc_formats { Stat }
 import ./rules { Description, Details }
-import ./samples { Census, Process, Relative, Sample, Thread }
+import ./samples { Census, Process, Relative, Request, Sample, Thread }
 
 // How often a process that changes while it's being read is tried, before it waits for next time.
 const attempts = 3
@@ -13,37 +13,22 @@ const attempts = 3
 // The files of a process couldn't be parsed, or weren't all about the same program.
 data Inconsistent {}
 
-// Reads the processes with the `given` numbers, or all of them if that's none.
-//
-// Leaves out every process's details unless `with_details` is set. Reading a command line takes a
-// lock on the process's memory, so it's worth avoiding where no rule asks for one.
-//
-// `known_threads` has the numbers of the threads that each process had at its last reading.
-// `known_processes` that aren't given aren't read, except to see whether they're still there.
-// A census comes first if `with_census` is set, and reads the `stat` file of every process.
-pub fn sample(
-  time: Moment,
-  with_details: Bool,
-  given: Set<Int>? = none,
-  known_threads: Map<Int, List<Int>> = Map(),
-  known_processes: [TaskId] = [],
-  with_census: Bool = false,
-) -> Sample {
+pub fn sample(time: Moment, request: Request) -> Sample {
   var found = Sample { boot: io.read_text("/proc/sys/kernel/random/boot_id").trim(), time }
   present = numbers_in("/proc")
-  if with_census { found.census = take_census(present) }
+  if request.with_census { found.census = take_census(present) }
   for number in present {
-    if given is some(numbers) and not numbers.has(number) { continue }
-    known: [Int] = known_threads.get(number) else []
-    if read_steadily(number, with_details, known) is some(process) {
+    if request.given is some(numbers) and not numbers.has(number) { continue }
+    known: [Int] = request.known_threads.get(number) else []
+    if read_steadily(number, request.with_details, known) is some(process) {
       add_process(edit found, process)
     } else if not is_gone("/proc/{number}") {
       found.unreadable.add(number)
     }
   }
 
-  if given is some(numbers) {
-    for process in known_processes {
+  if request.given is some(numbers) {
+    for process in request.known_processes {
       if not numbers.has(process.number) and not has_left(process) { found.unlisted.add(process) }
     }
   }

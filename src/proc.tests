@@ -21,7 +21,7 @@ fn begin_with_stat_of(task: FakeTask) {
 }
 
 fn only_process(with_details: Bool = true) -> Process {
-  found = sample(Moment.epoch(), with_details)
+  found = sample(Moment.epoch(), Request { with_details })
   expect found.boot == "first" and found.processes.size == 1 and found.unreadable.is_empty()
   found.processes[0]
 }
@@ -102,7 +102,7 @@ test "a process that can't be read is listed, and doesn't stop the others" {
     else => Fs.files["/proc/8/status"] = FakeTask { number: 8, thread_of: 7 }.status().bytes
   }
 
-  found = sample(Moment.epoch(), true)
+  found = sample(Moment.epoch(), Request { with_details: true })
   expect found.processes.map(process => process.id.number) == [7]
   expect found.unreadable.keys() == [8]
 }
@@ -121,10 +121,11 @@ test "a known process that isn't given is unlisted, until it's sure to have left
   add(FakeTask { number: 10, is_zombie: true })
   add(FakeTask { number: 11, started: 200 })
 
-  found = sample(Moment.epoch(), true, Set.of([7]), known_processes: known)
+  for_all = Request { with_details: true, known_processes: known }
+  found = sample(Moment.epoch(), Request { ..for_all, given: Set.of([7]) })
   expect found.processes.map(process => process.id.number) == [7] and found.unreadable.is_empty()
   expect found.unlisted.map(process => process.number) == [8, 9, 10]
-  expect sample(Moment.epoch(), true, known_processes: known).unlisted.is_empty()
+  expect sample(Moment.epoch(), for_all).unlisted.is_empty()
 }
 
 fn census_of(found: Sample) -> Census { found.census else panic("one was asked for") }
@@ -140,8 +141,9 @@ test "a census has every process, listed or not, and is only taken if it's asked
   add(FakeTask { number: 7, parent: 0, reaped: Counts { user_ticks: 5 } })
   add(FakeTask { number: 8, parent: 7, is_zombie: true })
   add(FakeTask { number: 9, parent: 7, state: 'X' })
-  expect sample(Moment.epoch(), false, Set.of([7])).census is none
-  expect census_of(sample(Moment.epoch(), false, Set.of([7]), with_census: true)) == Census {
+  request = Request { given: Set.of([7]) }
+  expect sample(Moment.epoch(), request).census is none
+  expect census_of(sample(Moment.epoch(), Request { ..request, with_census: true })) == Census {
     relatives: Map.of_pairs([
       (id(7), Relative { parent: 0, reaped: Counts { user_ticks: 5 } }),
       (id(8), Relative { parent: 7, reaped: Counts {}, is_ending: true }),
@@ -180,6 +182,6 @@ test "a process that the census missed isn't counted yet" {
     answer_with(List.filled(2, FakeTask { number: 7, parent: 0, started: 50 }))
   }
 
-  found = sample(Moment.epoch(), false, with_census: true)
+  found = sample(Moment.epoch(), Request { with_census: true })
   expect found.processes.is_empty() and found.unreadable.has(7) == is_unreadable
 }

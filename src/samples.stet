@@ -1,7 +1,21 @@
-// What one look at the machine's processes found.
+// What one look at the machine's processes is asked for, and what it found.
 import ./counts { Count, Counts }
 import ./ledger { TaskId }
 import ./rules { Description }
+
+pub data Request {
+  // The numbers of the processes to read, or none for all of them.
+  given: Set<Int>? = none,
+  // Reading a command line takes a lock on the process's memory, so details are worth leaving out
+  // where no rule asks for them.
+  with_details: Bool = false,
+  // A census reads the `stat` file of every process.
+  with_census: Bool = false,
+  // Those that aren't given aren't read, except to see whether they're still there.
+  known_processes: List<TaskId> = [],
+  // The numbers of the other threads that each process had at its last reading.
+  known_threads: Map<Int, List<Int>> = Map(),
+}
 
 pub data Sample {
   // The kernel's random name for this boot.

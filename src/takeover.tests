@@ -11,8 +11,8 @@ with Fs, Disk, FileInfo, FileControl = FakeDisk.new()
 // Takes a sample, and returns the total of voluntary switches.
 fn see(edit kept: Books, stages: [Stage]) -> Int {
   with Fs = ChangingProc { stages } {
-    found = proc.sample(Moment.epoch(), false, known_threads: kept.known_threads())
-    kept.enter(found, [Rule { service: "all" }])
+    rule_list: List<Rule> = [Rule { service: "all" }]
+    kept.enter(proc.sample(Moment.epoch(), kept.request(rule_list)), rule_list)
     expect stages.size > 1 or Fs.calls_made < calls_to_try
   }
 
@@ -157,8 +157,8 @@ test "a thread that loads a program is counted once, whatever state each stage i
 // Takes a sample for rules that go by the cgroup, and returns how many calls that took.
 fn see_cgroups(edit kept: Books, stages: [Stage]) -> Int {
   with Fs = ChangingProc { stages } {
-    found = proc.sample(Moment.epoch(), true, known_threads: kept.known_threads())
-    kept.enter(found, [Rule { service: "web", cgroup: "/web" }, Rule { service: "other" }])
+    rule_list: List<Rule> = [Rule { service: "web", cgroup: "/web" }, Rule { service: "other" }]
+    kept.enter(proc.sample(Moment.epoch(), kept.request(rule_list)), rule_list)
     Fs.calls_made
   }
 }
