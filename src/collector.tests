@@ -1,13 +1,11 @@
 // Tasks that are missing from a list, and are still there.
-import system { FakeDisk }
 import ./counts { Counts }
-import ./fake_proc { FakeTask, boot_file }
+import ./fake_proc { FakeTask, add_to_proc, booted_disk }
 import ./gaps { Gap, Reason }
 
-with Fs, Disk, FileInfo, FileControl = FakeDisk.new()
+with Fs, Disk, FileInfo, FileControl = booted_disk()
 
 fn new_collector() -> Collector {
-  Fs.files[boot_file] = "first".bytes
   plan = Plan {
     rules: [Rule { service: "all" }],
     pids_file: none,
@@ -26,9 +24,7 @@ fn Collector.see(edit self, main_switches: Int, threads: [FakeTask], skipped: [I
   Fs.files.retain((path, _) => not path.starts_with("/proc/7/"))
   Fs.folders.retain((path, _) => not path.starts_with("/proc/7/"))
   main = FakeTask { number: 7, switches: main_switches, thread_count: 1 + threads.size }
-  for task in threads + [main] {
-    for (path, contents) in task.files() { Fs.files[path] = contents.bytes }
-  }
+  for task in threads + [main] { add_to_proc(task) }
 
   if not threads.is_empty() {
     listed = threads.filter(thread => not skipped.has(thread.number))
@@ -180,8 +176,7 @@ fn Machine.close_account(edit self, gone: Running) {
 fn Machine.show(self) {
   for number in 1..=3 { io.remove_tree("/proc/{number}") }
   for _, process in @running {
-    task = FakeTask { ..process.task, name: process.program.name }
-    for (path, contents) in task.files() { Fs.files[path] = contents.bytes }
+    add_to_proc(FakeTask { ..process.task, name: process.program.name })
   }
 }
 

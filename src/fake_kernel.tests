@@ -2,7 +2,7 @@
 import bytes
 import ./books { Books }
 import ./counts { Counts }
-import ./fake_proc { ChangingProc, FakeTask, Stage }
+import ./fake_proc { ChangingProc, FakeTask, Stage, exiting_flag }
 import ./gaps { Gap, Reason }
 import ./proc
 import ./rules { Rule }
@@ -28,8 +28,6 @@ pub fn Kernel.work(edit self, number: Int, ticks: Int) {
 
 // What /proc shows of a process that has begun to exit, and whose children have become orphans.
 pub type Ending = zombie | held_by_debugger | main_thread_frees_memory | other_thread_frees_memory
-
-const exiting_flag = 4
 
 pub fn Kernel.is_running(self, number: Int) -> Bool {
   not @tasks[number].is_zombie and @tasks[number].flags != exiting_flag

@@ -1,6 +1,17 @@
 // Writes the files that /proc would have for a task, for the tests of other modules.
-import system { At }
+import system { At, FakeDisk }
 import ./counts { Counts }
+
+// PF_EXITING, PF_FORKNOEXEC, PF_KTHREAD and PF_RANDOMIZE, from the kernel's sched.h. They're given
+// again here, so that a slip in proc_formats.stet isn't repeated. Each new task has
+// `not_loaded_flag` until it has loaded a program, so a forked worker has it too.
+pub const exiting_flag = 0x4
+pub const not_loaded_flag = 0x40
+pub const kernel_thread_flag = 0x20_0000
+pub const randomized_flag = 0x40_0000
+
+// In a mask of signals, this is SIGCHLD.
+const child_signal_bit = 0x1_0000
 
 pub data FakeTask {
   number: Int,
@@ -34,8 +45,8 @@ pub fn FakeTask.folder(self) -> Text {
 }
 
 pub fn FakeTask.stat(self) -> Text {
-  (state, flags) = if @is_zombie { ('Z', 4) } else { (@state, @flags) }
-  ignored = if @ignores_children { 65536 } else { 0 }
+  (state, flags) = if @is_zombie { ('Z', exiting_flag) } else { (@state, @flags) }
+  ignored = if @ignores_children { child_signal_bit } else { 0 }
   "{@number} ({@name}) {state} {@parent} 1 1 0 -1 {flags} {@faults + @others_faults} "
     + "{@reaped.minor_faults} 0 {@reaped.major_faults} {@ticks} 0 {@reaped.user_ticks} "
     + "{@reaped.system_ticks} 20 0 {@thread_count} 0 {@started} 0 0 0 0 0 {@stack_address} 0 0 0 0 {ignored} 0\n"
@@ -62,6 +73,20 @@ pub fn FakeTask.files(self) -> List<(Text, Text)> {
   }
 
   files
+}
+
+// A disk whose /proc has no tasks yet.
+pub fn booted_disk() -> FakeDisk {
+  var disk = FakeDisk.new()
+  disk.files[boot_file] = "first\n".bytes
+  disk
+}
+
+with Fs, Disk, FileInfo, FileControl = booted_disk()
+
+// Writes the task into the /proc of the test's FakeDisk.
+pub fn add_to_proc(task: FakeTask) {
+  for (path, contents) in task.files() { Fs.files[path] = contents.bytes }
 }
 
 // What /proc shows once this many calls have been made to it.

@@ -1,13 +1,12 @@
 // Shows the collector as much of a process as Linux would, and compares where its use goes with
 // where the rules would put it if nothing were hidden.
-import system { FakeDisk }
 import ./books { Books }
-import ./fake_proc { FakeTask, boot_file }
+import ./fake_proc { FakeTask, add_to_proc, booted_disk }
 import ./gaps { Gap }
 import ./proc
 import ./rules { Rule }
 
-with Fs, Disk, FileInfo, FileControl = FakeDisk.new()
+with Fs, Disk, FileInfo, FileControl = booted_disk()
 
 type Word = a | b
 
@@ -55,7 +54,6 @@ test "use goes to the first rule that matches, or else the file says that it may
   sightings: List<(Program, Look)>,
   layout: Layout,
 ) {
-  Fs.files[boot_file] = "first".bytes
   rule_list = small_rules.map(small => small.rule())
   var kept = Books.new(), task = FakeTask { number: 7 }
   for (program, look) in sightings {
@@ -70,7 +68,7 @@ test "use goes to the first rule that matches, or else the file says that it may
       ticks: task.ticks + 1,
     }
 
-    for (path, contents) in task.files() { Fs.files[path] = contents.bytes }
+    add_to_proc(task)
     before = copy kept
     kept.enter(proc.sample(Moment.epoch(), kept.request(rule_list)), rule_list)
 
@@ -92,8 +90,7 @@ test "use goes to the first rule that matches, or else the file says that it may
 
 // Returns the service that a process gets, under this rule for "web" and then one for the rest.
 fn service_of(task: FakeTask, rule: Rule) -> Text? {
-  Fs.files[boot_file] = "first".bytes
-  for (path, contents) in task.files() { Fs.files[path] = contents.bytes }
+  add_to_proc(task)
   rule_list: List<Rule> = [rule, Rule { service: "other" }]
   found = proc.sample(Moment.epoch(), Books.new().request(rule_list))
   rules.service_for(rule_list, found.processes[0].description, none)

@@ -1,18 +1,9 @@
-import system { FakeDisk }
 import ./counts { Counts }
-import ./fake_proc { FakeTask, boot_file }
-
-fn booted_disk() -> FakeDisk {
-  var disk = FakeDisk.new()
-  disk.files[boot_file] = "first\n".bytes
-  disk
+import ./fake_proc {
+  FakeTask, add_to_proc, booted_disk, kernel_thread_flag, not_loaded_flag, randomized_flag,
 }
 
 with Fs, Disk, FileInfo, FileControl = booted_disk()
-
-fn add(task: FakeTask) {
-  for (path, contents) in task.files() { Fs.files[path] = contents.bytes }
-}
 
 // Has the next sample's first read of a process give this task's stat file.
 fn begin_with_stat_of(task: FakeTask) {
@@ -27,9 +18,9 @@ fn only_process(with_details: Bool = true) -> Process {
 }
 
 test "a process is read with its threads" {
-  add(FakeTask { number: 7, ticks: 30, switches: 4, thread_count: 2 })
-  add(FakeTask { number: 7, thread_of: 7, ticks: 10, switches: 4 })
-  add(FakeTask { number: 9, thread_of: 7, started: 120, ticks: 20, switches: 5 })
+  add_to_proc(FakeTask { number: 7, ticks: 30, switches: 4, thread_count: 2 })
+  add_to_proc(FakeTask { number: 7, thread_of: 7, ticks: 10, switches: 4 })
+  add_to_proc(FakeTask { number: 9, thread_of: 7, started: 120, ticks: 20, switches: 5 })
   details = Details { command: "worker --busy".bytes, cgroups: [copy "/work".bytes] }
   expect only_process() == Process {
     id: TaskId { number: 7, started: 100 },
@@ -46,18 +37,23 @@ test "a process is read with its threads" {
 
 test "the stack's address only stamps a load if it's random and can be seen" {
   (flags, stack_address, expected) =
-    each((0x40_0000, 4096, some(u64(4096))), (0x40_0000, 0, none), (0, 4096, none))
-  add(FakeTask { number: 7, flags, stack_address })
+    each((randomized_flag, 4096, some(u64(4096))), (randomized_flag, 0, none), (0, 4096, none))
+  add_to_proc(FakeTask { number: 7, flags, stack_address })
   expect only_process().load_stamp == expected
 }
 
 test "a task that hasn't loaded a program has no stamp, since it could be doing so" {
-  add(FakeTask { number: 7, flags: 0x40_0040, state: each('S', 'R') })
+  add_to_proc(FakeTask {
+    number: 7,
+    flags: randomized_flag | not_loaded_flag,
+    state: each('S', 'R'),
+  })
+
   expect only_process().load_stamp is none
 }
 
 test "a zombie has its last reading and its cgroup v2, and no other details" {
-  add(FakeTask { number: 7, ticks: 30, is_zombie: true, cgroups: "4:cpu:/\n0::/work\n" })
+  add_to_proc(FakeTask { number: 7, ticks: 30, is_zombie: true, cgroups: "4:cpu:/\n0::/work\n" })
   zombie = only_process()
   expect zombie.has_exited and zombie.reading.user_ticks == 30
   expect zombie.description.details
@@ -65,8 +61,8 @@ test "a zombie has its last reading and its cgroup v2, and no other details" {
 }
 
 test "a process whose main thread has ended is described by another thread" {
-  add(FakeTask { number: 7, is_zombie: true, thread_count: 2 })
-  add(FakeTask { number: 9, thread_of: 7 })
+  add_to_proc(FakeTask { number: 7, is_zombie: true, thread_count: 2 })
+  add_to_proc(FakeTask { number: 9, thread_of: 7 })
   process = only_process()
   expect not process.has_exited
   expect process.description.details is some(details) and details.command == "worker --busy".bytes
@@ -74,14 +70,19 @@ test "a process whose main thread has ended is described by another thread" {
 
 test "only a kernel thread's empty command line is believed" {
   is_kernel_thread = each(false, true)
-  add(FakeTask { number: 2, command: "", flags: if is_kernel_thread { 0x20_0000 } else { 0 } })
+  add_to_proc(FakeTask {
+    number: 2,
+    command: "",
+    flags: if is_kernel_thread { kernel_thread_flag } else { 0 },
+  })
+
   expect only_process().description.details is some(details)
     and (details.command is not none) == is_kernel_thread
 }
 
 test "a process that's replaced while it's being read is read again" {
   task = FakeTask { number: 7 }
-  add(task)
+  add_to_proc(task)
   begin_with_stat_of(
     each(
       FakeTask { ..task, started: 50 },
@@ -94,8 +95,8 @@ test "a process that's replaced while it's being read is read again" {
 }
 
 test "a process that can't be read is listed, and doesn't stop the others" {
-  add(FakeTask { number: 7 })
-  add(FakeTask { number: 8 })
+  add_to_proc(FakeTask { number: 7 })
+  add_to_proc(FakeTask { number: 8 })
   match each(0..3) {
     0 => Fs.denied = ["/proc/8/status"]
     1 => Fs.files["/proc/8/stat"] = "8 (worker) S".bytes
@@ -108,7 +109,7 @@ test "a process that can't be read is listed, and doesn't stop the others" {
 }
 
 test "a process or a thread that has gone since it was listed is left out" {
-  add(FakeTask { number: 7, thread_count: 2 })
+  add_to_proc(FakeTask { number: 7, thread_count: 2 })
   Fs.list.answer_next(:ok(["7", "8"]))
   Fs.list.answer_next(:ok(["7", "9"]))
   expect only_process().other_threads.is_empty()
@@ -116,10 +117,10 @@ test "a process or a thread that has gone since it was listed is left out" {
 
 test "a known process that isn't given is unlisted, until it's sure to have left" {
   known = [7, 8, 9, 10, 11, 12].map(number => TaskId { number, started: 100 })
-  for number in [7, 8, 9, 13] { add(FakeTask { number }) }
+  for number in [7, 8, 9, 13] { add_to_proc(FakeTask { number }) }
   Fs.denied = ["/proc/9/stat"]
-  add(FakeTask { number: 10, is_zombie: true })
-  add(FakeTask { number: 11, started: 200 })
+  add_to_proc(FakeTask { number: 10, is_zombie: true })
+  add_to_proc(FakeTask { number: 11, started: 200 })
 
   for_all = Request { with_details: true, known_processes: known }
   found = sample(Moment.epoch(), Request { ..for_all, given: Set.of([7]) })
@@ -138,9 +139,9 @@ fn answer_with(tasks: [FakeTask]) {
 }
 
 test "a census has every process, listed or not, and is only taken if it's asked for" {
-  add(FakeTask { number: 7, parent: 0, reaped: Counts { user_ticks: 5 } })
-  add(FakeTask { number: 8, parent: 7, is_zombie: true })
-  add(FakeTask { number: 9, parent: 7, state: 'X' })
+  add_to_proc(FakeTask { number: 7, parent: 0, reaped: Counts { user_ticks: 5 } })
+  add_to_proc(FakeTask { number: 8, parent: 7, is_zombie: true })
+  add_to_proc(FakeTask { number: 9, parent: 7, state: 'X' })
   request = Request { given: Set.of([7]) }
   expect sample(Moment.epoch(), request).census is none
   expect census_of(sample(Moment.epoch(), Request { ..request, with_census: true })) == Census {
@@ -153,13 +154,13 @@ test "a census has every process, listed or not, and is only taken if it's asked
 }
 
 test "a process is read after its parent, even if that has a higher number or wasn't listed" {
-  for (number, parent) in [(7, 9), (8, 0), (9, 8)] { add(FakeTask { number, parent }) }
+  for (number, parent) in [(7, 9), (8, 0), (9, 8)] { add_to_proc(FakeTask { number, parent }) }
   expect look_at(each([7, 8, 9], [7, 8, 8])).relatives.keys() == [id(8), id(9), id(7)]
 }
 
 test "a census looks again if a process goes, and in the end says which were leaving" {
   tasks = [7, 8, 9, 10].map(number => FakeTask { number, parent: 0 })
-  add(tasks[0])
+  add_to_proc(tasks[0])
 
   // Each look finds one fewer, for as long as this lasts.
   looks = each(1..=attempts)
@@ -173,7 +174,7 @@ test "a census looks again if a process goes, and in the end says which were lea
 }
 
 test "a process that the census missed isn't counted yet" {
-  add(FakeTask { number: 7, parent: 0 })
+  add_to_proc(FakeTask { number: 7, parent: 0 })
   Fs.read.answer_next(:ok("first\n".bytes))
   is_unreadable = each(false, true)
   if is_unreadable {

@@ -1,6 +1,11 @@
+// The flags of real tasks, as their stat files give them.
+const ordinary_flags = "4194304"
+const zombie_flags = "4227084"
+const kernel_thread_flags = "2129984"
+
 // The fields that follow the name in a real file, with a different number in each that's used.
 const fields =
-  "S 2227 2226 1519 0 -1 4194304 101 102 103 104 105 106 107 108 20 0 3 0 5650 3133440 "
+  "S 2227 2226 1519 0 -1 {ordinary_flags} 101 102 103 104 105 106 107 108 20 0 3 0 5650 3133440 "
     + "411 18446744073709551615 93959953547264 93959953567145 140723840140272 0 0 0 0 0 0 0 0 0 17\n"
 
 const status = "Name:\tTgid: 1\\nUid: 2 2\nState:\tR (running)\nTgid:\t2237\nPid:\t2240\n"
@@ -25,13 +30,14 @@ test "a stat file gives the process's own counts apart from its children's" {
 }
 
 test "zombies and kernel threads are recognized" {
-  zombie = fields.replace("S ", "Z ").replace("4194304", "4227084")
+  zombie = fields.replace("S ", "Z ").replace(ordinary_flags, zombie_flags)
   expect parse_stat("9 (a) {zombie}") is some(stat) and stat.state is :zombie and stat.is_exiting
-  kernel = fields.replace("4194304", "2129984")
+  kernel = fields.replace(ordinary_flags, kernel_thread_flags)
   expect parse_stat("2 (kthreadd) {kernel}") is some(other) and other.is_kernel_thread
 }
 
 test "only the mask of ignored signals says that SIGCHLD is ignored" {
+  // The masks are of pending, blocked, ignored and caught signals. SIGCHLD's bit is 65536.
   (masks, expected) = each(("0 0 65536 0", true), ("65536 65536 2147418111 65536", false))
   changed = fields.replace("140723840140272 0 0 0 0 0 0", "140723840140272 0 0 {masks}")
   expect parse_stat("9 (a) {changed}")?.ignores_children == expected

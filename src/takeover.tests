@@ -1,12 +1,16 @@
 // Has a thread load a program, or start to exit, at each point in the reading of its process.
 import system { FakeDisk }
 import ./books { Books }
-import ./fake_proc { ChangingProc, FakeTask, Stage }
+import ./fake_proc { ChangingProc, FakeTask, Stage, exiting_flag, not_loaded_flag, randomized_flag }
 import ./gaps { Gap }
 import ./proc
 import ./rules { Rule }
 
 with Fs, Disk, FileInfo, FileControl = FakeDisk.new()
+
+// A task's flags, after and before it has loaded a program.
+const has_loaded = randomized_flag
+const not_loaded = randomized_flag | not_loaded_flag
 
 // Takes a sample, and returns the total of voluntary switches.
 fn see(edit kept: Books, stages: [Stage]) -> Int {
@@ -28,7 +32,7 @@ test "a thread that takes over while its process is being read is counted once" 
     faults: 900,
     others_faults: 10,
     thread_count: 3,
-    flags: 0x40_0000,
+    flags: has_loaded,
     stack_address: 0,
   }
 
@@ -72,12 +76,10 @@ test "a thread that takes over while its process is being read is counted once" 
 }
 
 test "a thread that has taken over, and still has the old program's stack, is counted once" {
-  // Each new task has this flag until it has loaded a program, so a forked worker has it too.
-  not_loaded = 0x40_0040
-  main = FakeTask { number: 7, switches: 10, thread_count: 2, flags: each(0x40_0000, not_loaded) }
+  main = FakeTask { number: 7, switches: 10, thread_count: 2, flags: each(has_loaded, not_loaded) }
   loader = FakeTask { ..main, number: 9, thread_of: 7, switches: 1000, flags: not_loaded }
   loading = FakeTask { number: 7, switches: 1005, flags: not_loaded, state: each('R', 'D', 'S') }
-  loaded = FakeTask { number: 7, switches: 1007, flags: 0x40_0000, stack_address: 8192 }
+  loaded = FakeTask { number: 7, switches: 1007, flags: has_loaded, stack_address: 8192 }
 
   var kept = Books.new()
   expect see(edit kept, [Stage { from_call: 0, tasks: [main, loader] }]) == 1010
@@ -96,7 +98,6 @@ test "a thread that loads a program is counted once, whatever state each stage i
   is_stack_hidden: Bool,
   is_main_ahead: Bool,
 ) {
-  (has_loaded, not_loaded) = (0x40_0000, 0x40_0040)
   main = FakeTask {
     number: 7,
     switches: if is_main_ahead { 5000 } else { 10 },
@@ -168,7 +169,7 @@ fn web_process(ticks: Int, has_main_ended: Bool, is_exiting: Bool) -> List<FakeT
   last = FakeTask {
     number: 7,
     ticks,
-    flags: if is_exiting { 0x4 } else { 0 },
+    flags: if is_exiting { exiting_flag } else { 0 },
     cgroups: if is_exiting { "4:cpu:/\n" } else { "4:cpu:/web\n" },
   }
 

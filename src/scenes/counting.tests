@@ -1,6 +1,6 @@
 // Which service gets a process's use.
 import server/scenarios { write_file }
-import ../fake_proc { FakeTask }
+import ../fake_proc { FakeTask, randomized_flag }
 import ../main { with_machine }
 import ./machine { cpu, gap_count, published, reap, sample_once, show, switches, web }
 
@@ -114,7 +114,7 @@ test "a zombie whose service depends on its lost command line is noted, once" wi
 test "a helper thread that simply ends costs the main one nothing, even with no stamp"
     with scenarios {
   with_machine(() => {
-    worker = FakeTask { ..web(7, 0), faults: 1930, flags: 0x40_0000 }
+    worker = FakeTask { ..web(7, 0), faults: 1930, flags: randomized_flag }
     show(FakeTask { ..worker, switches: 3, others_faults: 5, thread_count: 2 })
     show(FakeTask { number: 9, thread_of: 7, switches: 502, faults: 5 })
     sample_once()

@@ -4,7 +4,7 @@ import server/scenarios {
   main_host, power_loss, read_file_bytes, remove_file, run_command, wait, write_file,
 }
 import ../counts { Counts }
-import ../fake_proc { FakeTask, boot_file }
+import ../fake_proc { FakeTask, boot_file, randomized_flag }
 import ../main { with_machine }
 import ../report
 import ./machine {
@@ -192,7 +192,7 @@ fn with_earlier_build(scene: fn()) {
     write_file("data/books", earlier_books)
     write_file("data/totals.prom", earlier_totals)
     write_file(boot_file, "second\n")
-    show(FakeTask { ..web(7, 100), switches: 10, thread_count: 2, flags: 0x40_0000 })
+    show(FakeTask { ..web(7, 100), switches: 10, thread_count: 2, flags: randomized_flag })
     show(FakeTask { number: 9, thread_of: 7, started: 120, switches: 1000 })
     show(FakeTask { number: 20, name: "job", ticks: 30, started: 200, switches: 3 })
     show(FakeTask { number: 40, name: "sh", ticks: 70, started: 400 })
