@@ -38,6 +38,11 @@ fn Books.ticks(self, service: Str) -> Int { @ledger.total(service).user_ticks }
 
 fn Books.switches(self) -> Int { @ledger.total("web").voluntary_switches }
 
+// Lists the gaps, as in "web worker_departed 2".
+fn Books.all_notes(self) -> List<Text> {
+  @gaps.notes.map((gap, note) => "{gap.service else "any"} {gap.reason.name} {note.count}").sorted()
+}
+
 test "every service is there from the start, and stays when its rule is removed" {
   var books = Books.new()
   books.see([])
@@ -93,7 +98,7 @@ test "a lost thread that was ahead in either kind of switch didn't become the ma
   first.other_threads[0].switches.involuntary_switches = 1
   books.see([first])
   books.see([threaded(1005, [])])
-  expect books.switches() == 1005 + 1000 and books.noted() == ["web thread_departed 1"]
+  expect books.switches() == 1005 + 1000 and books.all_notes() == ["web thread_departed 1"]
 }
 
 test "the main thread loses nothing if another thread is left, or the lost ones were behind it" {
@@ -124,7 +129,7 @@ test "an unlisted process's threads keep their accounts, and one that took over 
   worker = threaded(10, [(9, 1000)])
   books.see([worker])
   books.enter(Sample { boot: "first", time: Moment.epoch(), unlisted: Set.of([worker.id]) }, [])
-  expect books.switches() == 1010 and books.noted() == []
+  expect books.switches() == 1010 and books.all_notes() == []
   books.see([each(threaded(10, [(9, 1005)]), threaded(1005, []))])
   expect books.switches() == 1015
 }
@@ -136,16 +141,11 @@ test "after a reboot, a process with the same number and start time is a new one
   expect books.ticks("web") == 35
 }
 
-// Lists the gaps, as in "web worker_departed 2".
-fn Books.noted(self) -> List<Text> {
-  @gaps.notes.map((gap, note) => "{gap.service else "any"} {gap.reason.name} {note.count}").sorted()
-}
-
 test "steady work leaves no note, and nor does what happens outside the services" {
   var books = Books.new()
   books.see([threaded(1, [(8, 1)]), process(20, "sh", 9)])
   books.see([threaded(2, [(8, 5), (9, 1)]), process(21, "job", 3, started: 300)])
-  expect books.noted() == []
+  expect books.all_notes() == []
 }
 
 test "a departure is noted with its interval, unless the worker's last reading was seen" {
@@ -153,7 +153,7 @@ test "a departure is noted with its interval, unless the worker's last reading w
   books.see([process(7, "web", 1), process(8, "web", 1), process(9, "job", 1)])
   books.see([Process { ..process(9, "job", 2), has_exited: true }])
   books.see([])
-  expect books.noted() == ["web worker_departed 2"]
+  expect books.all_notes() == ["web worker_departed 2"]
   expect books.gaps.notes[Gap { service: "web", reason: :worker_departed }].latest
     == Interval { from: Moment.epoch() + 1s, to: Moment.epoch() + 2s }
 }
@@ -161,21 +161,21 @@ test "a departure is noted with its interval, unless the worker's last reading w
 test "a change of service is noted for both" {
   var books = Books.new()
   for name in ["sh", "web", "job"] { books.see([process(7, name, 1)]) }
-  expect books.noted() == ["batch changed_service 1", "web changed_service 2"]
+  expect books.all_notes() == ["batch changed_service 1", "web changed_service 2"]
 }
 
 test "lost threads and a doubtful main thread are noted" {
   var books = Books.new()
   books.see([threaded(10, [(8, 20), (9, 1000)])])
   books.see([threaded(1005, [])])
-  expect books.noted() == ["web main_thread_unsure 1", "web thread_departed 2"]
+  expect books.all_notes() == ["web main_thread_unsure 1", "web thread_departed 2"]
 }
 
 test "an unreadable process is noted for its service, or for all if that isn't known" {
   var books = Books.new()
   books.see([process(7, "web", 1), process(8, "sh", 1)])
   books.see([], unreadable: [7, 8, 9])
-  expect books.noted() == ["any process_unreadable 1", "web process_unreadable 1"]
+  expect books.all_notes() == ["any process_unreadable 1", "web process_unreadable 1"]
 }
 
 test "a process that comes back, a falling reading and a reboot are noted" {
@@ -185,7 +185,7 @@ test "a process that comes back, a falling reading and a reboot are noted" {
   books.see([process(7, "web", 9)])
   books.see([process(7, "web", 8)])
   books.see([], boot: "second")
-  expect books.noted() == [
+  expect books.all_notes() == [
     "any machine_rebooted 1",
     "web joined_late 1",
     "web reading_fell 1",
@@ -196,7 +196,7 @@ test "a process that comes back, a falling reading and a reboot are noted" {
 test "a pause is noted from the last sample, if there was one" {
   var books = Books.new()
   books.note_pause(:collector_stopped, Moment.epoch())
-  expect books.noted() == []
+  expect books.all_notes() == []
   books.see([])
   books.note_pause(:collector_stopped, Moment.epoch() + 1h)
   expect books.gaps.notes.values() == [

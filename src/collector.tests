@@ -37,8 +37,8 @@ fn Collector.see(edit self, main_switches: Int, threads: [FakeTask], skipped: [I
 
 fn Collector.switches(self) -> Int { @books.ledger.total("all").voluntary_switches }
 
-fn Collector.noted(self, reason: Reason) -> Int {
-  @books.gaps.count(Gap { service: "all", reason })
+fn Collector.note_count(self, service: Text?, reason: Reason) -> Int {
+  @books.gaps.count(Gap { service, reason })
 }
 
 fn thread(number: Int, switches: Int, started: Int = 100) -> FakeTask {
@@ -88,7 +88,8 @@ test "whichever known threads are skipped, each switch and each departure is cou
     }
 
     collector.see(0, running.values(), skipped)
-    expect collector.switches() == switches and collector.noted(:thread_departed) == ended
+    expect collector.switches() == switches
+      and collector.note_count("all", :thread_departed) == ended
   }
 }
 

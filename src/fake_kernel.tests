@@ -108,8 +108,12 @@ pub fn Watcher.see(edit self, kernel: Kernel) {
 
 pub fn Watcher.ticks(self, service: Str) -> Int { @books.ledger.total(service).user_ticks }
 
-// Returns the services that have this note.
-pub fn Watcher.noted(self, reason: Reason) -> List<Text> {
+pub fn Watcher.note_count(self, service: Text?, reason: Reason) -> Int {
+  @books.gaps.count(Gap { service, reason })
+}
+
+// A note that names no service is listed as "any".
+pub fn Watcher.services_with(self, reason: Reason) -> List<Text> {
   @books.gaps.notes.keys()
     .filter(gap => gap.reason == reason)
     .map(gap => copy (gap.service else "any"))

@@ -2,7 +2,6 @@
 import system { FakeDisk }
 import ./fake_kernel { Ending, Kernel, Watcher }
 import ./fake_proc { FakeTask, Stage }
-import ./gaps { Gap }
 import ./rules { Rule, ServiceName }
 import ./samples { Sample }
 
@@ -87,7 +86,7 @@ test "a shell that reaps its job and is then reaped is exact, whichever of them 
   if each(false, true) { watcher.see(kernel) }
   kernel.finish(shell, 10)
   watcher.see(kernel)
-  expect watcher.ticks("jobs") == 150 and watcher.noted(:children_unsure) == []
+  expect watcher.ticks("jobs") == 150 and watcher.services_with(:children_unsure) == []
 }
 
 test "a job that's reaped at any point in a sample is counted once" {
@@ -113,7 +112,7 @@ test "a job that's reaped at any point in a sample is counted once" {
     expect watcher.ticks("jobs") is 100 | 130
     for _ in 0..2 {
       watcher.see(kernel)
-      expect watcher.ticks("jobs") == 130 and watcher.noted(:children_unsure) == []
+      expect watcher.ticks("jobs") == 130 and watcher.services_with(:children_unsure) == []
     }
   }
 }
@@ -181,10 +180,6 @@ fn with_start_script(rule_list: [Rule]) -> (Kernel, Watcher) {
   (kernel, watcher)
 }
 
-fn doubts(watcher: Watcher, service: Text) -> Int {
-  watcher.books.gaps.count(Gap { service, reason: :children_unsure })
-}
-
 test "what a script reaps just before it loads another program is noted on both sides" {
   (later_rules, requests) = each<(List<Rule>, Int)>(
     ([server_rule], 0),
@@ -196,9 +191,9 @@ test "what a script reaps just before it loads another program is noted on both 
   var (kernel, watcher) = with_start_script([setup_rule] + later_rules)
   kernel.tasks[shell].name = "server"
   for _ in 0..2 { watcher.see(kernel) }
-  expect watcher.ticks("prep") == 0 and doubts(watcher, "prep") == 1
+  expect watcher.ticks("prep") == 0 and watcher.note_count("prep", :children_unsure) == 1
   expect watcher.ticks("requests") == requests
-    and doubts(watcher, "requests") == if requests > 0 { 1 } else { 0 }
+    and watcher.note_count("requests", :children_unsure) == if requests > 0 { 1 } else { 0 }
 }
 
 test "an ancestor that gets what a script reaped before it loaded a program has no note" {
@@ -215,7 +210,8 @@ test "an ancestor that gets what a script reaped before it loaded a program has 
   for _ in 0..2 { watcher.see(kernel) }
   expect watcher.books.ledger.total("jobs") == Counts { user_ticks: 50, minor_faults: 2500 }
   expect watcher.books.ledger.total("prep").is_zero()
-  expect doubts(watcher, "jobs") == 0 and doubts(watcher, "prep") == 1
+  expect watcher.note_count("jobs", :children_unsure) == 0
+    and watcher.note_count("prep", :children_unsure) == 1
 }
 
 test "a script that loads a program is noted even if all that it reaped was deducted on a guess" {
@@ -235,7 +231,8 @@ test "a script that loads a program is noted even if all that it reaped was dedu
   for _ in 0..2 { watcher.see(kernel) }
   expect watcher.books.ledger.total("workers")
     == Counts { user_ticks: 100, minor_faults: 5000, voluntary_switches: 100 }
-  expect watcher.books.ledger.total("prep").is_zero() and doubts(watcher, "prep") == 1
+  expect watcher.books.ledger.total("prep").is_zero()
+    and watcher.note_count("prep", :children_unsure) == 1
 }
 
 test "the same children on both rules, or a sample before the load, leaves no doubt" {
@@ -247,7 +244,7 @@ test "the same children on both rules, or a sample before the load, leaves no do
 
   kernel.tasks[shell].name = "server"
   for _ in 0..2 { watcher.see(kernel) }
-  expect watcher.ticks("prep") == 50 and watcher.noted(:children_unsure) == []
+  expect watcher.ticks("prep") == 50 and watcher.services_with(:children_unsure) == []
 }
 
 test "a script that has reaped nothing uncounted leaves no doubt when it loads a program" {
@@ -259,7 +256,7 @@ test "a script that has reaped nothing uncounted leaves no doubt when it loads a
   if each(false, true) { kernel.finish(job) }
   kernel.tasks[shell].name = "runner"
   watcher.see(kernel)
-  expect watcher.ticks("jobs") == 50 and watcher.noted(:children_unsure) == []
+  expect watcher.ticks("jobs") == 50 and watcher.services_with(:children_unsure) == []
 }
 
 test "new rules decide who gets what was reaped since the last sample, with no note" {
@@ -269,7 +266,7 @@ test "new rules decide who gets what was reaped since the last sample, with no n
   ])
   watcher.rules = [Rule { ..setup_rule, children: "requests" }]
   watcher.see(kernel)
-  expect watcher.ticks("requests") == 50 and watcher.noted(:children_unsure) == []
+  expect watcher.ticks("requests") == 50 and watcher.services_with(:children_unsure) == []
 }
 
 test "a change of user, command line or cgroup leaves the same doubt as one of name" {
@@ -283,7 +280,7 @@ test "a change of user, command line or cgroup leaves the same doubt as one of n
   }
 
   watcher.see(kernel)
-  expect watcher.ticks("prep") == 0 and watcher.noted(:children_unsure) == ["prep"]
+  expect watcher.ticks("prep") == 0 and watcher.services_with(:children_unsure) == ["prep"]
 }
 
 test "a past that's left out as joined_late stays out, with what was reaped in it" {
@@ -302,7 +299,7 @@ test "a past that's left out as joined_late stays out, with what was reaped in i
   watcher.see(kernel)
   kernel.finish(shell, 4)
   watcher.see(kernel)
-  expect watcher.ticks("jobs") == expected and watcher.noted(:joined_late).size == notes
+  expect watcher.ticks("jobs") == expected and watcher.services_with(:joined_late).size == notes
 }
 
 test "a job or a runner that can't be read for a while is counted once" {
@@ -368,7 +365,7 @@ test "what even an unlisted shell reaped before the key was added stays out" {
   kernel.finish(shell, 10)
   watcher.see(kernel)
   expect watcher.ticks("jobs") == 113
-    and watcher.noted(:children_unsure).has("jobs") == is_unreadable
+    and watcher.services_with(:children_unsure).has("jobs") == is_unreadable
 }
 
 test "a job that's reaped at any point in the first sample with the key isn't counted again" {
@@ -403,7 +400,7 @@ test "a process that older books may have counted in another service is left out
   watcher.see(kernel)
   kernel.finish(job, 3)
   watcher.see(kernel)
-  expect watcher.ticks("jobs") == 103 and watcher.noted(:children_unsure) == ["jobs"]
+  expect watcher.ticks("jobs") == 103 and watcher.services_with(:children_unsure) == ["jobs"]
 }
 
 test "so is what a process used before it joined its service, unless the key was there all along" {
@@ -423,7 +420,8 @@ test "so is what a process used before it joined its service, unless the key was
   kernel.finish(job)
   for _ in 0..2 { watcher.see(kernel) }
   expect watcher.ticks("web") == 30
-  expect (watcher.ticks("jobs"), doubts(watcher, "jobs")) == if has_key { (70, 0) } else { (0, 1) }
+  expect (watcher.ticks("jobs"), watcher.note_count("jobs", :children_unsure))
+    == if has_key { (70, 0) } else { (0, 1) }
 }
 
 test "a move between other services casts no doubt on what older books counted" {
@@ -437,7 +435,7 @@ test "a move between other services casts no doubt on what older books counted" 
   kernel.finish(job, 3)
   kernel.finish(shell)
   watcher.see(kernel)
-  expect watcher.ticks("jobs") == 103 and watcher.noted(:children_unsure) == []
+  expect watcher.ticks("jobs") == 103 and watcher.services_with(:children_unsure) == []
 }
 
 test "a runner that older books had in no service casts no doubt on its children" {
@@ -452,7 +450,7 @@ test "a runner that older books had in no service casts no doubt on its children
   watcher.see(kernel)
   kernel.finish(job, 3)
   watcher.see(kernel)
-  expect watcher.ticks("jobs") == 3 and watcher.noted(:children_unsure) == []
+  expect watcher.ticks("jobs") == 3 and watcher.services_with(:children_unsure) == []
 }
 
 test "older books leave out what was reaped, even if the machine has restarted since" {
@@ -485,7 +483,7 @@ test "an orphan that a higher ancestor reaps isn't counted again, and the doubt 
   kernel.finish(job, 50)
   watcher.see(kernel)
   expect watcher.ticks("jobs") == expected and watcher.ticks("strays") == 50
-  expect watcher.noted(:children_unsure) == ["jobs", "strays"]
+  expect watcher.services_with(:children_unsure) == ["jobs", "strays"]
 
   // The doubt costs nothing after that interval.
   kernel.run_job(runner, 7)
@@ -507,7 +505,7 @@ test "an orphan that shows the same numbers as a shell that reaped its job gets 
   }
 
   watcher.see(kernel)
-  expect watcher.ticks("jobs") == 360 and watcher.noted(:children_unsure) == []
+  expect watcher.ticks("jobs") == 360 and watcher.services_with(:children_unsure) == []
 }
 
 test "nor does one that process 1 reaps, or a job that's discarded as its shell ends" {
@@ -519,7 +517,7 @@ test "nor does one that process 1 reaps, or a job that's discarded as its shell 
   if not is_discarded { kernel.finish(job) }
   kernel.run_job(runner, 200)
   watcher.see(kernel)
-  expect watcher.ticks("jobs") == 200 and watcher.noted(:children_unsure) == []
+  expect watcher.ticks("jobs") == 200 and watcher.services_with(:children_unsure) == []
 }
 
 test "an orphan that was sampled under its new parent leaves no doubt" {
@@ -529,7 +527,7 @@ test "an orphan that was sampled under its new parent leaves no doubt" {
   kernel.finish(job, 50)
   watcher.see(kernel)
   expect watcher.ticks("jobs") == 110 and watcher.ticks("strays") == 50
-  expect watcher.noted(:children_unsure) == []
+  expect watcher.services_with(:children_unsure) == []
 }
 
 test "a zombie's child may have been reaped as an orphan" {
@@ -571,7 +569,7 @@ test "a parent that outlives its main thread leaves no doubt about who reaped it
   kernel.run_job(boss, 500)
   watcher.see(kernel)
   expect watcher.ticks("jobs") == 110 and watcher.ticks("strays") == 500
-  expect watcher.noted(:children_unsure) == []
+  expect watcher.services_with(:children_unsure) == []
 }
 
 test "an orphan isn't counted again if an ancestor is unreadable when it goes" {
@@ -592,7 +590,7 @@ test "an orphan that leaves the runner's family costs it one interval at most, w
   watcher.see(kernel)
   kernel.run_job(runner, 7)
   watcher.see(kernel)
-  expect watcher.ticks("jobs") == 107 and watcher.noted(:children_unsure) == ["jobs"]
+  expect watcher.ticks("jobs") == 107 and watcher.services_with(:children_unsure) == ["jobs"]
 }
 
 test "the ordinary case is exact under a busy ancestor that feeds no other service" {
@@ -602,7 +600,7 @@ test "the ordinary case is exact under a busy ancestor that feeds no other servi
   kernel.finish(job, 40)
   kernel.finish(shell, 10)
   watcher.see(kernel)
-  expect watcher.ticks("jobs") == expected and watcher.noted(:children_unsure) == []
+  expect watcher.ticks("jobs") == expected and watcher.services_with(:children_unsure) == []
 }
 
 test "the ordinary case is exact behind a wrapper that lives on" {
@@ -616,7 +614,7 @@ test "the ordinary case is exact behind a wrapper that lives on" {
   expect watcher.ticks("jobs") == 300
   kernel.finish(12, 3)
   watcher.see(kernel)
-  expect watcher.ticks("jobs") == 353 and watcher.noted(:children_unsure) == []
+  expect watcher.ticks("jobs") == 353 and watcher.services_with(:children_unsure) == []
 }
 
 test "a runner that's reaped leaves what it hadn't been credited for to its own parent" {
@@ -628,7 +626,7 @@ test "a runner that's reaped leaves what it hadn't been credited for to its own 
   kernel.finish(runner, 1)
   watcher.see(kernel)
   expect watcher.ticks("jobs") == 150 and watcher.ticks("strays") == 8
-  expect watcher.noted(:children_unsure) == []
+  expect watcher.services_with(:children_unsure) == []
 }
 
 test "a parent that ignores SIGCHLD passes nothing on, and costs later jobs nothing" {
@@ -640,7 +638,7 @@ test "a parent that ignores SIGCHLD passes nothing on, and costs later jobs noth
   kernel.run_job(runner, 200)
   kernel.finish(shell, 10)
   watcher.see(kernel)
-  expect watcher.ticks("jobs") == 310 and watcher.noted(:children_unsure) == []
+  expect watcher.ticks("jobs") == 310 and watcher.services_with(:children_unsure) == []
 }
 
 test "use that's left out for a job which may have been discarded is noted" {
@@ -656,7 +654,7 @@ test "use that's left out for a job which may have been discarded is noted" {
   if each(false, true) and not kernel.tasks[shell].reaped.is_zero() { watcher.see(kernel) }
   kernel.finish(shell, 10)
   watcher.see(kernel)
-  expect watcher.ticks("jobs") == 210 and watcher.noted(:children_unsure) == ["jobs"]
+  expect watcher.ticks("jobs") == 210 and watcher.services_with(:children_unsure) == ["jobs"]
 }
 
 test "a job that drops out of sight before it's reaped isn't counted again" {
@@ -715,7 +713,7 @@ test "a shell that came into a container from outside leaves its orphans to proc
   kernel.run_job(1, 200)
   watcher.see(kernel)
   expect watcher.ticks("jobs") == if is_orphaned { 350 } else { 200 }
-  expect watcher.noted(:children_unsure) == ["jobs"]
+  expect watcher.services_with(:children_unsure) == ["jobs"]
 }
 
 test "seen from outside the container, such an orphan isn't counted again either" {
@@ -729,7 +727,7 @@ test "seen from outside the container, such an orphan isn't counted again either
   kernel.run_job(runner, 200)
   watcher.see(kernel)
   expect watcher.ticks("jobs") == if is_orphaned { 350 } else { 300 }
-  expect watcher.noted(:children_unsure).has("jobs") == is_orphaned
+  expect watcher.services_with(:children_unsure).has("jobs") == is_orphaned
 }
 
 test "a job that came in from outside, or is under an unseen process 1, costs the runner nothing" {
@@ -742,7 +740,7 @@ test "a job that came in from outside, or is under an unseen process 1, costs th
   kernel.remove(job)
   kernel.run_job(if parent == 0 { 1 } else { runner }, 200)
   watcher.see(kernel)
-  expect watcher.ticks("jobs") == 300 and watcher.noted(:children_unsure) == []
+  expect watcher.ticks("jobs") == 300 and watcher.services_with(:children_unsure) == []
 }
 
 test "what a runner reaps just before it exits is counted or noted, at whatever point that is" {
@@ -758,7 +756,7 @@ test "what a runner reaps just before it exits is counted or noted, at whatever 
     var watcher = copy before
     _ = watcher.see_stages([running, Stage { ..zombie, from_call: at }])
     watcher.see(kernel)
-    notes = watcher.noted(:children_unsure) + watcher.noted(:worker_departed)
+    notes = watcher.services_with(:children_unsure) + watcher.services_with(:worker_departed)
     expect watcher.ticks("jobs") == 7 or not notes.is_empty()
     if at == 0 { expect watcher.ticks("jobs") == 7 and notes.is_empty() }
   }
@@ -779,7 +777,7 @@ test "what such a runner leaves to another needs no note" {
     var watcher = copy before
     _ = watcher.see_stages([running, Stage { ..zombie, from_call: at }])
     watcher.see(kernel)
-    expect watcher.ticks("jobs") == 7 and watcher.noted(:children_unsure) == []
+    expect watcher.ticks("jobs") == 7 and watcher.services_with(:children_unsure) == []
   }
 }
 
@@ -798,5 +796,5 @@ test "a zombie keeps its children's service, which is noted as a guess" {
     expect watcher.ticks(service) == if service == pool { 7 } else { 0 }
   }
 
-  expect watcher.noted(:service_unsure) == ["any"]
+  expect watcher.services_with(:service_unsure) == ["any"]
 }

@@ -197,7 +197,8 @@ fn new_world(allows_orphans: Bool, allows_bosses: Bool, line: [Program; 3]) -> (
 fn World.expect_exact_or_noted(self, watcher: Watcher) {
   for service in services {
     (found, expected) = (watcher.ticks(service), @totals.get(service) else 0)
-    expect found == expected or (found < expected and watcher.noted(:children_unsure).has(service))
+    expect found == expected
+      or (found < expected and watcher.services_with(:children_unsure).has(service))
     expect watcher.books.ledger.total(service).minor_faults == 50 * found
   }
 }
@@ -212,7 +213,7 @@ test "if parents reap their own children, each total is exact, or is short and s
   for round in rounds {
     for (step, _) in round.steps { world.take_step(step) }
     world.sample(edit watcher, round.unlisted)
-    unsure = Set.of(watcher.noted(:children_unsure))
+    unsure = Set.of(watcher.services_with(:children_unsure))
     expect unsure.has_all(world.doubted) and (allows_bosses or unsure == world.doubted)
     world.expect_exact_or_noted(watcher)
   }
@@ -283,12 +284,12 @@ test "whoever reaps, and whenever in a sample, no use is counted twice or lost w
   for child in world.children_of(top) { world.finish(child) }
   watcher.see(world.kernel)
   expect all_ticks(watcher) <= world.used
-  notes = watcher.noted(:children_unsure) + watcher.noted(:joined_late)
+  notes = watcher.services_with(:children_unsure) + watcher.services_with(:joined_late)
   expect all_ticks(watcher) == world.used or not notes.is_empty()
   expect allows_orphans
     or allows_bosses
     or world.has_changed_children
-    or watcher.noted(:children_unsure).is_empty()
+    or watcher.services_with(:children_unsure).is_empty()
 }
 
 // This goes by the rule that really matched at the reaping, which no sample can see.
@@ -324,7 +325,7 @@ test "whenever a process reaps and loads a program, each children service is rig
     _ = watcher.see_stages(stages)
     for _ in 0..2 { watcher.see(kernel) }
 
-    unsure = watcher.noted(:children_unsure)
+    unsure = watcher.services_with(:children_unsure)
     for service in ["jobs", "strays"] {
       due = if owner == service { 50 } else { 0 }
       expect watcher.ticks(service) == due or unsure.has(service)

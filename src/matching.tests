@@ -45,7 +45,7 @@ fn cgroup_file(cgroup: Word, look: Look, layout: Layout) -> Text {
   }
 }
 
-fn doubts(kept: Books) -> Int {
+fn service_guesses(kept: Books) -> Int {
   kept.gaps.count(Gap { service: none, reason: :service_unsure })
 }
 
@@ -72,7 +72,7 @@ test "use goes to the first rule that matches, or else the file says that it may
     before = copy kept
     kept.enter(proc.sample(Moment.epoch(), kept.request(rule_list)), rule_list)
 
-    if doubts(kept) > doubts(before) {
+    if service_guesses(kept) > service_guesses(before) {
       // There's no doubt unless a rule asks for something that's hidden.
       expect look is not :whole and small_rules.any(small => {
         small.command is not none

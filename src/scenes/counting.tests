@@ -120,12 +120,13 @@ test "a helper thread that simply ends costs the main one nothing, even with no 
     sample_once()
 
     // With 1930 faults in threads that have ended, the old main thread could be one of them.
-    (others_faults, expected, doubts) =
+    (others_faults, expected, note_count) =
       each((6, "1106", "none"), (1929, "1106", "none"), (1930, "607", "1"))
     reap(9, thread_of: 7)
     is_zombie = each(false, true)
     show(FakeTask { ..worker, switches: 604, others_faults, stack_address: 0, is_zombie })
     sample_once()
-    expect switches("web") == expected and (gap_count("main_thread_unsure") else "none") == doubts
+    expect switches("web") == expected
+      and (gap_count("main_thread_unsure") else "none") == note_count
   })
 }
