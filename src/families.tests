@@ -235,7 +235,7 @@ test "a script that loads a program is noted even if all that it reaped was dedu
     and watcher.note_count("prep", :children_unsure) == 1
 }
 
-test "the same children on both rules, or a sample before the load, leaves no doubt" {
+test "a load leaves no doubt if both rules have the same `children`, or a sample came first" {
   children = each<Text?>("prep", none)
   var (kernel, watcher) = with_start_script([setup_rule, Rule { ..server_rule, children }])
   if children is none {
@@ -269,7 +269,7 @@ test "new rules decide who gets what was reaped since the last sample, with no n
   expect watcher.ticks("requests") == 50 and watcher.services_with(:children_unsure) == []
 }
 
-test "a change of user, command line or cgroup leaves the same doubt as one of name" {
+test "a change of `children` service by user, command line or cgroup is noted, as one by name is" {
   var (kernel, watcher) =
     with_start_script([Rule { ..setup_rule, user: 33, command: "worker *", cgroup: "/work" }])
   edit script = kernel.tasks[shell]
@@ -347,7 +347,7 @@ const rules_without_children: List<Rule> = [
   Rule { service: "jobs", name: "job" },
 ]
 
-test "what even an unlisted shell reaped before the key was added stays out" {
+test "what even an unlisted shell reaped before `children` was added stays out" {
   var (kernel, watcher) = with_runner(each(usual_rules, rules_without_children))
   watcher.listed = [runner, job]
   watcher.rules = rules_without_children
@@ -368,7 +368,7 @@ test "what even an unlisted shell reaped before the key was added stays out" {
     and watcher.services_with(:children_unsure).has("jobs") == is_unreadable
 }
 
-test "a job that's reaped at any point in the first sample with the key isn't counted again" {
+test "a job that's reaped at any point in the first sample with `children` isn't counted again" {
   var (kernel, before) = with_runner(rules_without_children)
   start_in_shell(edit kernel, edit before)
   if each(false, true) { kernel.finish(job) }
@@ -403,11 +403,11 @@ test "a process that older books may have counted in another service is left out
   expect watcher.ticks("jobs") == 103 and watcher.services_with(:children_unsure) == ["jobs"]
 }
 
-test "so is what a process used before it joined its service, unless the key was there all along" {
-  has_key = each(false, true)
+test "use from before a process joined its service is left out and noted, if `children` came later" {
+  had_children = each(false, true)
   rule_list = [runner_rule, server_rule]
   var (kernel, watcher) = with_runner(rule_list)
-  if not has_key { watcher.rules[0].children = none }
+  if not had_children { watcher.rules[0].children = none }
   kernel.start(job, "sh", runner)
   for (name, ticks) in [("sh", 70), ("server", 0), ("server", 30)] {
     kernel.tasks[job].name = name
@@ -421,7 +421,7 @@ test "so is what a process used before it joined its service, unless the key was
   for _ in 0..2 { watcher.see(kernel) }
   expect watcher.ticks("web") == 30
   expect (watcher.ticks("jobs"), watcher.note_count("jobs", :children_unsure))
-    == if has_key { (70, 0) } else { (0, 1) }
+    == if had_children { (70, 0) } else { (0, 1) }
 }
 
 test "a move between other services casts no doubt on what older books counted" {
@@ -508,7 +508,7 @@ test "an orphan that shows the same numbers as a shell that reaped its job gets 
   expect watcher.ticks("jobs") == 360 and watcher.services_with(:children_unsure) == []
 }
 
-test "nor does one that process 1 reaps, or a job that's discarded as its shell ends" {
+test "an orphan that process 1 reaps, or a job that's discarded as its shell ends, gets no note" {
   var (kernel, watcher) = with_runner()
   start_in_shell(edit kernel, edit watcher)
   is_discarded = each(false, true)
@@ -538,7 +538,7 @@ test "a zombie's child may have been reaped as an orphan" {
   expect watcher.ticks("jobs") == 100 and watcher.ticks("strays") == 50
 }
 
-test "so may the child of a parent that's still ending, however long that takes" {
+test "an orphan isn't counted again while its parent is still ending, however long that takes" {
   var (kernel, watcher) = with_runner([runner_rule, Rule { service: "workers", name: "job" }])
   start_in_shell(edit kernel, edit watcher)
   kernel.exit(shell, orphans_to: runner, ending: each(Ending.all))
@@ -550,7 +550,7 @@ test "so may the child of a parent that's still ending, however long that takes"
   }
 }
 
-test "so may a job that was unreadable when its parent went" {
+test "a job that was unreadable when its parent went may have been reaped as an orphan" {
   var (kernel, watcher) = with_boss(strays_rule)
   kernel.finish(shell, orphans_to: boss)
   kernel.tasks[job].thread_count = 0
@@ -593,7 +593,7 @@ test "an orphan that leaves the runner's family costs it one interval at most, w
   expect watcher.ticks("jobs") == 107 and watcher.services_with(:children_unsure) == ["jobs"]
 }
 
-test "the ordinary case is exact under a busy ancestor that feeds no other service" {
+test "a shell that reaps its job is exact under a busy ancestor that feeds no other service" {
   (children, expected) = each<(Text?, Int)>((none, 150), ("jobs", 650))
   var (kernel, watcher) = with_boss(Rule { ..strays_rule, children })
   for busy in [1, boss] { kernel.run_job(busy, 500) }
@@ -603,7 +603,7 @@ test "the ordinary case is exact under a busy ancestor that feeds no other servi
   expect watcher.ticks("jobs") == expected and watcher.services_with(:children_unsure) == []
 }
 
-test "the ordinary case is exact behind a wrapper that lives on" {
+test "a shell that reaps its job is exact behind a wrapper that lives on" {
   var (kernel, watcher) = with_runner()
   kernel.start(12, "make", runner)
   start_in_shell(edit kernel, edit watcher, parent: 12)
@@ -689,7 +689,7 @@ test "a job under a shell that's never readable isn't counted again" {
   expect watcher.ticks("jobs") == 150
 }
 
-test "a job that's unreadable from when the key is added isn't counted again" {
+test "a job that's unreadable from when `children` is added isn't counted again" {
   var (kernel, watcher) = with_runner(rules_without_children)
   kernel.start(job, "job", runner)
   kernel.work(job, 100)
@@ -716,7 +716,7 @@ test "a shell that came into a container from outside leaves its orphans to proc
   expect watcher.services_with(:children_unsure) == ["jobs"]
 }
 
-test "seen from outside the container, such an orphan isn't counted again either" {
+test "an orphan that a container's first process reaps isn't counted again, seen from outside" {
   var (kernel, watcher) = with_runner()
   kernel.tasks[runner].leads_container = true
   start_in_shell(edit kernel, edit watcher, parent: 1)
@@ -762,7 +762,7 @@ test "what a runner reaps just before it exits is counted or noted, at whatever 
   }
 }
 
-test "what such a runner leaves to another needs no note" {
+test "what a runner reaps just before it exits needs no note if another runner reaps it in turn" {
   var (kernel, before) = with_runner()
   kernel.start(shell, "runner", runner)
   before.see(kernel)

@@ -142,7 +142,8 @@ fn World.take_step(edit self, step: Step) {
   }
 }
 
-// The ticket's rules, for a process that's read. It asks the books only whether that joined late.
+// Credits a process that's read, as README.md says: its own use goes to its service, and what it
+// has reaped to its `children` service. It asks the books only whether the process joined late.
 fn World.read(edit self, number: Int, watcher: Watcher) {
   task = @kernel.tasks[number]
   program = @program_of(number)
@@ -219,7 +220,7 @@ test "if parents reap their own children, each total is exact, or is short and s
   }
 }
 
-test "whatever happened before children was added, each total is exact, or is short and says so" (
+test "whatever happened before `children` was added, each total is exact, or is short and says so" (
   line: [Program; 3],
   earlier: Rounds,
   later: Rounds,
