@@ -11,12 +11,13 @@ import subprocess
 import sys
 import time
 
-PROGRAM = os.environ["PROGRAM"]
+from harness import BURN, PROGRAM, sample, total, write_pids, write_rules
+
 TAG = os.getpid()
 PTRACE_SEIZE, WAIT_FOR_THREADS = 0x4206, 0x40000000
 
 # A runner evaluates each line that it's sent, and answers with the result.
-RUNNER = """
+RUNNER = BURN + """
 import concurrent.futures, ctypes, json, os, random, resource, signal, sys, threading, time
 def rename(name): ctypes.CDLL(None).prctl(15, f"{name}{sys.argv[1]}".encode())
 def adopt_orphans(): ctypes.CDLL(None).prctl(36, 1)
@@ -30,9 +31,6 @@ def fork(name, work):
         work()
         os._exit(0)
     return pid
-def burn(seconds):
-    end = time.process_time() + seconds
-    while time.process_time() < end: bytearray(1 << 20)
 def in_shells(depth, work):
     if depth == 0: return start("job", work)
     return start("sh", lambda: os.waitpid(in_shells(depth - 1, work), 0))
@@ -87,25 +85,13 @@ class Runner:
         return self.answer()
 
 
-def sample(folder, *options):
-    subprocess.run([PROGRAM, "rules.json", folder, "--once", *options], check=True)
-    with open(f"{folder}/totals.prom") as report:
-        lines = [line.rsplit(" ", 1) for line in report if "_total{" in line]
-    return {series: float(amount) for series, amount in lines}
-
-
-def total(totals, metric, service="jobs"):
-    prefix = f'service_{metric}_total{{service="{service}"'
-    return sum(amount for series, amount in totals.items() if series.startswith(prefix))
-
-
 def check_exact(runner, folder):
     seconds, faults = runner.ask("reaped()")
     sample(folder)
     totals = sample(folder)
     # User and system time are each rounded down to a hundredth.
-    assert -0.001 < seconds - total(totals, "cpu_seconds") < 0.021, (seconds, totals)
-    assert total(totals, "page_faults") == faults, (faults, totals)
+    assert -0.001 < seconds - total(totals, "cpu_seconds", "jobs") < 0.021, (seconds, totals)
+    assert total(totals, "page_faults", "jobs") == faults, (faults, totals)
     assert not any("children_unsure" in series for series in totals), totals
 
 
@@ -133,8 +119,8 @@ def test_churn_and_kills():
             # On a busy machine, about one run in a hundred leaves a job's past out, with this note.
             # Its totals may be short, so the exact check needs another run.
             seconds, faults = runner.ask("reaped()")
-            assert total(totals, "cpu_seconds") < seconds + 0.001, (seconds, totals)
-            assert total(totals, "page_faults") <= faults, (faults, totals)
+            assert total(totals, "cpu_seconds", "jobs") < seconds + 0.001, (seconds, totals)
+            assert total(totals, "page_faults", "jobs") <= faults, (faults, totals)
     raise AssertionError(f"a job joined late in every run: {totals}")
 
 
@@ -174,8 +160,8 @@ def test_an_orphan_is_reaped_while_a_debugger_holds_its_parent():
             totals = sample("held")
             faults = runner.ask("reaped()")[1]
             assert total(totals, "cpu_seconds", "workers") > 0.97, totals
-            assert total(totals, "cpu_seconds") < 0.1, totals
-            assert total(totals, "page_faults") + total(totals, "page_faults", "workers") == faults
+            assert total(totals, "cpu_seconds", "jobs") < 0.1, totals
+            assert sum(total(totals, "page_faults", name) for name in ["jobs", "workers"]) == faults
 
 
 def test_a_runner_that_ignores_its_children_for_a_while():
@@ -183,12 +169,13 @@ def test_a_runner_that_ignores_its_children_for_a_while():
         runner.ask("int(signal.signal(signal.SIGCHLD, signal.SIG_IGN))")
         runner.ask("start('job', lambda: (burn(0.1), wait_at_gate()))")
         time.sleep(0.3)
-        counted = total(sample("ignored"), "page_faults")
+        counted = total(sample("ignored"), "page_faults", "jobs")
         runner.ask("open_gate(1), reap_all()")
         sample("ignored")
         runner.ask("int(signal.signal(signal.SIGCHLD, signal.SIG_DFL))")
         runner.ask("start('job', lambda: burn(0.1)), reap_all()")
-        assert total(sample("ignored"), "page_faults") == counted + runner.ask("reaped()")[1]
+        totals = sample("ignored")
+        assert total(totals, "page_faults", "jobs") == counted + runner.ask("reaped()")[1]
 
 
 def test_many_jobs_leave_nothing_in_the_books():
@@ -197,22 +184,22 @@ def test_many_jobs_leave_nothing_in_the_books():
         sample("many")
 
         # The list keeps other tests' threads out of these books.
-        with open("pids", "w") as pids:
-            print(runner.process.pid, file=pids)
+        write_pids(runner.process.pid)
         sample("listed", "--pids", "pids")
         busy = os.path.getsize("listed/books")
 
         runner.ask("open_gate(500), reap_all()")
         check_exact(runner, "many")
         totals = sample("listed", "--pids", "pids")
-        assert total(totals, "page_faults") == runner.ask("reaped()")[1]
+        assert total(totals, "page_faults", "jobs") == runner.ask("reaped()")[1]
         assert os.path.getsize("listed/books") < busy - 500 * 100
 
 
-with open("rules.json", "w") as rules:
-    runner_rule = {"service": "runner", "name": f"run{TAG}", "children": "jobs"}
-    worker_rule = {"service": "workers", "name": f"work{TAG}"}
-    json.dump([runner_rule, {"service": "jobs", "name": f"job{TAG}"}, worker_rule], rules)
+write_rules([
+    {"service": "runner", "name": f"run{TAG}", "children": "jobs"},
+    {"service": "jobs", "name": f"job{TAG}"},
+    {"service": "workers", "name": f"work{TAG}"},
+])
 
 test_churn_and_kills()
 test_an_orphan_comes_back_to_the_runner()

@@ -3,22 +3,19 @@
 
 The totals are compared with what wait4 reports, which the kernel adds up separately from /proc.
 """
-import json
 import os
 import random
 import subprocess
 import sys
 import time
 
-PROGRAM = os.environ["PROGRAM"]
+from harness import BURN, PROGRAM, read_totals, sample, total, write_rules
+
 TAG = f"counters-test-{os.getpid()}"
 
 # A worker runs each line that it's sent, and then answers with an empty one.
-WORKER = """
+WORKER = BURN + """
 import os, queue, sys, threading, time
-def burn(seconds):
-    end = time.process_time() + seconds
-    while time.process_time() < end: bytearray(1 << 20)
 def nap(times):
     for _ in range(times): time.sleep(0.0001)
 def serve(jobs):
@@ -47,25 +44,9 @@ def tell(worker, line):
     assert worker.stdout.readline() == "\n"
 
 
-def read_totals(folder):
-    with open(f"{folder}/totals.prom") as report:
-        lines = [line.rsplit(" ", 1) for line in report if "_total{" in line]
-    return {series: float(amount) for series, amount in lines}
-
-
-def sample(folder, listed=None):
-    command = [PROGRAM, "rules.json", folder, "--once"]
-    if listed is None:
-        subprocess.run(command, check=True)
-    else:
-        pids = "".join(f"{worker.pid}\n" for worker in listed)
-        subprocess.run(command + ["--pids", "/dev/stdin"], input=pids, text=True, check=True)
-    return read_totals(folder)
-
-
-def total(totals, metric, service):
-    prefix = f'service_{metric}_total{{service="{service}"'
-    return sum(amount for series, amount in totals.items() if series.startswith(prefix))
+def sample_listed(folder, workers):
+    pids = "".join(f"{worker.pid}\n" for worker in workers)
+    return sample(folder, "--pids", "/dev/stdin", stdin=pids)
 
 
 def finish(worker, folder):
@@ -130,11 +111,12 @@ def test_a_thread_loads_another_program():
 def test_a_worker_is_left_off_the_list():
     worker = start_worker()
     tell(worker, "burn(0.2)")
-    first = sample("list", [worker])
+    first = sample_listed("list", [worker])
     tell(worker, "burn(0.2)")
-    assert total(sample("list", []), "cpu_seconds", "web") == total(first, "cpu_seconds", "web")
+    unlisted = sample_listed("list", [])
+    assert total(unlisted, "cpu_seconds", "web") == total(first, "cpu_seconds", "web")
     tell(worker, "burn(0.2)")
-    sample("list", [worker])
+    sample_listed("list", [worker])
     totals, usage = finish(worker, "list")
     check_time_and_faults(totals, usage)
     assert total(totals, "coverage_gaps", "web") == 0, totals
@@ -175,8 +157,7 @@ def test_many_threads():
     assert totals['service_coverage_gaps_total{service="web",reason="thread_departed"}'] == 2000
 
 
-with open("rules.json", "w") as rules:
-    json.dump([{"service": name, "command": f"* {TAG}-{name}"} for name in ["web", "batch"]], rules)
+write_rules([{"service": name, "command": f"* {TAG}-{name}"} for name in ["web", "batch"]])
 
 test_threads()
 test_a_helper_ends_with_its_worker()

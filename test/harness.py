@@ -1,0 +1,42 @@
+"""What the Python scripts share. It isn't run itself, since it has no #! line."""
+import json
+import os
+import subprocess
+import time
+
+PROGRAM = os.environ["PROGRAM"]
+
+# Source for the processes that the scripts start. It uses processor time and takes page faults.
+BURN = """
+import time
+def burn(seconds):
+    end = time.process_time() + seconds
+    while time.process_time() < end: bytearray(1 << 20)
+"""
+
+
+def write_rules(rules, path="rules.json"):
+    with open(path, "w") as file:
+        json.dump(rules, file)
+
+
+def write_pids(pid):
+    with open("pids", "w") as file:
+        print(pid, file=file)
+
+
+def read_totals(folder):
+    with open(f"{folder}/totals.prom") as report:
+        lines = [line.rsplit(" ", 1) for line in report if "_total{" in line]
+    return {series: float(amount) for series, amount in lines}
+
+
+def sample(folder, *options, stdin=None):
+    command = [PROGRAM, "rules.json", folder, "--once", *options]
+    subprocess.run(command, input=stdin, text=True, check=True)
+    return read_totals(folder)
+
+
+def total(totals, metric, service):
+    prefix = f'service_{metric}_total{{service="{service}"'
+    return sum(amount for series, amount in totals.items() if series.startswith(prefix))
