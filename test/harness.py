@@ -40,3 +40,24 @@ def sample(folder, *options, stdin=None):
 def total(totals, metric, service):
     prefix = f'service_{metric}_total{{service="{service}"'
     return sum(amount for series, amount in totals.items() if series.startswith(prefix))
+
+
+def count_this_script():
+    """Makes this script the only process that `publish_command` follows, in the service "web"."""
+    write_rules([{"service": "web"}])
+    write_pids(os.getpid())
+
+
+def publish_command(folder, file, *options, rules="rules.json"):
+    return [PROGRAM, rules, folder, "--pids", "pids", "--publish", file, *options]
+
+
+def wait_until(condition, complaint, seconds):
+    end = time.monotonic() + seconds
+    while not condition():
+        assert time.monotonic() < end, complaint
+        time.sleep(0.005)
+
+
+def wait_for_file(path, seconds):
+    wait_until(lambda: os.path.exists(path), f"{path} didn't appear", seconds)

@@ -7,13 +7,15 @@ and write no file elsewhere. It starts in an empty folder.
 import concurrent.futures
 import contextlib
 import fcntl
-import json
 import os
 import signal
 import subprocess
 import time
 
-PROGRAM = os.environ["PROGRAM"]
+from harness import count_this_script, publish_command, wait_for_file, wait_until
+
+# Stet's runtime names a draft after its file, with the 64-bit FNV-1a hash of that name, so this is
+# the draft of every web.prom. If that changed, the cases that expect exit 1 at the draft would fail.
 DRAFT = ".web.prom.ef16710b668a9d57.saving~"
 PATIENCE = 5
 
@@ -46,13 +48,6 @@ OBSTACLES = {
 }
 
 
-def wait_until(condition, what):
-    end = time.monotonic() + PATIENCE
-    while not condition():
-        assert time.monotonic() < end, what
-        time.sleep(0.01)
-
-
 def read(path):
     with open(path, "rb") as file:
         return file.read()
@@ -63,7 +58,7 @@ def between_saves(collector, out):
     folder = f"/proc/{collector.pid}"
     while True:
         collector.send_signal(signal.SIGSTOP)
-        wait_until(lambda: read(f"{folder}/stat").split()[2] == b"T", "it didn't freeze")
+        wait_until(lambda: read(f"{folder}/stat").split()[2] == b"T", "it didn't freeze", PATIENCE)
         opened = [os.readlink(f"{folder}/fd/{number}") for number in os.listdir(f"{folder}/fd")]
         if not any(path.startswith(os.path.realpath(out)) for path in opened):
             break
@@ -88,14 +83,13 @@ def try_obstacle(case, name, leave, code):
     with contextlib.ExitStack() as cleanup:
 
         def start(*options):
-            command = [PROGRAM, "rules.json", f"{case}/data", "--pids", "pids"]
-            command += ["--publish", f"{out}/web.prom", *options]
+            command = publish_command(f"{case}/data", f"{out}/web.prom", *options)
             collector = subprocess.Popen(command, stderr=subprocess.PIPE, text=True)
             cleanup.callback(collector.kill)
             return collector
 
         collector = start("--interval", "100ms", "--save-every", "100ms")
-        wait_until(lambda: os.path.exists(f"{out}/web.prom"), "it didn't start")
+        wait_for_file(f"{out}/web.prom", PATIENCE)
         with between_saves(collector, out):
             if name != DRAFT:
                 os.remove(f"{out}/{name}")
@@ -104,7 +98,7 @@ def try_obstacle(case, name, leave, code):
         # The books have the time of their last sample.
         for _ in range(3):
             books = read(f"{case}/data/books")
-            wait_until(lambda: read(f"{case}/data/books") != books, "it stopped saving")
+            wait_until(lambda: read(f"{case}/data/books") != books, "it stopped saving", PATIENCE)
         collector.terminate()
         check_exit(collector, code)
         check_exit(start("--once"), code)
@@ -120,10 +114,7 @@ def try_obstacle(case, name, leave, code):
 
 
 signal.signal(signal.SIGIO, signal.SIG_IGN)  # This asks for a lease to be given up.
-with open("rules.json", "w") as rules:
-    json.dump([{"service": "web"}], rules)
-with open("pids", "w") as pids:
-    print(os.getpid(), file=pids)
+count_this_script()
 
 with concurrent.futures.ThreadPoolExecutor(6) as pool:
     tries = {}

@@ -2,45 +2,36 @@
 """Runs the built program, $PROGRAM, with --publish on real disks. It starts in an empty folder."""
 import contextlib
 import ctypes
-import json
 import os
 import struct
 import subprocess
 import tempfile
 import time
 
-PROGRAM = os.environ["PROGRAM"]
+from harness import PROGRAM, count_this_script, publish_command, wait_for_file, write_rules
+
+PATIENCE = 60
 OFTEN = ["--interval", "10ms", "--save-every", "10ms"]
 IN_MOVED_TO, IN_CREATE = 0x80, 0x100
 
 
-def command(folder, file, rules="rules.json"):
-    return [PROGRAM, rules, folder, "--pids", "pids", "--publish", file]
-
-
 def run_once(folder, file, rules="rules.json", umask=0o022):
-    arguments = command(folder, file, rules) + ["--once"]
-    return subprocess.run(arguments, stderr=subprocess.PIPE, text=True, umask=umask, timeout=60)
+    command = publish_command(folder, file, "--once", rules=rules)
+    return subprocess.run(command, stderr=subprocess.PIPE, text=True, umask=umask, timeout=PATIENCE)
 
 
 @contextlib.contextmanager
 def collecting(folder, file):
-    collector = subprocess.Popen(command(folder, file) + OFTEN, stderr=subprocess.PIPE, text=True)
+    command = publish_command(folder, file, *OFTEN)
+    collector = subprocess.Popen(command, stderr=subprocess.PIPE, text=True)
     try:
-        wait_for(file)
+        wait_for_file(file, PATIENCE)
         yield
         assert collector.poll() is None
         collector.terminate()
-        assert collector.communicate(timeout=60)[1] == "" and collector.returncode == 0
+        assert collector.communicate(timeout=PATIENCE)[1] == "" and collector.returncode == 0
     finally:
         collector.kill()
-
-
-def wait_for(file):
-    end = time.monotonic() + 60
-    while not os.path.exists(file):
-        assert time.monotonic() < end, file
-        time.sleep(0.005)
 
 
 def read_whole_report(file):
@@ -94,7 +85,7 @@ def test_another_file_system():
                 read_whole_report(file)
                 time.sleep(0.0005)
             os.remove(file)
-            wait_for(file)
+            wait_for_file(file, PATIENCE)
             read_whole_report(file)
 
 
@@ -133,17 +124,13 @@ def test_a_file_of_comments():
 
 
 def test_many_services():
-    with open("many.json", "w") as rules:
-        json.dump([{"service": f"s{n}", "name": f"s{n}"} for n in range(5000)], rules)
+    write_rules([{"service": f"s{n}", "name": f"s{n}"} for n in range(5000)], "many.json")
     for _ in range(2):
         assert run_once("data6", "many.prom", "many.json").returncode == 0
     assert len(read_whole_report("many.prom")) > 6 * 5000
 
 
-with open("rules.json", "w") as rules:
-    json.dump([{"service": "web"}], rules)
-with open("pids", "w") as pids:
-    print(os.getpid(), file=pids)
+count_this_script()
 
 assert "--publish FILE" in subprocess.check_output([PROGRAM, "--help"], text=True)
 test_a_shared_folder()
