@@ -1,6 +1,7 @@
 #!/bin/sh
-# Tests the signals, the lock and the exit codes of the built program, $PROGRAM. It runs in an empty
-# folder.
+# Tries the built program, $PROGRAM, from a shell: its usage and exit codes, a long process name,
+# pipes for --pids, its locks, its last sample at SIGTERM, and links, modes and lost books in its
+# folder. It starts in an empty folder.
 set -eu
 
 # expect_refusal CODE MESSAGE ARGUMENT...
@@ -17,6 +18,14 @@ echo $$ > pids
 "$PROGRAM" --help | grep -q usage
 expect_refusal 2 'no such file' missing.json data
 
+# Linux cuts a name to 15 bytes. The `exit` keeps that shell from giving way to its last command.
+echo '[{"service": "long", "name": "background-worker"},
+       {"service": "cut", "name": "background-work"}]' > names.json
+cp /bin/sh background-worker
+./background-worker -c 'echo $$ | "$PROGRAM" names.json named --pids /dev/stdin --once; exit $?'
+grep -q '^service_page_faults_total{service="long",kind="minor"} 0$' named/totals.prom
+grep -q '^service_page_faults_total{service="cut",kind="minor"} [1-9]' named/totals.prom
+
 # A pipe would be empty from the second sample on, so it's only taken for a single one.
 echo $$ | "$PROGRAM" rules.json piped --pids /dev/stdin --once
 grep -q '^service_page_faults_total{service="everything",kind="minor"} [1-9]' piped/totals.prom
@@ -24,6 +33,7 @@ echo $$ | expect_refusal 1 "it's a pipe" rules.json piped --pids /dev/stdin
 mkfifo fifo
 expect_refusal 1 "it's a pipe" rules.json piped --pids fifo
 
+# A second collector is refused, even while the first is frozen and `lock` is gone.
 "$PROGRAM" rules.json data --pids pids --interval 1h &
 collector=$!
 trap 'kill -KILL $collector 2> /dev/null || true' EXIT
@@ -45,12 +55,14 @@ wait $collector
 trap - EXIT
 if grep -qxFf first data/totals.prom; then echo "there was no last sample"; exit 1; fi
 
+# Neither of the folder's files may be a link out of it.
 mkdir linked
 ln -s ../data/totals.prom linked/totals.prom
 expect_refusal 1 'access is denied' rules.json linked --once --publish other.prom
 mv linked/totals.prom linked/books
 expect_refusal 1 'access is denied' rules.json linked --once
 
+# The books are private, and a start without them would lower the totals.
 test "$(stat -c %a data/books)" = 600
 rm data/books
 expect_refusal 1 'ahead of the books' rules.json data --once
