@@ -15,7 +15,7 @@ import time
 from harness import count_this_script, publish_command, wait_for_file, wait_until
 
 # Stet's runtime names a draft after its file, with the 64-bit FNV-1a hash of that name, so this is
-# the draft of every web.prom. If that changed, the cases that expect exit 1 at the draft would fail.
+# the draft of every web.prom. If that changed, the cases that expect 1 at the draft would fail.
 DRAFT = ".web.prom.ef16710b668a9d57.saving~"
 PATIENCE = 5
 
