@@ -7,6 +7,7 @@
    - If the books are lost or rolled back, and no published file is left that's ahead of them, lower
      totals are published, with no note. That's so if an older copy of the folder is put back.
    - If a copy of the folder is swapped in during a run, its older totals show until the next save.
+     In the cases that README.md gives, a save that's under way can also land in the copy.
 2. No use is counted twice, whether it's read from a worker, from its ancestors or from both, even
    across kills and restarts, and however long a parent takes to end. No increase that's known to be
    new is left out. There's one exception, under `hidepid`. Use can be counted twice if a process
@@ -47,16 +48,11 @@
 ## Other rules
 
 ### Processes and threads
-- Use from before a process was first seen counts. So the first totals include the past of the
-  processes that are already running.
 - A process or thread that's first seen after one that's no older has left can't be told from one
   that was counted before, dropped out of sight and came back. It's counted from that first reading,
   with a `joined_late` note. That's mostly seen when an old process is first added to the `--pids`
   file, for a thread that began while its process was unlisted, or with an interval below 10 ms,
   which is the step of the kernel's start times.
-- A process's own totals leave out its children, which are matched on their own.
-- The use between the two samples on either side of a change of service all goes to the service that
-  matches at the later one, and both services get a note.
 - A reading that's below an earlier one adds nothing until it passes that one.
 - An unlisted process counts as gone once it has been reaped, or its number has a new owner. So a
   zombie keeps its account, and so does a process that can't be read, with no note.
@@ -85,6 +81,12 @@
   when it's reaped, with a `children_unsure` note.
 - A parent that was read as a zombie gets no `worker_departed` note. If some of what it reaped then
   goes to no service, its `children` service gets a `children_unsure` note.
+- Where any ancestor may have reaped an orphan, what it was counted for is deducted from what each
+  living one has reaped in that interval, as far as that goes, nearest first. Once one has held it
+  all, the others that feed the same `children` service are spared. If none has, the first process
+  of each container is tried too, since it gets the orphans of `docker exec`. Each service that gave
+  some up gets a `children_unsure` note, unless the nearest ancestor held it all and no other
+  `children` service gave up any.
 - A counted child that doesn't turn up in its living parent's total is deducted from what that
   parent reaps later, since it may only be hidden. That isn't done if the parent ignores SIGCHLD.
 - If what's hidden could decide the `children` service of a process that has reaped something, it
@@ -102,7 +104,6 @@
 - A collector whose lock or folder was replaced exits if the books there are ahead of its own, since
   they may have been published at another place.
 - `--publish -` is a wrong option. A name that begins with a dash is written as `./-name`.
-- A `--publish` file that's the folder's `books` or `lock` is refused at the start, with exit 1.
 - A `--publish` file that's already there keeps its own permissions. A new one gets those of any new
   file, and not those of a file at an earlier place.
 - A save fails if the `--publish` file is over 16 MiB longer than the new text, or keeps changing
